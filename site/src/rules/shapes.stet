@@ -1,0 +1,31 @@
+// What a model letter is made of, leaving aside its identifying dots.
+import ./curves { Bounds, Curve }
+
+// What a teacher measures on a part. A depth is the height of a bowl, and a lean is how far to the
+// left of its end a part starts.
+pub type Gauge = height | depth | width | lean
+
+// A stretch of a stroke that has a name of its own, such as a head or a bowl.
+pub data Part { name: Text, advice: Text, gauges: List<Gauge>, curve: Curve }
+
+// Each stroke is written without lifting the pen. The lowest point of the part named `seat` says
+// where the letter sits against the baseline.
+pub data Shape { strokes: List<List<Part>>, seat: Text }
+
+pub fn part(name: Str, gauges: [Gauge], advice: Str, path: Str) -> Part {
+  Part { name, advice, gauges, curve: curves.from_path(path) else panic("a path is malformed") }
+}
+
+pub fn Gauge.read(self, curve: Curve) -> F64 {
+  match self {
+    :height | :depth => curves.bounds(curve).height()
+    :width => curves.bounds(curve).width()
+    :lean => curve[curve.size - 1].x - curve[0].x
+  }
+}
+
+pub fn Shape.parts(self) -> List<Part> { @strokes.flat_map(stroke => stroke) }
+pub fn Shape.curves(self) -> List<Curve> { @strokes.map(stroke => whole_curve(stroke)) }
+pub fn Shape.bounds(self) -> Bounds { curves.bounds(whole_curve(@parts())) }
+
+pub fn whole_curve(parts: [Part]) -> Curve { parts.flat_map(each_part => each_part.curve) }
