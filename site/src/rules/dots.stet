@@ -1,0 +1,134 @@
+// The identifying dots, which are all that tells ب from ت and ث. Everything here is in hundredths
+// of a dot.
+import ./alphabet { Letter }
+import ./ink { Point, Stroke }
+import ./writing { Writing, one_dot }
+
+// How far a dot's middle has to be from the path of a line, to be seen apart from it.
+const clearance = 60
+
+pub type Side = above | below | inside
+
+// The dots belong to the part named `part`, and `place` is their middle in the model.
+pub data Dotting { count: Int, side: Side, part: Text, place: Point }
+
+pub type DotFault = wrong_number(found: Int) | wrong_side | wrong_pattern | wrong_place
+
+pub table dotting(letter: Letter) -> Dotting {
+  :ba    => dotted(1, :below, "dish", 290, 140)
+  :ta    => dotted(2, :above, "dish", 290, -220)
+  :tha   => dotted(3, :above, "dish", 290, -240)
+  :jim   => dotted(1, :inside, "bowl", 250, 130)
+  :kha   => dotted(1, :above, "brow", 190, -330)
+  :dhal  => dotted(1, :above, "back", 130, -440)
+  :zay   => dotted(1, :above, "curve", 220, -290)
+  :shin  => dotted(3, :above, "row of teeth", 500, -300)
+  :dad   => dotted(1, :above, "loop", 560, -330)
+  :zah   => dotted(1, :above, "loop", 360, -340)
+  :ghayn => dotted(1, :above, "head", 150, -440)
+  :fa    => dotted(1, :above, "head", 510, -460)
+  :qaf   => dotted(2, :above, "head", 280, -340)
+  :nun   => dotted(1, :above, "bowl", 160, -170)
+  :ya    => dotted(2, :below, "bowl", 190, 340)
+  else   => dotted(0, :above, "", 0, 0)
+}
+
+fn dotted(count: Int, side: Side, part: Str, x: Int, y: Int) -> Dotting {
+  Dotting { count, side, part, place: Point { x, y } }
+}
+
+// Where the teacher would put each of `count` dots, round their middle.
+pub fn arranged(count: Int, middle: Point) -> List<Point> {
+  offsets: List<(Int, Int)> = match count {
+    1 => [(0, 0)]
+    2 => [(53, -5), (-53, 5)]
+    3 => [(55, 25), (-51, 35), (-4, -60)]
+    else => []
+  }
+
+  offsets.map(((x, y)) => Point { x: middle.x + x, y: middle.y + y })
+}
+
+// `place` is where the dots' middle belongs on the letter as the student wrote it.
+pub fn find_fault(written: Writing, count: Int, side: Side, place: Point) -> DotFault? {
+  claim (result is none) == are_right(written, count, side, place)
+
+  if written.dots.size != count { return :wrong_number(written.dots.size) }
+  if written.dots.any(dot => side_of(dot, written.lines) != side) { return :wrong_side }
+  if not is_in_pattern(written.dots) { return :wrong_pattern }
+  if not is_centered_near(written.dots, place) { return :wrong_place }
+  none
+}
+
+// Hangs a plumb line through the dot, and sees where that meets the letter. A dot that's beside
+// the letter, or lost in its ink, is on no side.
+fn side_of(dot: Point, lines: [Stroke]) -> Side? {
+  heights = crossings(lines, dot.x)
+  if heights.is_empty() or heights.any(y => (y - dot.y).abs() < clearance) { return none }
+  if heights.all(y => y > dot.y) { return :above }
+  if heights.all(y => y < dot.y) { :below } else { :inside }
+}
+
+// The y of each place where the lines meet the vertical through x.
+fn crossings(lines: [Stroke], x: Int) -> List<Int> {
+  var heights = List<Int>()
+  for line in lines {
+    for i in 1..line.size {
+      (from, to) = (line[i - 1], line[i])
+      if from.x == x and to.x == x {
+        heights.extend([from.y, to.y])
+      } else if min(from.x, to.x) <= x <= max(from.x, to.x) {
+        heights.push(from.y + (to.y - from.y) * (x - from.x) / (to.x - from.x))
+      }
+    }
+  }
+
+  heights
+}
+
+fn is_in_pattern(dots: [Point]) -> Bool {
+  match dots {
+    [a, b] => is_pair(a, b)
+    [a, b, c] => is_triangle(a, b, c) or is_triangle(b, c, a) or is_triangle(c, a, b)
+    else => true
+  }
+}
+
+// Two dots that were any closer would read as one.
+fn is_pair(a: Point, b: Point) -> Bool {
+  70 <= (a.x - b.x).abs() <= 200 and (a.y - b.y).abs() <= 50
+}
+
+fn is_triangle(a: Point, b: Point, top: Point) -> Bool {
+  is_pair(a, b) and min(a.x, b.x) <= top.x <= max(a.x, b.x) and 50 <= min(a.y, b.y) - top.y <= 180
+}
+
+// Adding up the offsets, in place of averaging them, keeps this exact.
+fn is_centered_near(dots: [Point], place: Point) -> Bool {
+  x = dots.sum(dot => dot.x) - place.x * dots.size
+  y = dots.sum(dot => dot.y) - place.y * dots.size
+  reach = one_dot * dots.size
+  x * x + y * y <= reach * reach
+}
+
+pub spec fn are_right(written: Writing, count: Int, side: Side, place: Point) -> Bool {
+  written.dots.size == count
+    and is_in_pattern(written.dots)
+    and is_centered_near(written.dots, place)
+    and every dot in written.dots { is_on_side(dot, crossings(written.lines, dot.x), side) }
+}
+
+spec fn is_on_side(dot: Point, heights: [Int], side: Side) -> Bool {
+  has_ink_over = any y in heights { y < dot.y }
+  has_ink_under = any y in heights { y > dot.y }
+  is_clear = every y in heights { y <= dot.y - 60 or y >= dot.y + 60 }
+  is_clear and has_ink_over == (side != :above) and has_ink_under == (side != :below)
+}
+
+// Tapping twice on one spot can't pass for the two dots of ت, since a reader would see only one.
+pub proof fn right_dots_can_be_counted(written: Writing, letter: Letter, place: Point) {
+  require are_right(written, dotting(letter).count, dotting(letter).side, place)
+  claim every i, a in written.dots {
+    every j, b in written.dots { i == j or (a.x - b.x).abs() >= 50 or (a.y - b.y).abs() >= 50 }
+  }
+}

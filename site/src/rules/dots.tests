@@ -1,0 +1,61 @@
+fn points(places: [(Int, Int)]) -> List<Point> { places.map(((x, y)) => Point { x, y }) }
+
+// The letter is a flat line on the baseline, and the dots belong two dots over its middle.
+fn fault_above(count: Int, places: [(Int, Int)]) -> DotFault? {
+  written = Writing { lines: [points([(600, 0), (0, 0)])], dots: points(places) }
+  find_fault(written, count, :above, Point { x: 300, y: -200 })
+}
+
+fn letters_with(count: Int, side: Side) -> Text {
+  found =
+    Letter.all.filter(letter => (dotting(letter).count, dotting(letter).side) == (count, side))
+  found.map(letter => letter.glyph).join("")
+}
+
+test "the letters have the dots that Arabic gives them" {
+  expect letters_with(1, :above) == "خذزضظغفن"
+  expect letters_with(2, :above) == "تق"
+  expect letters_with(3, :above) == "ثش"
+  expect letters_with(1, :below) == "ب"
+  expect letters_with(2, :below) == "ي"
+  expect letters_with(1, :inside) == "ج"
+  expect Letter.all.count(letter => dotting(letter).count == 0) == 13
+}
+
+test "a dot too few or too many is a fault" {
+  expect fault_above(0, []) is none
+  expect fault_above(1, []) == :wrong_number(0)
+  expect fault_above(0, [(300, -200)]) == :wrong_number(1)
+  expect fault_above(1, [(300, -200), (300, -200)]) == :wrong_number(2)
+}
+
+test "a dot under the letter, in its ink or beside it isn't above it" {
+  expect fault_above(1, [each((300, 200), (300, -59), (601, -200))]) == :wrong_side
+}
+
+test "a dot may be up to one dot from its place" {
+  expect fault_above(1, [each((400, -200), (240, -280))]) is none
+  expect fault_above(1, [each((401, -200), (239, -280), (300, -60))]) == :wrong_place
+}
+
+test "two dots go side by side, and not in a column, in a heap or far apart" {
+  expect fault_above(2, [(250, -200), (350, -210)]) is none
+  expect fault_above(2, [(250, -200), each((250, -300), (260, -200), (460, -200))])
+    == :wrong_pattern
+}
+
+test "three dots make a triangle that points up, in whatever order they're made" {
+  a = (250, -170)
+  b = (350, -170)
+  top = (300, -260)
+  expect fault_above(3, each([a, b, top], [top, a, b], [b, top, a])) is none
+  expect fault_above(3, [a, b, each((300, -80), (450, -170), (400, -260))]) == :wrong_pattern
+}
+
+test "the plumb line meets a slope where it passes the dot" {
+  wedge: Stroke = points([(400, -400), (0, 0), (400, 400)])
+  expect crossings([wedge], 100) == [-100, 100]
+  expect side_of(Point { x: 100, y: -200 }, [wedge]) == :above
+  expect side_of(Point { x: 300, y: -200 }, [wedge]) == :inside
+  expect side_of(Point { x: 100, y: 200 }, [wedge]) == :below
+}
