@@ -1,0 +1,119 @@
+// Works out which stretch of the student's ink is which part of the model. It's lenient on
+// purpose: a bowl that's twice too wide has to be found before it can be measured.
+import ./curves { Curve }
+import ./shapes { Part, Shape }
+import ./vector { Vector }
+import ./warping
+
+// Curves are compared at even steps of this many dots, however closely the pen was sampled.
+const step = 0.1
+
+// A pen that's put down again within this many dots of where it was lifted carries on its stroke.
+const widest_join = 0.6
+
+// Past this, a stroke is too unlike the model for its measurements to mean anything.
+const greatest_cost = 1.0
+
+// `written` runs in the model's direction, even if the student went the other way.
+pub data MatchedPart { model: Part, written: Curve }
+
+// `turn` is where the stroke came among the student's, from 0.
+pub data MatchedStroke { parts: List<MatchedPart>, turn: Int, is_backward: Bool, cost: F64 }
+
+pub type Mismatch = stroke_count(found: Int) | unrecognized
+
+// Returns the student's strokes in the model's order, or fails with a Mismatch.
+pub fn match_shape(shape: Shape, lines: [Curve]) -> List<MatchedStroke> {
+  strokes = rejoined(lines, shape.strokes.size)
+  if strokes.size != shape.strokes.size { fail Mismatch.stroke_count(strokes.size) }
+
+  var matched = List<MatchedStroke>()
+  for parts in shape.strokes {
+    var candidates = List<MatchedStroke>()
+    for turn, stroke in strokes {
+      if matched.any(earlier => earlier.turn == turn) { continue }
+      candidates.push(match_stroke(parts, stroke, turn, false))
+      candidates.push(match_stroke(parts, stroke.reversed(), turn, true))
+    }
+
+    best = candidates.min_by(candidate => candidate.cost) else panic("no stroke is left")
+    if best.cost > greatest_cost { fail Mismatch.unrecognized }
+    matched.push(best)
+  }
+
+  matched
+}
+
+pub fn MatchedStroke.written(self) -> Curve { @parts.flat_map(part => part.written) }
+
+// How far the student's stroke or part lies from the model's.
+pub fn MatchedStroke.shift(self) -> Vector {
+  shift_between(@parts.flat_map(part => part.model.curve), @written())
+}
+
+pub fn MatchedPart.shift(self) -> Vector { shift_between(@model.curve, @written) }
+
+fn shift_between(from: [Vector], to: [Vector]) -> Vector {
+  curves.bounds(to).center() - curves.bounds(from).center()
+}
+
+// Joins lines where the pen was lifted and put back, for as long as there are more than `wanted`.
+fn rejoined(lines: [Curve], wanted: Int) -> List<Curve> {
+  var strokes = List<Curve>(), spare = lines.size - wanted
+  for line in lines {
+    if spare > 0 and strokes.last()?.last() is some(end) and end.distance(line[0]) <= widest_join {
+      strokes[strokes.size - 1].extend(line)
+      spare -= 1
+    } else {
+      strokes.push(line)
+    }
+  }
+
+  strokes
+}
+
+fn match_stroke(parts: [Part], stroke: Curve, turn: Int, is_backward: Bool) -> MatchedStroke {
+  pieces = parts.map(part => curves.resampled(part.curve, sample_count(part.curve)))
+  model: Curve = pieces.flat_map(piece => piece)
+  written = curves.resampled(steadied(stroke), model.size)
+  warp = warping.warp(model, fitted(written, model))
+
+  var matched = List<MatchedPart>(), samples_done = 0, start = 0
+  for i, part in parts {
+    samples_done += pieces[i].size
+    end = warp.partners[samples_done - 1]
+    matched.push(MatchedPart { model: part, written: written[start..=end] })
+    start = end
+  }
+
+  MatchedStroke { parts: matched, turn, is_backward, cost: warp.cost }
+}
+
+fn sample_count(curve: Curve) -> Int { (curves.length(curve) / step).to_int_clamped(2) }
+
+// A slow pen climbs a staircase of pixels, which is longer than the line that was meant. Leaving
+// out the points that are within a step of the last one takes the stairs away.
+fn steadied(stroke: Curve) -> Curve {
+  var kept: Curve = [stroke[0]]
+  for point in stroke {
+    if point.distance(kept[kept.size - 1]) >= step { kept.push(point) }
+  }
+
+  kept.push(stroke[stroke.size - 1])
+  kept
+}
+
+// Moves and stretches the student's stroke to lie over the model's.
+fn fitted(written: Curve, model: Curve) -> Curve {
+  (from, to) = (curves.bounds(written), curves.bounds(model))
+  zoom = (to.width() + to.height()) / max(from.width() + from.height(), step)
+
+  // The padding keeps the slight wobble of a stem from being stretched into a zigzag.
+  padding = 2.0
+  across = zoom * (to.width() + padding) / (from.width() * zoom + padding)
+  down = zoom * (to.height() + padding) / (from.height() * zoom + padding)
+  written.map(point => {
+    offset = point - from.center()
+    to.center() + Vector { x: offset.x * across, y: offset.y * down }
+  })
+}
