@@ -1,0 +1,77 @@
+// Measures a matched letter against its model, to the nearest quarter of a dot.
+import ./curves { Curve }
+import ./matching { MatchedPart }
+import ./shapes { Gauge, Part }
+import ./vector { Vector }
+
+// A length in quarters of a dot. Letters are judged by these rounded figures, so that the verdict
+// always agrees with the figures that the student is shown.
+pub type Quarters = Int
+
+pub fn quarters(dots: F64) -> Quarters { (dots * 4.0).round().to_int_clamped() }
+
+// `curve` is the part that was measured.
+pub data Measure { part: Text, gauge: Gauge, wanted: Quarters, found: Quarters, curve: Curve }
+
+pub fn Measure.error(self) -> Quarters { (@found - @wanted).abs() }
+
+// Something is at `from` that belongs at `to`.
+pub data Gap { from: Vector, to: Vector }
+
+pub fn Gap.error(self) -> Quarters { quarters(@from.distance(@to)) }
+
+pub fn measure(model: Part, written: Curve) -> List<Measure> {
+  model.gauges.map(gauge => Measure {
+    part: model.name,
+    gauge,
+    wanted: quarters(gauge.read(model.curve)),
+    found: quarters(gauge.read(written)),
+    curve: written,
+  })
+}
+
+// From the part's lowest point, straight up or down to the level of the model's.
+pub fn baseline_gap(part: MatchedPart) -> Gap {
+  lowest = part.written.max_by(point => point.y) else panic("a curve is empty")
+  Gap { from: lowest, to: Vector { x: lowest.x, y: curves.bounds(part.model.curve).bottom } }
+}
+
+// Lays the model's part over the student's, and finds where they're furthest apart. It looks from
+// both curves, to notice a piece that's left out as well as one that's added.
+pub fn widest_gap(part: MatchedPart) -> Gap {
+  model = curves.moved(curves.resampled(part.model.curve, 100), part.shift())
+  written = curves.resampled(part.written, 100)
+  gaps = written.map(from => Gap { from, to: nearest(model, from) })
+    + model.map(to => Gap { from: nearest(written, to), to })
+  gaps.max_by(gap => gap.from.distance(gap.to)) else panic("a curve is empty")
+}
+
+fn nearest(curve: Curve, place: Vector) -> Vector {
+  curve.min_by(point => point.distance(place)) else panic("a curve is empty")
+}
+
+// A fourth tooth on a sīn is never far from the model's ink, so it has to be counted. Only large
+// swings count against the student, while even small ones count for the model.
+pub fn has_extra_turn(part: MatchedPart) -> Bool {
+  swings(part.written.map(point => point.y), 0.7)
+    > swings(part.model.curve.map(point => point.y), 0.1)
+}
+
+// How many times the heights rise or fall by at least `least`.
+fn swings(heights: [F64], least: F64) -> Int {
+  var count = 0, low = heights[0], high = heights[0], last_swing = 0
+  for height in heights {
+    (low, high) = (min(low, height), max(high, height))
+    swing = if last_swing != 1 and height - low >= least {
+      1
+    } else if last_swing != -1 and high - height >= least {
+      -1
+    } else {
+      continue
+    }
+
+    (count, last_swing, low, high) = (count + 1, swing, height, height)
+  }
+
+  count
+}
