@@ -1,4 +1,4 @@
-fn through(points: [(F64, F64)]) -> Curve { points.map(((x, y)) => Vector { x, y }) }
+import ./hand { through }
 
 test "resampling takes even steps, round corners too" {
   corner = through([(0.0, 0.0), (0.0, 1.0), (0.0, 1.0), (0.0, 3.0), (4.0, 3.0), (5.0, 3.0)])

@@ -11,8 +11,9 @@ const step = 0.1
 // A pen that's put down again within this many dots of where it was lifted carries on its stroke.
 const widest_join = 0.6
 
-// Past this, a stroke is too unlike the model for its measurements to mean anything.
-const greatest_cost = 1.0
+// Past this, a stroke is too unlike the model for its measurements to mean anything. A very
+// shaky letter costs about 0.7, and a nūn that's written as a V about 1.15.
+const greatest_cost = 1.3
 
 // `written` runs in the model's direction, even if the student went the other way.
 pub data MatchedPart { model: Part, written: Curve }

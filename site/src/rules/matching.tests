@@ -1,7 +1,6 @@
 import ./alphabet { Letter }
 import ./naskh
-
-fn through(points: [(F64, F64)]) -> Curve { points.map(((x, y)) => Vector { x, y }) }
+import ./hand { through }
 
 test "each model is cut into its own parts, wherever it's written" {
   shape = each(Letter.all).shape

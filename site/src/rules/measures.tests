@@ -1,6 +1,5 @@
 import ./naskh
-
-fn through(points: [(F64, F64)]) -> Curve { points.map(((x, y)) => Vector { x, y }) }
+import ./hand { through }
 
 fn as_alif(points: [(F64, F64)]) -> MatchedPart {
   MatchedPart { model: naskh.alif.parts()[0], written: through(points) }

@@ -1,0 +1,59 @@
+// Judges a letter. Only this file can make a Review, so `judge` is the only way to a verdict.
+import ./alphabet { Letter }
+import ./body { Body, examine }
+import ./dots { DotFault, dotting }
+import ./ink { Stroke }
+import ./writing { NibWidth, Writing }
+
+pub type Review { pub readonly body: Body, pub readonly dot_fault: DotFault? }
+
+pub type Verdict = again | accepted | excellent
+
+pub fn Review.verdict(self) -> Verdict {
+  has_right_dots = @body.dot_place is not none and @dot_fault is none
+  if not has_right_dots or not @body.faults.is_empty() { return :again }
+  if @body.is_fine { :excellent } else { :accepted }
+}
+
+pub fn judge(letter: Letter, marks: [Stroke], nib: NibWidth) -> Review {
+  review(letter, writing.read(marks, nib))
+}
+
+fn review(letter: Letter, written: Writing) -> Review {
+  examined = examine(letter, written.lines)
+  Review { body: examined, dot_fault: dot_fault(letter, written, examined) }
+}
+
+fn dot_fault(letter: Letter, written: Writing, examined: Body) -> DotFault? {
+  wanted = dotting(letter)
+  if examined.dot_place is some(place) {
+    return dots.find_fault(written, wanted.count, wanted.side, place)
+  }
+
+  // With no letter to place them by, the dots can still be counted.
+  if written.dots.size == wanted.count { none } else { :wrong_number(written.dots.size) }
+}
+
+pub proof fn wrong_dots_are_never_accepted(letter: Letter, marks: [Stroke], nib: NibWidth) {
+  require judge(letter, marks, nib).verdict() != :again
+  claim writing.read(marks, nib).dots.size == dotting(letter).count
+  claim judge(letter, marks, nib).body.dot_place is some(place)
+    and dots.are_right(writing.read(marks, nib), dotting(letter).count, dotting(letter).side, place)
+}
+
+pub proof fn large_and_small_writing_are_judged_alike(
+  letter: Letter,
+  large: [Stroke],
+  small: [Stroke],
+  wide: NibWidth,
+  narrow: NibWidth,
+  times: Int,
+) {
+  require writing.is_enlargement(large, small, times) and wide == narrow * times
+  claim if judge(letter, large, wide) returns first
+      and judge(letter, small, narrow) returns second {
+    identical(first, second)
+  }
+
+  writing.size_is_forgotten(large, small, wide, narrow, times)
+}

@@ -1,0 +1,100 @@
+import ./body { Fault }
+import ./curves { Curve }
+import ./hand { bent, model, on_sheet, taps, through }
+
+fn judged(letter: Letter, marks: [Curve]) -> Review { judge(letter, on_sheet(marks, 300), 300) }
+
+fn faults(letter: Letter, marks: [Curve]) -> List<Fault> { judged(letter, marks).body.faults }
+
+test "every model is excellent, with a fine nib or a broad one" {
+  letter = each(Letter.all)
+  nib = each(160, 250, 360)
+  expect judge(letter, on_sheet(model(letter), nib), nib).verdict() == :excellent
+}
+
+test "no letter passes for another" {
+  set_time_limit(120s)
+  letter = each(Letter.all)
+  expect Letter.all.filter(other => judged(letter, model(other)).verdict() != :again) == [letter]
+}
+
+test "a letter that suits one nib is refused with another" {
+  letter = each(Letter.all)
+  expect judge(letter, on_sheet(model(letter), 240), each(160, 360)).verdict() == :again
+}
+
+test "an unsteady hand is accepted, anywhere along the line" {
+  letter = each(Letter.all)
+  phase = F64(each(0..4))
+  shaky = bent(model(letter), (x, y) => {
+    (x - 3.0 * phase + 0.22 * (1.7 * y + phase).sin(), y + 0.22 * (1.9 * x + 2.0 * phase).cos())
+  })
+
+  expect faults(letter, shaky) == [] and judged(letter, shaky).verdict() != :again
+}
+
+test "a quarter of a dot out is excellent, half is accepted, and more is not" {
+  verdicts = [4.3, 4.5, 4.75, 5.25, 5.5, 5.7].map(height => {
+    judged(:alif, [through([(0.0, -height), (0.25, 0.0)])]).verdict()
+  })
+
+  expect verdicts == [:again, :accepted, :excellent, :excellent, :accepted, :again]
+}
+
+test "a letter that floats or sinks has that fault and no other" {
+  letter = each(Letter.all)
+  drop = each(-1.0, 1.0)
+  found = judged(letter, bent(model(letter), (x, y) => (x, y + drop)))
+  expect found.body.faults is [:off_baseline(gap)] and gap.error() == 4
+  expect found.dot_fault is none
+}
+
+test "a letter that's written backward has that fault and no other" {
+  letter = each(Letter.all)
+  found = faults(letter, model(letter).map(mark => mark.reversed()))
+  expect found.size == letter.shape.strokes.size and found.all(fault => fault is :backward(_, _))
+}
+
+test "the stem of a tah has to come second, and stand on the loop" {
+  expect faults(:tah, model(:tah).reversed()) is [:out_of_order("loop", _)]
+  apart = model(:tah)[..1] + bent(model(:tah)[1..], (x, y) => (x + 2.0, y))
+  expect faults(:tah, apart) is [:adrift("stem", gap)] and gap.error() == 8
+}
+
+test "a pointed nun is refused, though it's the right size" {
+  pointed = [through([(3.5, -1.5), (1.6, 1.5), (0.0, -0.9)])] + taps([(1.6, -1.7)])
+  expect faults(:nun, pointed) is [:misshapen("bowl", _)]
+}
+
+test "a sin with four teeth is refused" {
+  teeth = through([(6.5, -1.5), (6.4, 0.0), (5.6, -1.0), (5.1, 0.0), (4.5, -1.0), (3.9, 0.0)])
+  stroke: Curve = teeth + Letter.sin.shape.parts()[1].curve
+  expect faults(:sin, [stroke]) is [:extra_turn("row of teeth", _)]
+}
+
+test "a dot more, a dot less or a dot moved is refused on every letter" {
+  letter = each(Letter.all)
+  expect judged(letter, model(letter) + taps([(2.0, -6.0)])).verdict() == :again
+  (lines, marks) = (letter.shape.curves(), hand.model_dots(letter))
+  if marks.is_empty() { return }
+  expect judged(letter, lines + marks[1..]).verdict() == :again
+  for (across, down) in [(1.2, 0.0), (-1.2, 0.0), (0.0, 1.2), (0.0, -1.2)] {
+    expect judged(letter, lines + bent(marks, (x, y) => (x + across, y + down))).verdict() == :again
+  }
+}
+
+test "a dash is never overlooked, nor taken for two dots" {
+  dash = through([(3.6, -3.0), (2.2, -3.0)])
+  letter = each(Letter.ta, Letter.hha)
+  expect faults(letter, letter.shape.curves() + [dash]) == [:mismatch(:stroke_count(2))]
+}
+
+test "any scribble can be judged, and is refused only for a reason" (
+  letter: Letter,
+  scribbles: List<List<(i8, i8)>>,
+) {
+  drawn = scribbles.filter(points => not points.is_empty())
+  marks = drawn.map(points => through(points.map(((x, y)) => (F64(x) / 4.0, F64(y) / 4.0))))
+  found = judged(letter, marks)
+  expect (found.verdict() == :again) == (found.dot_fault is not none or found.body.faults.size > 0)
+}
