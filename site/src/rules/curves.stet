@@ -52,6 +52,18 @@ pub fn resampled(curve: Curve, count: Int) -> Curve {
   points
 }
 
+// A slow pen climbs a staircase of pixels, which is longer than the line that was meant. Leaving
+// out each point that's within a tenth of a dot of the last one takes the stairs away.
+pub fn steadied(curve: Curve) -> Curve {
+  var kept: Curve = [curve[0]]
+  for point in curve {
+    if point.distance(kept[kept.size - 1]) >= 0.1 { kept.push(point) }
+  }
+
+  kept.push(curve[curve.size - 1])
+  kept
+}
+
 // Which way the curve is going at one of its points.
 pub fn heading(curve: Curve, at: Int) -> Vector {
   (curve[min(at + 2, curve.size - 1)] - curve[max(at - 2, 0)]).direction()

@@ -76,7 +76,7 @@ fn rejoined(lines: [Curve], wanted: Int) -> List<Curve> {
 fn match_stroke(parts: [Part], stroke: Curve, turn: Int, is_backward: Bool) -> MatchedStroke {
   pieces = parts.map(part => curves.resampled(part.curve, sample_count(part.curve)))
   model: Curve = pieces.flat_map(piece => piece)
-  written = curves.resampled(steadied(stroke), model.size)
+  written = curves.resampled(curves.steadied(stroke), model.size)
   warp = warping.warp(model, fitted(written, model))
 
   var matched = List<MatchedPart>(), samples_done = 0, start = 0
@@ -91,18 +91,6 @@ fn match_stroke(parts: [Part], stroke: Curve, turn: Int, is_backward: Bool) -> M
 }
 
 fn sample_count(curve: Curve) -> Int { (curves.length(curve) / step).to_int_clamped(2) }
-
-// A slow pen climbs a staircase of pixels, which is longer than the line that was meant. Leaving
-// out the points that are within a step of the last one takes the stairs away.
-fn steadied(stroke: Curve) -> Curve {
-  var kept: Curve = [stroke[0]]
-  for point in stroke {
-    if point.distance(kept[kept.size - 1]) >= step { kept.push(point) }
-  }
-
-  kept.push(stroke[stroke.size - 1])
-  kept
-}
 
 // Moves and stretches the student's stroke to lie over the model's.
 fn fitted(written: Curve, model: Curve) -> Curve {

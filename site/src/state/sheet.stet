@@ -1,0 +1,51 @@
+// The ink on the sheet, and the stroke that's being written.
+import extra/undo { History }
+import ../rules/ink { Point, Stroke }
+
+// Only the pointer that began a stroke can add to it, so a resting hand leaves no ink.
+pub data WetStroke { pointer: Int, stroke: Stroke }
+
+pub var marks = List<Stroke>()
+pub var wet: WetStroke? = none
+
+var history = History<List<Stroke>>.new(max_steps: 100)
+
+pub live can_undo = @history.can_undo()
+pub live can_redo = @history.can_redo()
+
+// A stylus takes over from whatever is down, since a palm often lands before it does.
+pub fn put_down(pointer: Int, at: Point, is_stylus: Bool) {
+  if @wet is some(wet) and wet.pointer != pointer and not is_stylus { return }
+  @wet = WetStroke { pointer, stroke: [at] }
+}
+
+pub fn move(pointer: Int, to: Point) {
+  if edit @wet is some(wet) and wet.pointer == pointer { wet.stroke = ink.extended(wet.stroke, to) }
+}
+
+pub fn lift(pointer: Int) {
+  if @wet is some(wet) and wet.pointer == pointer {
+    @history.change(edit @marks, it => it.push(wet.stroke))
+    @wet = none
+  }
+}
+
+// A stroke that the browser interrupts isn't what the student meant, so it's dropped.
+pub fn abandon(pointer: Int) {
+  if @wet?.pointer == pointer { @wet = none }
+}
+
+pub fn take_back() {
+  @wet = none
+  @history.undo(edit @marks)
+}
+
+pub fn put_back() {
+  @wet = none
+  @history.redo(edit @marks)
+}
+
+pub fn clear() {
+  @wet = none
+  @history.change(edit @marks, it => it.clear())
+}

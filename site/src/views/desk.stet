@@ -1,0 +1,31 @@
+// The sheet, with its buttons.
+import icons { Icon }
+import ../state/sheet
+import ./paper { Paper }
+
+pub view Desk() {
+  <section class="desk" aria-label="Your sheet">
+    <Paper/>
+    <footer>
+      <button
+        class="ghost icon"
+        aria-label="Undo"
+        disabled={not sheet.can_undo}
+        on.click={sheet.take_back()}
+      >
+        <Icon name={icons.undo_2}/>
+      </button>
+      <button
+        class="ghost icon"
+        aria-label="Redo"
+        disabled={not sheet.can_redo}
+        on.click={sheet.put_back()}
+      >
+        <Icon name={icons.redo_2}/>
+      </button>
+      <button class="ghost" disabled={sheet.marks.is_empty()} on.click={sheet.clear()}>
+        <Icon name={icons.eraser}/>"Clear"
+      </button>
+    </footer>
+  </section>
+}

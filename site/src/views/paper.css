@@ -1,0 +1,17 @@
+/* paper.stet relies on the sheet being at most two and a half times as wide as it's high. */
+#sheet {
+  display: block;
+  width: 100%;
+  height: clamp(26rem, 100dvh - 17.5rem, 44rem);
+  background: radial-gradient(ellipse at 50% 45%, #fdf8ea 55%, #f2e5c6);
+  cursor: crosshair;
+  touch-action: none;
+  user-select: none;
+}
+
+.baseline { stroke: var(--guide); stroke-width: 14 }
+.ink { color: var(--ink) }
+
+@media (width < 44rem) {
+  #sheet { height: min(100vw, 26rem) }
+}
