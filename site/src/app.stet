@@ -1,5 +1,7 @@
 import site
+import widgets/tooltips
 import ./views/desk { Desk }
+import ./views/letters { Letters }
 import ./views/pen_case { PenCase }
 
 const config = site.Config { base: "./" }
@@ -9,9 +11,11 @@ view Page() {
     <header class="masthead">
       <h1>"Reed Pen " <span lang="ar">"مشق الحروف"</span></h1>
     </header>
+    <Letters/>
     <main>
       <div class="lesson-side"><PenCase/></div>
       <Desk/>
     </main>
+    <tooltips.Tooltips/>
   </div>
 }

@@ -65,3 +65,32 @@ test "the nib is remembered" {
   tab.reload()
   expect tab.texts(css(".setting .number")) == ["45°", "2.0 mm"]
 }
+
+test "there's less help at each stage" {
+  tab = open_tab("/")
+  tab.click("Ẓāʾ")
+  expect (tab.count(css(".pale .line")), tab.count(css(".pale .dot"))) == (2, 1)
+  expect tab.texts(css(".start text")) == ["1", "2"]
+  tab.click("Copy")
+  expect tab.count(css(".pale")) == 0 and tab.count(css(".ruling")) == 12
+  tab.click("From memory")
+  expect tab.count(css(".pale")) == 0 and tab.count(css(".ruling")) == 0
+}
+
+test "a tracing can't be carried into a later stage, even by Undo" {
+  tab = open_tab("/")
+  write(tab, [(0.0, -5.0), (0.0, 0.0)])
+  tab.click("From memory")
+  expect ink_count(tab) == (0, 0) and tab.is_disabled("Undo")
+}
+
+test "choosing the letter or the stage that's already open keeps the ink" {
+  tab = open_tab("/")
+  tab.click("Copy")
+  write(tab, [(0.0, -5.0), (0.0, 0.0)])
+  tab.click("Alif")
+  tab.click("Copy")
+  expect ink_count(tab) == (1, 0)
+  tab.click("Bāʾ")
+  expect ink_count(tab) == (0, 0)
+}

@@ -49,3 +49,9 @@ pub fn clear() {
   @wet = none
   @history.change(edit @marks, it => it.clear())
 }
+
+// Unlike `clear`, this can't be undone.
+pub fn start_over() {
+  clear()
+  @history.clear()
+}

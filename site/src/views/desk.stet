@@ -1,11 +1,28 @@
 // The sheet, with its buttons.
 import icons { Icon }
+import widgets/tabs
+import ../rules/progress { Stage }
+import ../state/lesson
 import ../state/sheet
 import ./paper { Paper }
 
 pub view Desk() {
   <section class="desk" aria-label="Your sheet">
-    <Paper/>
+    <header>
+      <tabs.Tabs
+        id="stages"
+        aria-label="Stage"
+        items={Stage.all}
+        selected={lesson.stage}
+        on.select={lesson.open(lesson.letter, value)}
+      >
+        view label(stage) { {stage.title} }
+      </tabs.Tabs>
+    </header>
+    <tabs.Panel id="stages" class="page">
+      <p class="instruction">{lesson.stage.instruction}</p>
+      <Paper/>
+    </tabs.Panel>
     <footer>
       <button
         class="ghost icon"

@@ -5,6 +5,7 @@ import ../rules/vector { Vector }
 import ../rules/writing { Writing }
 import ../state/pen
 import ../state/sheet
+import ./guides { Guides }
 import ./strokes { Ink, Reed }
 
 // The origin is in the middle of the baseline. The whole height always shows, and a narrow screen
@@ -64,6 +65,7 @@ pub view Paper() {
   >
     <path class="baseline" d="M{-width / 2.0} 0 h{width}"/>
     <g transform="scale({@dot_size})">
+      <Guides/>
       <Ink class="ink" written={@dry} angle={pen.angle}/>
       if sheet.wet is some(wet) {
         <Ink

@@ -1,0 +1,6 @@
+.ruling { stroke: var(--guide); stroke-width: 0.02; opacity: 0.25 }
+.pale { color: #dfcda2 }
+.path, .arrow { fill: none; stroke: var(--primary); stroke-width: 0.06; stroke-linecap: round; stroke-linejoin: round }
+.path { stroke-dasharray: 0 0.2; opacity: 0.6 }
+.start circle { fill: var(--primary) }
+.start text { fill: white; font-size: 13px; font-weight: bold; text-anchor: middle }

@@ -1,0 +1,7 @@
+nav { display: grid; grid-template-columns: repeat(28, minmax(2.5rem, 1fr)); gap: 3px; overflow-x: auto; padding: 3px; margin: -3px; scrollbar-color: #ffffff40 transparent }
+
+button { display: grid; justify-items: center; gap: 0; padding: 2px 1px 5px; border-radius: 6px; background: #ffffff12; color: var(--paper); transition: background 0.15s }
+button:hover { background: #ffffff2a }
+button:focus-visible { outline: 2px solid var(--gold); outline-offset: 1px }
+button[aria-pressed="true"] { background: var(--paper); color: var(--ink) }
+svg { width: 100%; height: auto }
