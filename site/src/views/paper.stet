@@ -29,8 +29,8 @@ fn position(event: PointerEvent) -> Point { sheet_point(event, event.client_x, e
 // A browser sends one move a frame, and keeps the positions in between for whoever asks. Without
 // them, a quick hand's curves would come out as corners.
 fn follow(event: PointerEvent) {
-  if window.supports("PointerEvent.getCoalescedEvents")
-      and browser.event_of(event.handle)?.as<browser.PointerEvent>() is some(native) {
+  if browser.event_of(event.handle)?.as<browser.PointerEvent>() is some(native)
+      and native.supports("getCoalescedEvents") {
     for sample in native.get_coalesced_events() {
       sheet.move(event.id, sheet_point(event, sample.client_x, sample.client_y))
     }
