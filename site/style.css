@@ -15,7 +15,7 @@
   --font-heading: "Iowan Old Style", Palatino, Georgia, serif;
 }
 
-body { background: radial-gradient(ellipse at 50% 0, #22504b, var(--desk) 70%) no-repeat var(--desk) }
+body { min-height: 100dvh; background: radial-gradient(ellipse at 50% 0, #22504b, var(--desk) 70%) no-repeat var(--desk) }
 :lang(ar) { font-family: Amiri, "Noto Naskh Arabic", "Geeza Pro", "Traditional Arabic", serif }
 
 .studio { display: grid; gap: 0.8rem; max-width: 96rem; margin: auto; padding: 0.8rem 1.25rem; background: none }
@@ -30,4 +30,4 @@ main { display: grid; grid-template-columns: 18rem minmax(0, 1fr) 19.5rem; gap: 
 
 .panel { display: grid; gap: 0.55rem; padding: 0.85rem 1rem; border-radius: 10px; background: var(--paper) }
 .panel > * { min-width: 0; margin: 0 }
-.panel h2 { font-size: 1.2rem }
+.panel h2 { font-family: var(--font-heading); font-size: 1.2rem }

@@ -2,6 +2,7 @@ import site
 import widgets/tooltips
 import ./views/desk { Desk }
 import ./views/letters { Letters }
+import ./views/model_card { ModelCard }
 import ./views/pen_case { PenCase }
 
 const config = site.Config { base: "./" }
@@ -13,7 +14,7 @@ view Page() {
     </header>
     <Letters/>
     <main>
-      <div class="lesson-side"><PenCase/></div>
+      <div class="lesson-side"><ModelCard/><PenCase/></div>
       <Desk/>
     </main>
     <tooltips.Tooltips/>

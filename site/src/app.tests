@@ -94,3 +94,15 @@ test "choosing the letter or the stage that's already open keeps the ink" {
   tab.click("Bāʾ")
   expect ink_count(tab) == (0, 0)
 }
+
+test "the model is shown with its measures, except from memory" {
+  tab = open_tab("/")
+  expect tab.count(css(".plate .diamond")) == 5
+
+  // Bāʾ has a tooth of a dot and a half, and a dish of six.
+  tab.click("Bāʾ")
+  expect tab.texts(css(".model h2")) == ["Bāʾ باء"]
+  expect tab.count(css(".plate .diamond")) == 2 + 6
+  tab.click("From memory")
+  expect tab.count(css(".plate .line, .plate .diamond")) == 0
+}

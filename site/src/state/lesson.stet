@@ -6,6 +6,8 @@ import ./sheet
 pub var letter = Letter.alif
 pub var stage = Stage.trace
 
+pub live shows_model = @stage != :recall
+
 // A new exercise gets a new sheet, so that a tracing can't be handed in as unaided work.
 pub fn open(next_letter: Letter, next_stage: Stage) {
   if (next_letter, next_stage) == (@letter, @stage) { return }

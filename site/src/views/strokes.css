@@ -8,3 +8,6 @@
 .shine { stroke: #ffffff38; stroke-width: 0.14; stroke-linecap: round }
 .grain { fill: none; stroke: #4a2c12; stroke-width: 0.04 }
 .tip { fill: var(--ink) }
+
+.bracket { fill: none; stroke: currentColor; stroke-width: 0.04 }
+.diamond { fill: currentColor }

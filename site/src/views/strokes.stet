@@ -1,5 +1,6 @@
-// Ink and the reed pen, for any picture that's measured in dots.
+// Ink, the reed pen and rows of dots, for any picture that's measured in dots.
 import ../drawing/nib { Angle }
+import ../drawing/rulers { Ruler }
 import ../rules/curves
 import ../rules/vector { Vector }
 import ../rules/writing { Writing }
@@ -30,5 +31,12 @@ pub view Reed(at: Vector, angle: Angle) {
     <path class="shine" d="M3 -0.27 H6.8"/>
     <path class="grain" d="M0 0 H1.7 M5.2 -0.52 Q5.4 0 5.2 0.52 M5.4 -0.52 Q5.6 0 5.4 0.52"/>
     <path class="tip" d="M0 -0.36 L0.6 -0.38 Q0.35 0 0.7 0.39 L0 0.36 Z"/>
+  </g>
+}
+
+pub view DotRuler(ruler: Ruler, ...g) {
+  <g ...>
+    <path class="bracket" d={ruler.bracket()}/>
+    for i, diamond in ruler.diamonds() key i { <path class="diamond" d={diamond}/> }
   </g>
 }

@@ -1,0 +1,86 @@
+// Rows of dots, laid corner to corner, as a teacher lays them beside a letter to measure it.
+import ../rules/curves { Bounds }
+import ../rules/measures { Gap, Measure, Quarters }
+import ../rules/vector { Vector }
+import ../rules/writing { Writing }
+import ./nib { polygon, polyline }
+
+// `quarters` is how long the row of dots is. It starts at `from` and heads for `to`, so if the ink
+// that runs between those is the wrong size, the dots stop short or run over.
+pub data Ruler { from: Vector, to: Vector, quarters: Quarters }
+
+fn Ruler.along(self) -> Vector {
+  if @from == @to { Vector { y: -1.0 } } else { (@to - @from).direction() }
+}
+
+fn Ruler.across(self) -> Vector { Vector { x: @along().y, y: -@along().x } }
+
+// A path for each dot. The last is cut short if the length isn't whole.
+pub fn Ruler.diamonds(self) -> List<Text> {
+  List.filled_by(@quarters.ceil_div(4), i => @diamond(F64(i), F64(min(@quarters - i * 4, 4)) / 4.0))
+}
+
+fn Ruler.diamond(self, start: F64, share: F64) -> Text {
+  waist = min(share, 0.5)
+  end = min(share, 1.0 - share)
+  outline = [(0.0, 0.0), (waist, waist), (share, end), (share, -end), (waist, -waist)]
+
+  // The dots are drawn a little slim, so that they crowd the letter less.
+  polygon(
+    outline.map(((ahead, aside)) => @from + @along() * (start + ahead) + @across() * (aside * 0.8))
+  )
+}
+
+// A line from `from` to `to`, with a tick at each end.
+pub fn Ruler.bracket(self) -> Text {
+  tick = @across() * 0.5
+  polyline([@from, @to])
+    + polyline([@from - tick, @from + tick])
+    + polyline([@to - tick, @to + tick])
+}
+
+pub fn spanning(gap: Gap) -> Ruler { Ruler { from: gap.from, to: gap.to, quarters: gap.error() } }
+
+// Keeps track of where there's ink, so that each new ruler can go where the sheet is clear.
+pub type Layout { pub readonly taken: List<Vector> }
+
+pub fn Layout.new(written: Writing) -> Layout {
+  lines = written.lines.flat_map(line => curves.resampled(curves.from_line(line), 60))
+  Layout { taken: lines + written.dots.map(vector.from_point) }
+}
+
+pub fn Layout.place(edit self, measure: Measure) -> Ruler {
+  best = candidates(measure).min_by(ruler => @crowding(ruler)) else panic("there are no candidates")
+  @taken.extend(footprint(best))
+  best
+}
+
+fn Layout.crowding(self, ruler: Ruler) -> Int {
+  footprint(ruler).count(spot => @taken.any(point => point.distance(spot) < 0.85))
+}
+
+fn footprint(ruler: Ruler) -> List<Vector> {
+  length = max(ruler.from.distance(ruler.to), F64(ruler.quarters) / 4.0)
+  curves.resampled([ruler.from, ruler.from + ruler.along() * length], 14)
+}
+
+// Places on either side of the measured part, with the nearest first.
+fn candidates(measure: Measure) -> List<Ruler> {
+  Bounds { left, right, top, bottom } = curves.bounds(measure.curve)
+  quarters = measure.wanted
+  [0.9, 1.3, 1.8, 2.3, 2.8, 3.3].flat_map(gap => {
+    if measure.gauge == :width {
+      [bottom + gap, top - gap].map(y => Ruler {
+        from: Vector { x: right, y },
+        to: Vector { x: left, y },
+        quarters,
+      })
+    } else {
+      [right + gap, left - gap].map(x => Ruler {
+        from: Vector { x, y: bottom },
+        to: Vector { x, y: top },
+        quarters,
+      })
+    }
+  })
+}

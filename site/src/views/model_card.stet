@@ -1,0 +1,37 @@
+import icons { Icon }
+import ../drawing/plate
+import ../rules/alphabet { Letter }
+import ../rules/model
+import ../state/lesson
+import ../state/pen
+import ./strokes { DotRuler, Ink }
+
+pub view ModelCard() {
+  <section class="panel model" aria-label="The model">
+    <h2>{lesson.letter.title} " " <span lang="ar">{lesson.letter.arabic_title}</span></h2>
+    if lesson.shows_model {
+      <ModelPlate letter={lesson.letter}/>
+    } else {
+      <p class="plate covered">
+        <Icon name={icons.eye_off}/>"Covered until you've checked your letter"
+      </p>
+    }
+  </section>
+}
+
+view ModelPlate(letter: Letter) {
+  live laid = plate.lay_out(letter)
+  live width = @laid.size * 1.25
+  live height = @laid.size
+
+  <svg
+    class="plate"
+    viewBox="{@laid.center.x - @width / 2.0} {@laid.center.y - @height / 2.0} {@width} {@height}"
+    role="img"
+    aria-label="The model of {letter.title}, measured in dots"
+  >
+    <path class="baseline" d="M-30 0 h60"/>
+    <Ink written={model.written(letter)} angle={pen.angle}/>
+    for i, ruler in @laid.rulers key i { <DotRuler class="measure" ruler={ruler}/> }
+  </svg>
+}
