@@ -3,6 +3,7 @@ import widgets/tooltips
 import ./views/desk { Desk }
 import ./views/letters { Letters }
 import ./views/model_card { ModelCard }
+import ./views/notes { Notes }
 import ./views/pen_case { PenCase }
 
 const config = site.Config { base: "./" }
@@ -16,6 +17,7 @@ view Page() {
     <main>
       <div class="lesson-side"><ModelCard/><PenCase/></div>
       <Desk/>
+      <Notes/>
     </main>
     <tooltips.Tooltips/>
   </div>

@@ -1,6 +1,9 @@
 // What a student does with the page, for its tests. Places are in dots of the nib that the page
 // starts with, from the middle of the baseline.
 import test_tabs { BrowserTab, css }
+import ./rules/alphabet { Letter }
+import ./rules/curves
+import ./rules/model
 
 // The nib is 3.2 mm wide, and a dot is 1.4 times that.
 pub const dot = 448.0
@@ -17,4 +20,20 @@ pub fn write(tab: BrowserTab, points: [(F64, F64)]) {
 // How many lines and how many dots of the student's ink are on the sheet.
 pub fn ink_count(tab: BrowserTab) -> (Int, Int) {
   (tab.count(css("#sheet .ink .line")), tab.count(css("#sheet .ink .dot")))
+}
+
+// Writes a letter's strokes over the pale model, and leaves out its dots.
+pub fn write_body(tab: BrowserTab, letter: Letter) {
+  for stroke in letter.shape.strokes {
+    points = stroke.flat_map(part => curves.resampled(part.curve, 14))
+    write(tab, points.map(point => (point.x + model.centering(letter), point.y)))
+  }
+}
+
+pub fn verdict(tab: BrowserTab) -> Text? { tab.texts(css(".verdict > :first-child")).first() }
+
+// Checks the letter, and returns the corrections.
+pub fn hand_in(tab: BrowserTab) -> List<Text> {
+  tab.click("Check my letter")
+  tab.texts(css(".corrections p"))
 }

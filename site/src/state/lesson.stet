@@ -1,17 +1,45 @@
-// Which letter is being practiced, and at which stage.
+// Which letter is being practiced, at which stage, and what the teacher made of it.
 import ../rules/alphabet { Letter }
+import ../rules/ink { Stroke }
 import ../rules/progress { Stage }
+import ../rules/teacher { Review }
+import ./pen
 import ./sheet
+
+data Attempt { letter: Letter, marks: List<Stroke>, width: pen.Width }
+data Checked { attempt: Attempt, review: Review }
 
 pub var letter = Letter.alif
 pub var stage = Stage.trace
 
-pub live shows_model = @stage != :recall
+var checked: Checked? = none
+
+live attempt = Attempt { letter: @letter, marks: sheet.marks, width: pen.width }
+
+// A review shows only while the ink and the nib are those that it was about.
+pub live review: Review? = if @checked is some(checked) and checked.attempt == @attempt {
+  checked.review
+} else {
+  none
+}
+
+pub live shows_model = @stage != :recall or @review is not none
+pub live can_check = not sheet.marks.is_empty() and sheet.wet is none
+
+// One button does both, so that it keeps the focus from one attempt to the next.
+pub fn check_or_clear() {
+  if not @can_check { return }
+  if @review is none { check() } else { sheet.clear() }
+}
+
+fn check() {
+  @checked = Checked { attempt: @attempt, review: teacher.judge(@letter, sheet.marks, pen.width) }
+}
 
 // A new exercise gets a new sheet, so that a tracing can't be handed in as unaided work.
 pub fn open(next_letter: Letter, next_stage: Stage) {
   if (next_letter, next_stage) == (@letter, @stage) { return }
-  (@letter, @stage) = (next_letter, next_stage)
+  (@letter, @stage, @checked) = (next_letter, next_stage, none)
   sheet.start_over()
 }
 

@@ -43,6 +43,14 @@ pub view Desk() {
       <button class="ghost" disabled={sheet.marks.is_empty()} on.click={sheet.clear()}>
         <Icon name={icons.eraser}/>"Clear"
       </button>
+      // The second half of a double click would wipe the corrections before they were read.
+      <button
+        class="primary end"
+        disabled={not lesson.can_check}
+        on.click={if event.click_count < 2 { lesson.check_or_clear() }}
+      >
+        if lesson.review is none { "Check my letter" } else { "Write it again" }
+      </button>
     </footer>
   </section>
 }

@@ -1,0 +1,109 @@
+// What the teacher says.
+import ./alphabet { Letter }
+import ./body { Fault }
+import ./dots { DotFault, dotting }
+import ./measures { Gap, Measure, Quarters }
+import ./teacher { Review }
+
+pub data Note { topic: Text, text: Text }
+
+// The body's faults come first, and then the dots'.
+pub fn notes(letter: Letter, review: Review) -> List<Note> {
+  var all =
+    review.body.faults.map(fault => Note { topic: topic(fault), text: describe(letter, fault) })
+  if review.dot_fault is some(fault) {
+    all.push(Note { topic: "Identifying dots", text: describe_dots(letter, fault) })
+  }
+
+  all
+}
+
+fn topic(fault: Fault) -> Text {
+  match fault {
+    :mismatch(_) | :out_of_order(_, _) => "Strokes"
+    :backward(_, _) => "Direction"
+    :proportion(measure) => if measure.gauge == :lean { "Direction" } else { "Proportion" }
+    :off_baseline(_) => "Baseline"
+    :misshapen(_, _) | :extra_turn(_, _) | :adrift(_, _) => "Shape"
+  }
+}
+
+fn describe(letter: Letter, fault: Fault) -> Text {
+  match fault {
+    :mismatch(:stroke_count(found)) => "{letter.title} takes {counted(letter.shape.strokes.size, "stroke")}, and you made {number(found)}."
+    :mismatch(:unrecognized) =>
+      "I can't read this as {letter.title}. Compare it with the red model."
+    :out_of_order(part, _) => "Write the {part} first."
+    :backward(part, _) => "This stroke runs backward. Start the {part} at the red dot."
+    :proportion(measure) => describe_measure(measure)
+    :off_baseline(gap) => "The letter sits {length(gap.error())} too {high_or_low(gap)}."
+    :misshapen(part, gap) => "The {part} strays {length(gap.error())} from the model's curve."
+    :extra_turn(part, _) => "The {part} goes up and down more often than the model's."
+    :adrift(part, gap) => "The {part} is {length(gap.error())} from its place."
+  }
+}
+
+fn high_or_low(gap: Gap) -> Text {
+  if gap.from.y < gap.to.y { "high" } else { "low" }
+}
+
+fn describe_measure(measure: Measure) -> Text {
+  adjective = match measure.gauge {
+    :height => "tall"
+    :depth => "deep"
+    :width => "wide"
+    :lean => {
+      side = if measure.found > measure.wanted { "right" } else { "left" }
+      return "The {measure.part} leans: it ends {length(measure.error())} too far to the {side}."
+    }
+  }
+
+  "The {measure.part} is {length(measure.found)} {adjective}. Make it {figure(measure.wanted)}."
+}
+
+fn describe_dots(letter: Letter, fault: DotFault) -> Text {
+  wanted = dotting(letter)
+  belongs = if wanted.count == 1 { "The dot belongs" } else { "The dots belong" }
+  match fault {
+    :wrong_number(found) =>
+      "{letter.title} has {counted(wanted.count, "dot")}, and you made {number(found)}."
+    :wrong_side => "{belongs} {wanted.side.name} the {wanted.part}, clear of its ink."
+    :wrong_pattern => "{belongs}{pattern(wanted.count)}, close but not overlapping."
+    :wrong_place => "{belongs} at the red outline, or within one dot of it."
+  }
+}
+
+pub fn dot_advice(letter: Letter) -> Text? {
+  wanted = dotting(letter)
+  if wanted.count == 0 { return none }
+  "Tap {counted(wanted.count, "dot")}{pattern(wanted.count)} {wanted.side.name} the {wanted.part}."
+}
+
+table pattern(count: Int) -> Str {
+  2    => " side by side"
+  3    => " in an upright triangle"
+  else => ""
+}
+
+fn counted(count: Int, noun: Str) -> Text {
+  if count == 0 { "no {noun}s" } else { count.with_noun(noun, "{noun}s") }
+}
+
+fn number(count: Int) -> Text {
+  if count == 0 { "none" } else { "{count}" }
+}
+
+fn length(quarters: Quarters) -> Text {
+  match quarters {
+    1..=3 => "{figure(quarters)} of a dot"
+    4 => "1 dot"
+    else => "{figure(quarters)} dots"
+  }
+}
+
+// A number of dots, such as 3½.
+pub fn figure(quarters: Quarters) -> Text {
+  if quarters < 0 { return "−{figure(-quarters)}" }
+  fraction = ["", "¼", "½", "¾"][quarters % 4]
+  if quarters is 1..=3 { fraction } else { "{quarters / 4}{fraction}" }
+}
