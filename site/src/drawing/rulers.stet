@@ -50,16 +50,31 @@ pub fn Layout.new(written: Writing) -> Layout {
 }
 
 pub fn Layout.place(edit self, measure: Measure) -> Ruler {
-  best = candidates(measure).min_by(ruler => @crowding(ruler)) else panic("there are no candidates")
-  @taken.extend(footprint(best))
+  best = candidates(measure).min_by(ruler => @crowding(footprint(ruler)))
+    else panic("there are no candidates")
+  @reserve(footprint(best))
   best
 }
 
-fn Layout.crowding(self, ruler: Ruler) -> Int {
-  footprint(ruler).count(spot => @taken.any(point => point.distance(spot) < 0.85))
+// Finds room for something the size of a dot, in rings round `anchor`.
+pub fn Layout.place_near(edit self, anchor: Vector) -> Vector {
+  spots = [1.0, 1.4, 1.9].flat_map(radius => List.filled_by(8, eighth => {
+    angle = F64(eighth * -45).to_radians()
+    anchor + Vector { x: angle.cos(), y: angle.sin() } * radius
+  }))
+
+  best = spots.min_by(spot => @crowding([spot])) else panic("there are no spots")
+  @reserve([best])
+  best
 }
 
-fn footprint(ruler: Ruler) -> List<Vector> {
+pub fn Layout.reserve(edit self, spots: [Vector]) { @taken.extend(spots) }
+
+fn Layout.crowding(self, spots: [Vector]) -> Int {
+  spots.count(spot => @taken.any(point => point.distance(spot) < 0.85))
+}
+
+pub fn footprint(ruler: Ruler) -> List<Vector> {
   length = max(ruler.from.distance(ruler.to), F64(ruler.quarters) / 4.0)
   curves.resampled([ruler.from, ruler.from + ruler.along() * length], 14)
 }

@@ -3,8 +3,10 @@ import browser
 import ../rules/ink { Point }
 import ../rules/vector { Vector }
 import ../rules/writing { Writing }
+import ../state/lesson
 import ../state/pen
 import ../state/sheet
+import ./corrections { Corrections }
 import ./guides { Guides }
 import ./strokes { Ink, Reed }
 
@@ -73,6 +75,9 @@ pub view Paper() {
           written={Writing { lines: [writing.in_dots(wet.stroke, pen.width)] }}
           angle={pen.angle}
         />
+      }
+      if lesson.review is some(review) {
+        <Corrections letter={lesson.letter} written={@dry} review={review}/>
       }
       if @hovering is some(at) {
         <Reed at={Vector { x: F64(at.x), y: F64(at.y) } / @dot_size} angle={pen.angle}/>

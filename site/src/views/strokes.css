@@ -11,3 +11,9 @@
 
 .bracket { fill: none; stroke: currentColor; stroke-width: 0.04 }
 .diamond { fill: currentColor }
+
+/* The dots are laid one after another, as a teacher would count them out. */
+@media (prefers-reduced-motion: no-preference) {
+  .diamond { animation: laid 0.15s backwards }
+}
+@keyframes laid { from { fill-opacity: 0 } }

@@ -37,6 +37,8 @@ pub view Reed(at: Vector, angle: Angle) {
 pub view DotRuler(ruler: Ruler, ...g) {
   <g ...>
     <path class="bracket" d={ruler.bracket()}/>
-    for i, diamond in ruler.diamonds() key i { <path class="diamond" d={diamond}/> }
+    for i, diamond in ruler.diamonds() key i {
+      <path class="diamond" d={diamond} style.animation-delay="{i * 80}ms"/>
+    }
   </g>
 }

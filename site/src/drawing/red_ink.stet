@@ -1,0 +1,85 @@
+// Works out what the teacher draws on the sheet for each fault.
+import ../rules/alphabet { Letter }
+import ../rules/body { Fault }
+import ../rules/dots { dotting }
+import ../rules/measures { Gap, Measure }
+import ../rules/teacher { Review }
+import ../rules/vector { Vector }
+import ../rules/writing { Writing }
+import ./arrows
+import ./nib
+import ./rulers { Layout, Ruler }
+
+// `spots` are red dots, `outlines` show where identifying dots belong, and `rings` go round the
+// student's own. The correction's number is written near `anchor`.
+pub data Mark {
+  anchor: Vector,
+  ruler: Ruler? = none,
+  pen_line: Text? = none,
+  spots: List<Vector> = [],
+  outlines: List<Vector> = [],
+  rings: List<Vector> = [],
+}
+
+// Returns each mark with the place for its number, in the same order as `wording.notes`.
+pub fn marks(letter: Letter, written: Writing, review: Review) -> List<(Mark, Vector)> {
+  var layout = Layout(written), all = List<Mark>()
+  starts = letter.shape.curves().map(curve => curve[0] + Vector { x: review.body.model_x })
+  for fault in review.body.faults { all.push(mark_fault(fault, starts, edit layout)) }
+  if review.dot_fault is not none { all.push(mark_dots(letter, written, review)) }
+
+  for mark in all {
+    layout.reserve(mark.spots + mark.outlines)
+    if mark.ruler is some(ruler) { layout.reserve(rulers.footprint(ruler)) }
+  }
+
+  all.map(mark => (mark, layout.place_near(mark.anchor)))
+}
+
+// The rulers that show an accepted letter to be the right size.
+pub fn confirmations(written: Writing, review: Review) -> List<Ruler> {
+  var layout = Layout(written)
+  review.body.measures
+    .filter(measure => measure.gauge != :lean)
+    .map(measure => layout.place(measure))
+}
+
+// `starts` are where the model's strokes begin.
+fn mark_fault(fault: Fault, starts: [Vector], edit layout: Layout) -> Mark {
+  match fault {
+    :mismatch(_) => Mark { anchor: starts[0], spots: starts }
+    :out_of_order(_, start) => Mark { anchor: start, spots: [start] }
+    :backward(_, curve) => Mark {
+      anchor: curve[0],
+      spots: [curve[0]],
+      pen_line: arrows.setting_off(curve),
+    }
+    :proportion(measure) if measure.gauge == :lean => mark_lean(measure)
+    :proportion(measure) => ruled(layout.place(measure))
+    :off_baseline(gap) | :misshapen(_, gap) | :adrift(_, gap) => ruled(rulers.spanning(gap))
+    :extra_turn(_, curve) => Mark { anchor: curve[curve.size / 2], pen_line: nib.polyline(curve) }
+  }
+}
+
+fn ruled(ruler: Ruler) -> Mark { Mark { anchor: ruler.from.toward(ruler.to, 0.5), ruler } }
+
+// An arrow shows the way that the stem should have gone, and dots measure how far off it ended.
+fn mark_lean(measure: Measure) -> Mark {
+  (start, end) = (measure.curve[0], measure.curve[measure.curve.size - 1])
+  target = Vector { x: end.x + F64(measure.wanted - measure.found) / 4.0, y: end.y }
+  Mark {
+    ..ruled(rulers.spanning(Gap { from: end, to: target })),
+    pen_line: arrows.along([start, target]),
+  }
+}
+
+fn mark_dots(letter: Letter, written: Writing, review: Review) -> Mark {
+  wanted = dotting(letter)
+  on_model = vector.from_point(wanted.place) + Vector { x: review.body.model_x }
+  place = review.body.dot_place else on_model.to_point()
+  outlines = dots.arranged(wanted.count, place).map(vector.from_point)
+  rings = written.dots.map(vector.from_point)
+
+  // There's no fault unless a dot was wanted or made, so this list isn't empty.
+  Mark { anchor: (outlines + rings)[0], outlines, rings }
+}

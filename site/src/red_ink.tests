@@ -1,0 +1,74 @@
+// Reads the teacher's red marks back from the screen.
+import test_tabs { BrowserTab, css, open_tab }
+import ./student { dot, hand_in, write, write_body }
+
+with test_tabs
+
+// The middle of each match, to a tenth of a dot. The sheet is 6400 high, with its baseline at 3500.
+fn middles(tab: BrowserTab, selector: Str) -> List<(F64, F64)> {
+  sheet = tab.bounding_box(css("#sheet"))
+  scale = 6400.0 / sheet.height
+  tab.bounding_boxes(css(selector)).map(box => {
+    x = (box.x + box.width / 2.0 - sheet.x - sheet.width / 2.0) * scale
+    y = (box.y + box.height / 2.0 - sheet.y) * scale - 3500.0
+    ((x / dot).round_to(1), (y / dot).round_to(1))
+  })
+}
+
+test "five red dots stand beside an alif of seven, whose height is bracketed" {
+  tab = open_tab("/")
+  write(tab, [(2.0, -7.0), (2.0, 0.0)])
+  _ = hand_in(tab)
+  expect middles(tab, ".red .diamond")
+    == [(2.9, -0.5), (2.9, -1.5), (2.9, -2.5), (2.9, -3.5), (2.9, -4.5)]
+  expect middles(tab, ".red .bracket") == [(2.9, -3.5)]
+  expect middles(tab, ".red-model") == [(2.0, -2.5)]
+}
+
+test "red dots fill the gap under a floating letter" {
+  tab = open_tab("/")
+  write(tab, [(-1.0, -7.0), (-1.0, -2.0)])
+  expect hand_in(tab) == ["The letter sits 2 dots too high."]
+  expect middles(tab, ".red .diamond") == [(-1.0, -1.5), (-1.0, -0.5)]
+}
+
+test "red dots lead from a leaning stem's foot to where it belongs" {
+  tab = open_tab("/")
+  write(tab, [(-0.25, -5.0), (2.0, 0.0)])
+  _ = hand_in(tab)
+  expect middles(tab, ".red .diamond") == [(1.5, 0.0), (0.5, 0.0)]
+}
+
+test "a red dot marks where a backward stroke should start" {
+  tab = open_tab("/")
+  write(tab, [(1.0, 0.0), (1.0, -5.0)])
+  _ = hand_in(tab)
+  expect middles(tab, ".red .spot") == [(1.0, -5.0)]
+}
+
+test "a misplaced dot is ringed, and its place is outlined" {
+  tab = open_tab("/")
+  tab.click("Bāʾ")
+  write_body(tab, :ba)
+  write(tab, [(1.0, -2.0)])
+  _ = hand_in(tab)
+  expect middles(tab, ".red .ring") == [(1.0, -2.0)]
+  expect middles(tab, ".red .outline") == [(-0.1, 1.4)]
+}
+
+test "each note's number is beside the fault that it's about" {
+  tab = open_tab("/")
+  write(tab, [(-4.0, -3.0), (-4.0, 0.0)])
+  write(tab, [(4.0, 2.0)])
+  expect hand_in(tab)
+    == ["The stem is 3 dots tall. Make it 5.", "Alif has no dots, and you made 1."]
+  expect tab.texts(css(".red text")) == ["1", "2"]
+  expect middles(tab, ".red .label circle") == [(-2.1, -1.5), (5.0, 2.0)]
+}
+
+test "an accepted letter is measured, with nothing in red" {
+  tab = open_tab("/")
+  write_body(tab, :alif)
+  _ = hand_in(tab)
+  expect tab.count(css(".confirmed .diamond")) == 5 and tab.count(css(".red, .red-model")) == 0
+}
