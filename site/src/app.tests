@@ -71,6 +71,8 @@ test "there's less help at each stage" {
   tab.click("Ẓāʾ")
   expect (tab.count(css(".pale .line")), tab.count(css(".pale .dot"))) == (2, 1)
   expect tab.texts(css(".start text")) == ["1", "2"]
+  write(tab, [(2.0, -1.0), (-2.0, 0.0)])
+  expect tab.texts(css(".start text")) == ["2"]
   tab.click("Copy")
   expect tab.count(css(".pale")) == 0 and tab.count(css(".ruling")) == 12
   tab.click("From memory")

@@ -25,11 +25,13 @@ pub data Mark {
 pub fn marks(letter: Letter, written: Writing, review: Review) -> List<(Mark, Vector)> {
   var layout = Layout(written), all = List<Mark>()
   starts = letter.shape.curves().map(curve => curve[0] + Vector { x: review.body.model_x })
+  dot_mark = review.dot_fault.map(_ => mark_dots(letter, written, review))
+  if dot_mark is some(mark) { layout.reserve(mark.outlines) }
   for fault in review.body.faults { all.push(mark_fault(fault, starts, edit layout)) }
-  if review.dot_fault is not none { all.push(mark_dots(letter, written, review)) }
+  if dot_mark is some(mark) { all.push(mark) }
 
   for mark in all {
-    layout.reserve(mark.spots + mark.outlines)
+    layout.reserve(mark.spots)
     if mark.ruler is some(ruler) { layout.reserve(rulers.footprint(ruler)) }
   }
 
@@ -61,7 +63,7 @@ fn mark_fault(fault: Fault, starts: [Vector], edit layout: Layout) -> Mark {
   }
 }
 
-fn ruled(ruler: Ruler) -> Mark { Mark { anchor: ruler.from.toward(ruler.to, 0.5), ruler } }
+fn ruled(ruler: Ruler) -> Mark { Mark { anchor: ruler.middle(), ruler } }
 
 // An arrow shows the way that the stem should have gone, and dots measure how far off it ended.
 fn mark_lean(measure: Measure) -> Mark {

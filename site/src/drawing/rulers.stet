@@ -5,9 +5,15 @@ import ../rules/vector { Vector }
 import ../rules/writing { Writing }
 import ./nib { polygon, polyline }
 
+// Even with the widest nib, the sheet has room for a dot between these levels.
+const highest = -6.4
+const lowest = 5.3
+
 // `quarters` is how long the row of dots is. It starts at `from` and heads for `to`, so if the ink
 // that runs between those is the wrong size, the dots stop short or run over.
 pub data Ruler { from: Vector, to: Vector, quarters: Quarters }
+
+pub fn Ruler.middle(self) -> Vector { @from.toward(@to, 0.5) }
 
 fn Ruler.along(self) -> Vector {
   if @from == @to { Vector { y: -1.0 } } else { (@to - @from).direction() }
@@ -50,8 +56,12 @@ pub fn Layout.new(written: Writing) -> Layout {
 }
 
 pub fn Layout.place(edit self, measure: Measure) -> Ruler {
-  best = candidates(measure).min_by(ruler => @crowding(footprint(ruler)))
-    else panic("there are no candidates")
+  // It's better to graze the ink than to be so far off that it's unclear what's being measured.
+  center = curves.bounds(measure.curve).center()
+  best = candidates(measure).min_by(ruler => {
+    F64(@crowding(footprint(ruler))) + 2.5 * ruler.middle().distance(center)
+  }) else panic("there are no candidates")
+
   @reserve(footprint(best))
   best
 }
@@ -71,12 +81,14 @@ pub fn Layout.place_near(edit self, anchor: Vector) -> Vector {
 pub fn Layout.reserve(edit self, spots: [Vector]) { @taken.extend(spots) }
 
 fn Layout.crowding(self, spots: [Vector]) -> Int {
-  spots.count(spot => @taken.any(point => point.distance(spot) < 0.85))
+  spots.count(
+    spot => not (highest <= spot.y <= lowest) or @taken.any(point => point.distance(spot) < 0.85)
+  )
 }
 
 pub fn footprint(ruler: Ruler) -> List<Vector> {
   length = max(ruler.from.distance(ruler.to), F64(ruler.quarters) / 4.0)
-  curves.resampled([ruler.from, ruler.from + ruler.along() * length], 14)
+  curves.resampled([0.3, length - 0.3].map(ahead => ruler.from + ruler.along() * ahead), 14)
 }
 
 // Places on either side of the measured part, with the nearest first.

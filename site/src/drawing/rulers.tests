@@ -17,3 +17,15 @@ test "a ruler spans the part that it measures, and keeps clear of ink and other 
     == Ruler { from: Vector { x: -0.9 }, to: Vector { x: -0.9, y: -6.0 }, quarters: 20 }
   expect layout.place(measure).from.x == 1.8
 }
+
+test "a ruler stays on the sheet, though the letter is at its bottom edge" {
+  dish = through([(6.0, 5.0), (0.0, 5.0)])
+  var layout = Layout(Writing {})
+  expect layout.place(Measure {
+    part: "dish",
+    gauge: :width,
+    wanted: 24,
+    found: 24,
+    curve: dish,
+  }).from.y == 4.1
+}

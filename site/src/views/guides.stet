@@ -7,20 +7,21 @@ import ../state/lesson
 import ../state/pen
 import ./strokes { Ink }
 
-pub view Guides() {
+pub view Guides(strokes_made: Int) {
   if lesson.stage != :recall {
     for level in -6..=5 { <path class="ruling" d="M-40 {level} h80"/> }
   }
-  if lesson.stage == :trace {
+  if lesson.stage == :trace and lesson.review is none {
     <g transform="translate({model.centering(lesson.letter)})">
       <Ink class="pale" written={model.written(lesson.letter)} angle={pen.angle}/>
-      <Starts letter={lesson.letter}/>
+      <Starts letter={lesson.letter} strokes_made={strokes_made}/>
     </g>
   }
 }
 
-view Starts(letter: Letter) {
+view Starts(letter: Letter, strokes_made: Int) {
   for i, curve in letter.shape.curves() key i {
+    if i < strokes_made { continue }
     <path class="path" d={nib.polyline(curve)}/>
     <path class="arrow" d={arrows.setting_off(curve)}/>
     <g class="start" transform="translate({curve[0].x} {curve[0].y}) scale(0.03)">

@@ -2,7 +2,7 @@
 #sheet {
   display: block;
   width: 100%;
-  height: clamp(26rem, 100dvh - 17.5rem, 44rem);
+  height: clamp(26rem, 100dvh - 15.2rem, 44rem);
   background: radial-gradient(ellipse at 50% 45%, #fdf8ea 55%, #f2e5c6);
   cursor: crosshair;
   touch-action: none;

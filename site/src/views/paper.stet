@@ -67,7 +67,7 @@ pub view Paper() {
   >
     <path class="baseline" d="M{-width / 2.0} 0 h{width}"/>
     <g transform="scale({@dot_size})">
-      <Guides/>
+      <Guides strokes_made={@dry.lines.size}/>
       <Ink class="ink" written={@dry} angle={pen.angle}/>
       if sheet.wet is some(wet) {
         <Ink

@@ -1,7 +1,8 @@
 /* The outline gives the nib a thickness, so that it leaves a hairline when it moves along its edge. */
 .line, .dot { fill: currentColor; stroke: currentColor; stroke-width: 0.06; stroke-linejoin: round }
 
-.reed { pointer-events: none }
+/* The path ahead shows through the reed. */
+.reed { opacity: 0.85; pointer-events: none }
 .shadow { fill: #3b2a1220 }
 .cane { fill: #9a6430 }
 .cut { fill: #e6c78c }
