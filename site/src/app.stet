@@ -1,5 +1,6 @@
 import site
 import widgets/tooltips
+import ./state/lesson
 import ./views/desk { Desk }
 import ./views/letters { Letters }
 import ./views/model_card { ModelCard }
@@ -12,6 +13,7 @@ view Page() {
   <div class="studio light">
     <header class="masthead">
       <h1>"Reed Pen " <span lang="ar">"مشق الحروف"</span></h1>
+      <p class="tally">"{lesson.record.learned_count()} of 28 from memory"</p>
     </header>
     <Letters/>
     <main>

@@ -1,3 +1,4 @@
+import json { Json }
 import ./naskh
 import ./shapes { Shape }
 
@@ -31,3 +32,5 @@ pub table Letter | glyph: Str | title: Str | arabic_title: Str | shape: Shape {
   waw            | "و"        | "Wāw"      | "واو"             | naskh.waw
   ya             | "ي"        | "Yāʾ"      | "ياء"             | naskh.ya
 }
+
+pub Letter is Json

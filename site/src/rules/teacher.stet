@@ -1,4 +1,5 @@
 // Judges a letter. Only this file can make a Review, so `judge` is the only way to a verdict.
+import json { Json }
 import ./alphabet { Letter }
 import ./body { Body, examine }
 import ./dots { DotFault, dotting }
@@ -7,7 +8,9 @@ import ./writing { NibWidth, Writing }
 
 pub type Review { pub readonly body: Body, pub readonly dot_fault: DotFault? }
 
+// These are in order, from worst to best.
 pub type Verdict = again | accepted | excellent
+pub Verdict is Json
 
 pub fn Review.verdict(self) -> Verdict {
   has_right_dots = @body.dot_place is not none and @dot_fault is none

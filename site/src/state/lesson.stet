@@ -1,7 +1,8 @@
 // Which letter is being practiced, at which stage, and what the teacher made of it.
+import storage
 import ../rules/alphabet { Letter }
 import ../rules/ink { Stroke }
-import ../rules/progress { Stage }
+import ../rules/progress { Progress, Stage }
 import ../rules/teacher { Review }
 import ./pen
 import ./sheet
@@ -9,8 +10,11 @@ import ./sheet
 data Attempt { letter: Letter, marks: List<Stroke>, width: pen.Width }
 data Checked { attempt: Attempt, review: Review }
 
-pub var letter = Letter.alif
-pub var stage = Stage.trace
+live saved = storage.slot("progress", Progress())
+pub live record = @saved.value
+
+pub var letter = @record.first_unlearned()
+pub var stage = @record.stage_for(@letter)
 
 var checked: Checked? = none
 
@@ -24,6 +28,7 @@ pub live review: Review? = if @checked is some(checked) and checked.attempt == @
 }
 
 pub live shows_model = @stage != :recall or @review is not none
+pub live is_accepted = @review is some(review) and review.verdict() != :again
 pub live can_check = not sheet.marks.is_empty() and sheet.wet is none
 
 // One button does both, so that it keeps the focus from one attempt to the next.
@@ -33,7 +38,10 @@ pub fn check_or_clear() {
 }
 
 fn check() {
-  @checked = Checked { attempt: @attempt, review: teacher.judge(@letter, sheet.marks, pen.width) }
+  judged = teacher.judge(@letter, sheet.marks, pen.width)
+  (written_letter, written_stage) = (@letter, @stage)
+  @saved.change(it => it.note(written_letter, written_stage, judged.verdict()))
+  @checked = Checked { attempt: @attempt, review: judged }
 }
 
 // A new exercise gets a new sheet, so that a tracing can't be handed in as unaided work.
@@ -44,5 +52,5 @@ pub fn open(next_letter: Letter, next_stage: Stage) {
 }
 
 pub fn choose(chosen: Letter) {
-  if chosen != @letter { open(chosen, :trace) }
+  if chosen != @letter { open(chosen, @record.stage_for(chosen)) }
 }

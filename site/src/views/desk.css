@@ -3,4 +3,4 @@ header { padding: 0.2rem 1rem 0 }
 .page { position: relative; margin: 0; padding: 0 }
 .instruction { position: absolute; inset: 0.6rem 1rem auto; margin: 0; color: var(--muted-foreground); font-size: 0.875rem; pointer-events: none }
 .end { margin-left: auto }
-footer { display: flex; gap: 0.25rem; padding: 0.6rem 0.75rem; border-top: 1px solid var(--rule) }
+footer { display: flex; flex-wrap: wrap; justify-content: end; gap: 0.4rem; padding: 0.6rem 0.75rem; border-top: 1px solid var(--rule) }

@@ -4,6 +4,7 @@ import widgets/tabs
 import ../rules/progress { Stage }
 import ../state/lesson
 import ../state/sheet
+import ./letters { Pip }
 import ./paper { Paper }
 
 pub view Desk() {
@@ -16,41 +17,55 @@ pub view Desk() {
         selected={lesson.stage}
         on.select={lesson.open(lesson.letter, value)}
       >
-        view label(stage) { {stage.title} }
+        view label(stage) {
+          <Pip letter={lesson.letter} stage={stage}/> {stage.title}
+        }
       </tabs.Tabs>
     </header>
     <tabs.Panel id="stages" class="page">
       <p class="instruction">{lesson.stage.instruction}</p>
       <Paper/>
     </tabs.Panel>
-    <footer>
-      <button
-        class="ghost icon"
-        aria-label="Undo"
-        disabled={not sheet.can_undo}
-        on.click={sheet.take_back()}
-      >
-        <Icon name={icons.undo_2}/>
-      </button>
-      <button
-        class="ghost icon"
-        aria-label="Redo"
-        disabled={not sheet.can_redo}
-        on.click={sheet.put_back()}
-      >
-        <Icon name={icons.redo_2}/>
-      </button>
-      <button class="ghost" disabled={sheet.marks.is_empty()} on.click={sheet.clear()}>
-        <Icon name={icons.eraser}/>"Clear"
-      </button>
-      // The second half of a double click would wipe the corrections before they were read.
-      <button
-        class="primary end"
-        disabled={not lesson.can_check}
-        on.click={if event.click_count < 2 { lesson.check_or_clear() }}
-      >
-        if lesson.review is none { "Check my letter" } else { "Write it again" }
-      </button>
-    </footer>
+    <footer><EditButtons/><CheckButtons/></footer>
   </section>
+}
+
+view EditButtons() {
+  <button
+    class="ghost icon"
+    aria-label="Undo"
+    disabled={not sheet.can_undo}
+    on.click={sheet.take_back()}
+  >
+    <Icon name={icons.undo_2}/>
+  </button>
+  <button
+    class="ghost icon"
+    aria-label="Redo"
+    disabled={not sheet.can_redo}
+    on.click={sheet.put_back()}
+  >
+    <Icon name={icons.redo_2}/>
+  </button>
+  <button class="ghost" disabled={sheet.marks.is_empty()} on.click={sheet.clear()}>
+    <Icon name={icons.eraser}/>"Clear"
+  </button>
+}
+
+view CheckButtons() {
+  // The second half of a double click would wipe the corrections before they were read.
+  <button
+    class="end"
+    class.primary={not lesson.is_accepted}
+    disabled={not lesson.can_check}
+    on.click={if event.click_count < 2 { lesson.check_or_clear() }}
+  >
+    if lesson.review is none { "Check my letter" } else { "Write it again" }
+  </button>
+  if lesson.is_accepted {
+    (letter, stage) = lesson.record.after(lesson.letter, lesson.stage)
+    <button class="primary" on.click={if event.click_count < 2 { lesson.open(letter, stage) }}>
+      "Next: {if letter == lesson.letter { stage.title } else { letter.title }}"
+    </button>
+  }
 }

@@ -5,3 +5,9 @@ button:hover { background: #ffffff2a }
 button:focus-visible { outline: 2px solid var(--gold); outline-offset: 1px }
 button[aria-pressed="true"] { background: var(--paper); color: var(--ink) }
 svg { width: 100%; height: auto }
+
+.pips { display: flex; gap: 4px; font-size: 0.75rem }
+.pip { display: inline-block; width: 0.5em; height: 0.5em; border: 1px solid; rotate: 45deg }
+.pip.again { opacity: 0.35 }
+.pip.accepted { border-color: #4fae98; background: #4fae98 }
+.pip.excellent { border-color: #d49e26; background: #d49e26 }

@@ -1,5 +1,6 @@
 import ../rules/alphabet { Letter }
 import ../rules/model
+import ../rules/progress { Stage }
 import ../state/lesson
 import ./strokes { Ink }
 
@@ -14,11 +15,19 @@ view Tile(letter: Letter) {
     class="plain"
     aria-label={letter.title}
     aria-pressed={letter == lesson.letter}
-    data-tip={letter.title}
+    data-tip="{letter.title}: {lesson.record.stages_passed(letter)} of 3 stages passed"
     on.click={lesson.choose(letter)}
   >
     <svg viewBox="{-4.5 - model.centering(letter)} -6 9 10.6" aria-hidden="true">
       <Ink written={model.written(letter)} angle={55}/>
     </svg>
+    <span class="pips">
+      for stage in Stage.all { <Pip letter={letter} stage={stage}/> }
+    </span>
   </button>
+}
+
+// A small diamond that's filled once the exercise is passed, in gold if it was excellent.
+pub view Pip(letter: Letter, stage: Stage) {
+  <span class="pip {lesson.record.best(letter, stage).name}"></span>
 }

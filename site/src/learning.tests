@@ -1,0 +1,73 @@
+import test_tabs { BrowserTab, css, open_tab }
+import ./student { hand_in, ink_count, verdict, write }
+
+with test_tabs
+
+fn hand_in_alif(tab: BrowserTab, height: F64) {
+  write(tab, [(0.0, -height), (0.25, 0.0)])
+  _ = hand_in(tab)
+}
+
+fn exercise(tab: BrowserTab) -> List<Text> {
+  tab.texts(css(".model h2, [role=tab][aria-selected=true]"))
+}
+
+// How many exercises are marked as accepted, and how many as excellent.
+fn pips(tab: BrowserTab) -> (Int, Int) {
+  (tab.count(css("nav .pip.accepted")), tab.count(css("nav .pip.excellent")))
+}
+
+test "a student goes through alif's three stages, and comes back another day to ba" {
+  tab = open_tab("/")
+  hand_in_alif(tab, 5.0)
+  tab.click("Next: Copy")
+  expect exercise(tab) == ["Alif ألف", "Copy"] and ink_count(tab) == (0, 0)
+  hand_in_alif(tab, 5.5)
+  tab.click("Next: From memory")
+  expect tab.texts(css(".tally")) == ["0 of 28 from memory"]
+  hand_in_alif(tab, 4.5)
+  tab.click("Next: Bāʾ")
+  expect exercise(tab) == ["Bāʾ باء", "Trace"]
+  tab.reload()
+  expect exercise(tab) == ["Bāʾ باء", "Trace"] and pips(tab) == (2, 1)
+  expect tab.texts(css(".tally")) == ["1 of 28 from memory"]
+  expect tab.attribute("Alif", "data-tip") == "Alif: 3 of 3 stages passed"
+}
+
+test "a refused letter earns nothing, and costs nothing" {
+  tab = open_tab("/")
+  hand_in_alif(tab, 3.0)
+  expect pips(tab) == (0, 0) and not tab.is_visible("Next: Copy")
+  for height in [5.0, 3.0, 5.5] {
+    tab.click("Write it again")
+    hand_in_alif(tab, height)
+    expect pips(tab) == (0, 1)
+  }
+}
+
+test "a double click on a good letter doesn't rush on to the next stage" {
+  tab = open_tab("/")
+  write(tab, [(0.0, -5.0), (0.25, 0.0)])
+  tab.double_click("Check my letter")
+  expect verdict(tab) == "Excellent"
+}
+
+test "two tabs that are open at once both add to the record" {
+  first = open_tab("/")
+  second = open_tab("/")
+  second.click("Copy")
+  write(second, [(0.0, -5.5), (0.25, 0.0)])
+  hand_in_alif(first, 5.0)
+  _ = hand_in(second)
+  expect pips(first) == (1, 1) and pips(second) == (1, 1)
+}
+
+test "a letter is still judged when storage is damaged and full" {
+  tab = open_tab("/")
+  tab.store(:local, "progress", "nonsense")
+  tab.store(:local, "pen", `{"width": 0}`)
+  tab.reload()
+  tab.set_storage_full(true)
+  hand_in_alif(tab, 5.0)
+  expect verdict(tab) == "Excellent"
+}
