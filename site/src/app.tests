@@ -1,4 +1,4 @@
-import test_tabs { css, open_tab }
+import test_tabs { css, open_tab, wait }
 import ./student { dot, ink_count, move_to, write }
 
 with test_tabs
@@ -107,4 +107,28 @@ test "the model is shown with its measures, except from memory" {
   expect tab.count(css(".plate .diamond")) == 2 + 6
   tab.click("From memory")
   expect tab.count(css(".plate .line, .plate .diamond")) == 0
+}
+
+test "Show me writes the body and then the dots, and leaves the sheet clean" {
+  tab = open_tab("/")
+  tab.click("Tāʾ")
+  tab.click("Show me")
+  wait(1s)
+  expect tab.count(css(".demonstration path")) == 1
+  wait(3s)
+  expect tab.count(css(".demonstration .dot")) == 2
+  wait(2s)
+  expect tab.count(css(".demonstration")) == 0 and tab.is_disabled("Check my letter")
+}
+
+test "the teacher stops showing when the student writes, or turns to memory" {
+  tab = open_tab("/")
+  tab.click("Show me")
+  wait(600ms)
+  expect tab.count(css(".demonstration")) == 1
+  write(tab, [(0.0, -2.0)])
+  expect tab.count(css(".demonstration")) == 0
+  tab.click("Show me")
+  tab.click("From memory")
+  expect tab.count(css(".demonstration")) == 0 and not tab.is_visible("Show me")
 }

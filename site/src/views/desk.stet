@@ -2,6 +2,7 @@
 import icons { Icon }
 import widgets/tabs
 import ../rules/progress { Stage }
+import ../state/demonstration
 import ../state/lesson
 import ../state/sheet
 import ./letters { Pip }
@@ -21,6 +22,11 @@ pub view Desk() {
           <Pip letter={lesson.letter} stage={stage}/> {stage.title}
         }
       </tabs.Tabs>
+      if demonstration.is_offered {
+        <button class="ghost small" on.click={demonstration.play()}>
+          <Icon name={icons.play}/>"Show me"
+        </button>
+      }
     </header>
     <tabs.Panel id="stages" class="page">
       <p class="instruction">{lesson.stage.instruction}</p>
@@ -64,7 +70,7 @@ view CheckButtons() {
   </button>
   if lesson.is_accepted {
     (letter, stage) = lesson.record.after(lesson.letter, lesson.stage)
-    <button class="primary" on.click={if event.click_count < 2 { lesson.open(letter, stage) }}>
+    <button class="primary" on.click={lesson.open(letter, stage)}>
       "Next: {if letter == lesson.letter { stage.title } else { letter.title }}"
     </button>
   }

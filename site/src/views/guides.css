@@ -4,3 +4,4 @@
 .path { stroke-dasharray: 0 0.2; opacity: 0.6 }
 .start circle { fill: var(--primary) }
 .start text { fill: white; font-size: 13px; font-weight: bold; text-anchor: middle }
+.demonstration { color: var(--primary) }

@@ -1,11 +1,12 @@
 // The help that's printed on the sheet, in dots.
 import ../drawing/arrows
 import ../drawing/nib
+import ../drawing/performance { Frame }
 import ../rules/alphabet { Letter }
 import ../rules/model
 import ../state/lesson
 import ../state/pen
-import ./strokes { Ink }
+import ./strokes { Ink, Reed }
 
 pub view Guides(strokes_made: Int) {
   if lesson.stage != :recall {
@@ -29,4 +30,11 @@ view Starts(letter: Letter, strokes_made: Int) {
       <text y="4.5">"{i + 1}"</text>
     </g>
   }
+}
+
+pub view Demonstration(frame: Frame) {
+  <g transform="translate({model.centering(lesson.letter)})">
+    <Ink class="demonstration" written={frame.written} angle={pen.angle}/>
+    <Reed at={frame.pen} angle={pen.angle}/>
+  </g>
 }

@@ -10,6 +10,7 @@
 }
 
 .baseline { stroke: var(--guide); stroke-width: 14 }
+.set-aside { opacity: 0.15 }
 .ink { color: var(--ink) }
 
 @media (width < 44rem) {

@@ -3,11 +3,12 @@ import browser
 import ../rules/ink { Point }
 import ../rules/vector { Vector }
 import ../rules/writing { Writing }
+import ../state/demonstration
 import ../state/lesson
 import ../state/pen
 import ../state/sheet
 import ./corrections { Corrections }
-import ./guides { Guides }
+import ./guides { Demonstration, Guides }
 import ./strokes { Ink, Reed }
 
 // The origin is in the middle of the baseline. The whole height always shows, and a narrow screen
@@ -68,20 +69,27 @@ pub view Paper() {
     <path class="baseline" d="M{-width / 2.0} 0 h{width}"/>
     <g transform="scale({@dot_size})">
       <Guides strokes_made={@dry.lines.size}/>
-      <Ink class="ink" written={@dry} angle={pen.angle}/>
-      if sheet.wet is some(wet) {
-        <Ink
-          class="ink wet"
-          written={Writing { lines: [writing.in_dots(wet.stroke, pen.width)] }}
-          angle={pen.angle}
-        />
-      }
-      if lesson.review is some(review) {
-        <Corrections letter={lesson.letter} written={@dry} review={review}/>
-      }
-      if @hovering is some(at) {
+      <g class.set-aside={demonstration.frame is not none}><Work dry={@dry}/></g>
+      if demonstration.frame is some(frame) {
+        <Demonstration frame={frame}/>
+      } else if @hovering is some(at) {
         <Reed at={Vector { x: F64(at.x), y: F64(at.y) } / @dot_size} angle={pen.angle}/>
       }
     </g>
   </svg>
+}
+
+// The student's ink, and the teacher's marks on it.
+view Work(dry: Writing) {
+  <Ink class="ink" written={dry} angle={pen.angle}/>
+  if sheet.wet is some(wet) {
+    <Ink
+      class="ink wet"
+      written={Writing { lines: [writing.in_dots(wet.stroke, pen.width)] }}
+      angle={pen.angle}
+    />
+  }
+  if lesson.review is some(review) {
+    <Corrections letter={lesson.letter} written={dry} review={review}/>
+  }
 }

@@ -1,0 +1,32 @@
+// "Show me", which has the teacher write the letter on the student's sheet.
+import ../drawing/performance { Frame }
+import ./lesson
+import ./sheet
+
+var seconds = 0.0
+
+pub live is_offered = lesson.stage != :recall
+
+pub live frame: Frame? = if play.running {
+  performance.frame(lesson.letter, @seconds)
+} else {
+  none
+}
+
+pub action play() {
+  restart if running
+
+  @seconds = 0.0
+  start = await Window.next_frame()
+  while performance.frame(lesson.letter, @seconds) is not none {
+    now = await Window.next_frame()
+    @seconds = (now - start) / 1000.0
+  }
+}
+
+// The teacher gives way as soon as the student does anything.
+task give_way {
+  restart on lesson.letter, lesson.stage, lesson.review is none, sheet.wet is none
+
+  play.stop()
+}
