@@ -24,6 +24,9 @@ body { min-height: 100dvh; background: radial-gradient(ellipse at 50% 0, #22504b
 .masthead { display: flex; align-items: center; gap: 0.5rem; color: var(--paper) }
 .masthead h1 { margin: 0 auto 0 0; font-size: 1.7rem; white-space: nowrap }
 .masthead h1 span { margin-left: 0.5rem; color: var(--gold); font-size: 1.2rem; font-weight: normal }
+.masthead button { border-color: #ffffff30; background: #ffffff12; color: inherit }
+.masthead button:hover { background: #ffffff2a }
+.masthead button:focus-visible { outline-color: var(--gold) }
 .tally { margin: 0 0.5rem; font-size: 0.875rem; opacity: 0.85 }
 
 main { display: grid; grid-template-columns: 18rem minmax(0, 1fr) 19.5rem; gap: 1rem; align-items: start }

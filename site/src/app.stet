@@ -1,19 +1,25 @@
+import icons { Icon }
 import site
+import widgets/dialog
 import widgets/tooltips
-import ./state/lesson
+import ./state/portfolio
 import ./views/desk { Desk }
 import ./views/letters { Letters }
 import ./views/model_card { ModelCard }
+import ./views/my_alphabet { MyAlphabet }
 import ./views/notes { Notes }
 import ./views/pen_case { PenCase }
 
 const config = site.Config { base: "./" }
 
 view Page() {
+  var shows_alphabet = false
+
   <div class="studio light">
     <header class="masthead">
       <h1>"Reed Pen " <span lang="ar">"مشق الحروف"</span></h1>
-      <p class="tally">"{lesson.record.learned_count()} of 28 from memory"</p>
+      <p class="tally">"{portfolio.record.learned_count()} of 28 from memory"</p>
+      <button on.click={@shows_alphabet = true}><Icon name={icons.book_open}/>"My alphabet"</button>
     </header>
     <Letters/>
     <main>
@@ -21,6 +27,8 @@ view Page() {
       <Desk/>
       <Notes/>
     </main>
+    if @shows_alphabet { <MyAlphabet on.close={@shows_alphabet = false}/> }
+    <dialog.ConfirmDialog/>
     <tooltips.Tooltips/>
   </div>
 }

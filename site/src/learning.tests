@@ -71,3 +71,31 @@ test "a letter is still judged when storage is damaged and full" {
   hand_in_alif(tab, 5.0)
   expect verdict(tab) == "Excellent"
 }
+
+test "my alphabet keeps the student's own accepted letter, and not a refused one" {
+  tab = open_tab("/")
+  hand_in_alif(tab, 5.5)
+  tab.click("Next: Copy")
+  hand_in_alif(tab, 3.0)
+  tab.reload()
+  tab.click("My alphabet")
+  expect tab.texts(css(".cell:has(.own)")) == ["Alif Trace"]
+  expect tab.texts(css(".album hgroup p"))[0].starts_with("1 of 28 letters.")
+  expect tab.attribute(css(".own .line"), "d")?.starts_with("M0.18 -5.81") == true
+  tab.click(css(".cell", text: "Nūn"))
+  expect exercise(tab) == ["Nūn نون", "Trace"] and tab.count(css(".album")) == 0
+}
+
+test "progress is erased only when the student confirms it" {
+  tab = open_tab("/")
+  hand_in_alif(tab, 5.0)
+  tab.click("My alphabet")
+  tab.click("Erase my progress")
+  tab.click("Cancel")
+  expect tab.count(css(".own")) == 1
+  tab.click("Erase my progress")
+  tab.click("Erase")
+  expect tab.count(css(".own")) == 0
+  tab.reload()
+  expect pips(tab) == (0, 0)
+}

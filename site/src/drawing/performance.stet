@@ -27,7 +27,7 @@ pub fn frame(letter: Letter, seconds: F64) -> Frame? {
     so_far = beginning(mark, left * dots_a_second)
     pen = so_far[so_far.size - 1]
     if i < whole.lines.size {
-      written.lines.push(so_far.map(point => point.to_point()))
+      written.lines.push(curves.to_line(so_far))
     } else {
       written.dots.push(pen.to_point())
     }

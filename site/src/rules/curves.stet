@@ -22,8 +22,9 @@ pub fn bounds(points: [Vector]) -> Bounds {
   Bounds { left, right, top, bottom }
 }
 
-// Takes a line of a `Writing`.
+// These convert from and to a line of a `Writing`.
 pub fn from_line(line: Stroke) -> Curve { line.map(vector.from_point) }
+pub fn to_line(curve: Curve) -> Stroke { curve.map(point => point.to_point()) }
 
 pub fn moved(curve: Curve, shift: Vector) -> Curve { curve.map(point => point + shift) }
 

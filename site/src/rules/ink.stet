@@ -1,10 +1,12 @@
 // What the pen leaves on the sheet. A stroke records where the nib went and never when, so speed
 // could show only in how closely the browser's samples lie. `extended` drops the samples that add
 // nothing to the path, so that pauses and slow straight runs leave no trace.
+import json { Json }
 
 // y grows downward, and is 0 on the baseline. On the sheet, the unit is a hundredth of a
 // millimeter.
 pub data Point { x: Int, y: Int }
+pub Point is Json
 
 // The path of the nib's middle, from where it touched the sheet to where it was lifted.
 pub type Stroke = List<Point> where it.size >= 1

@@ -1,12 +1,13 @@
 // The model of a letter, as the teacher's own pen would write it.
 import ./alphabet { Letter }
+import ./curves
 import ./dots
 import ./writing { Writing }
 
 pub fn written(letter: Letter) -> Writing {
   dotting = dots.dotting(letter)
   Writing {
-    lines: letter.shape.curves().map(curve => curve.map(point => point.to_point())),
+    lines: letter.shape.curves().map(curves.to_line),
     dots: dots.arranged(dotting.count, dotting.place),
   }
 }

@@ -1,5 +1,6 @@
 // Turns ink into writing that's measured in pen dots. The teacher sees nothing else, which is why
 // large and small writing are treated alike.
+import json { Json }
 import ./ink { Point, Stroke }
 
 // Writing is measured in hundredths of a dot.
@@ -13,6 +14,7 @@ pub type NibWidth = Int where it > 0
 
 // Each mark on the sheet is either a line or an identifying dot, which is known by its middle.
 pub data Writing { lines: List<Stroke> = [], dots: List<Point> = [] }
+pub Writing is Json
 
 pub fn read(marks: [Stroke], nib: NibWidth) -> Writing {
   claim result.lines.size + result.dots.size == marks.size

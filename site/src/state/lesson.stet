@@ -1,20 +1,19 @@
 // Which letter is being practiced, at which stage, and what the teacher made of it.
-import storage
+import ../rules/album { Sample }
 import ../rules/alphabet { Letter }
 import ../rules/ink { Stroke }
-import ../rules/progress { Progress, Stage }
+import ../rules/progress { Stage }
 import ../rules/teacher { Review }
+import ../rules/writing
 import ./pen
+import ./portfolio
 import ./sheet
 
 data Attempt { letter: Letter, marks: List<Stroke>, width: pen.Width }
 data Checked { attempt: Attempt, review: Review }
 
-live saved = storage.slot("progress", Progress())
-pub live record = @saved.value
-
-pub var letter = @record.first_unlearned()
-pub var stage = @record.stage_for(@letter)
+pub var letter = portfolio.record.first_unlearned()
+pub var stage = portfolio.record.stage_for(@letter)
 
 var checked: Checked? = none
 
@@ -39,8 +38,14 @@ pub fn check_or_clear() {
 
 fn check() {
   judged = teacher.judge(@letter, sheet.marks, pen.width)
-  (written_letter, written_stage) = (@letter, @stage)
-  @saved.change(it => it.note(written_letter, written_stage, judged.verdict()))
+  written = writing.read(sheet.marks, pen.width)
+  portfolio.add(@letter, Sample {
+    written,
+    angle: pen.angle,
+    stage: @stage,
+    verdict: judged.verdict(),
+  })
+
   @checked = Checked { attempt: @attempt, review: judged }
 }
 
@@ -52,5 +57,5 @@ pub fn open(next_letter: Letter, next_stage: Stage) {
 }
 
 pub fn choose(chosen: Letter) {
-  if chosen != @letter { open(chosen, @record.stage_for(chosen)) }
+  if chosen != @letter { open(chosen, portfolio.record.stage_for(chosen)) }
 }

@@ -4,6 +4,7 @@ import widgets/tabs
 import ../rules/progress { Stage }
 import ../state/demonstration
 import ../state/lesson
+import ../state/portfolio
 import ../state/sheet
 import ./letters { Pip }
 import ./paper { Paper }
@@ -69,7 +70,7 @@ view CheckButtons() {
     if lesson.review is none { "Check my letter" } else { "Write it again" }
   </button>
   if lesson.is_accepted {
-    (letter, stage) = lesson.record.after(lesson.letter, lesson.stage)
+    (letter, stage) = portfolio.record.after(lesson.letter, lesson.stage)
     <button class="primary" on.click={lesson.open(letter, stage)}>
       "Next: {if letter == lesson.letter { stage.title } else { letter.title }}"
     </button>

@@ -4,7 +4,7 @@ button { display: grid; justify-items: center; gap: 0; padding: 2px 1px 5px; bor
 button:hover { background: #ffffff2a }
 button:focus-visible { outline: 2px solid var(--gold); outline-offset: 1px }
 button[aria-pressed="true"] { background: var(--paper); color: var(--ink) }
-svg { width: 100%; height: auto }
+.letter { width: 100%; height: auto }
 
 .pips { display: flex; gap: 4px; font-size: 0.75rem }
 .pip { display: inline-block; width: 0.5em; height: 0.5em; border: 1px solid; rotate: 45deg }

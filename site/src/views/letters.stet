@@ -2,7 +2,8 @@ import ../rules/alphabet { Letter }
 import ../rules/model
 import ../rules/progress { Stage }
 import ../state/lesson
-import ./strokes { Ink }
+import ../state/portfolio
+import ./strokes { Miniature }
 
 pub view Letters() {
   <nav aria-label="Letters" dir="rtl">
@@ -15,12 +16,10 @@ view Tile(letter: Letter) {
     class="plain"
     aria-label={letter.title}
     aria-pressed={letter == lesson.letter}
-    data-tip="{letter.title}: {lesson.record.stages_passed(letter)} of 3 stages passed"
+    data-tip="{letter.title}: {portfolio.record.stages_passed(letter)} of 3 stages passed"
     on.click={lesson.choose(letter)}
   >
-    <svg viewBox="{-4.5 - model.centering(letter)} -6 9 10.6" aria-hidden="true">
-      <Ink written={model.written(letter)} angle={55}/>
-    </svg>
+    <Miniature class="letter" written={model.written(letter)} angle={55}/>
     <span class="pips">
       for stage in Stage.all { <Pip letter={letter} stage={stage}/> }
     </span>
@@ -29,5 +28,5 @@ view Tile(letter: Letter) {
 
 // A small diamond that's filled once the exercise is passed, in gold if it was excellent.
 pub view Pip(letter: Letter, stage: Stage) {
-  <span class="pip {lesson.record.best(letter, stage).name}"></span>
+  <span class="pip {portfolio.record.best(letter, stage).name}"></span>
 }
