@@ -1,9 +1,14 @@
 import icons { Icon }
 import site
 import widgets/dialog
+import widgets/shortcuts { Command }
 import widgets/tooltips
+import ./state/demonstration
+import ./state/lesson
 import ./state/portfolio
+import ./state/sheet
 import ./views/desk { Desk }
+import ./views/help { Help }
 import ./views/letters { Letters }
 import ./views/model_card { ModelCard }
 import ./views/my_alphabet { MyAlphabet }
@@ -12,14 +17,45 @@ import ./views/pen_case { PenCase }
 
 const config = site.Config { base: "./" }
 
-view Page() {
-  var shows_alphabet = false
+type Shortcut = check | show | undo | redo | help
 
-  <div class="studio light">
+const commands: List<Command<Shortcut>> = [
+  Command { id: :check, label: "Check my letter, or write it again", keys: "c" },
+  Command { id: :show, label: "Show me", keys: "s" },
+  Command { id: :undo, label: "Undo", keys: "mod+z" },
+  Command { id: :redo, label: "Redo", keys: "mod+shift+z" },
+  Command { id: :help, label: "Help", keys: "?" },
+]
+
+var shows_alphabet = false
+var shows_help = false
+var listener = shortcuts.Listener()
+
+fn press(event: KeyEvent) {
+  shortcut = @listener.press(event, commands) else return
+  match shortcut {
+    :check => if not event.repeat { lesson.check_or_clear() }
+    :show => if demonstration.is_offered { demonstration.play() }
+    :undo => sheet.take_back()
+    :redo => sheet.put_back()
+    :help => @shows_help = true
+  }
+}
+
+view Page() {
+  <div class="studio light" on.keydown={press(event)}>
     <header class="masthead">
       <h1>"Reed Pen " <span lang="ar">"مشق الحروف"</span></h1>
       <p class="tally">"{portfolio.record.learned_count()} of 28 from memory"</p>
       <button on.click={@shows_alphabet = true}><Icon name={icons.book_open}/>"My alphabet"</button>
+      <button
+        class="icon"
+        aria-label="Help"
+        data-tip="How your letters are judged"
+        on.click={@shows_help = true}
+      >
+        <Icon name={icons.circle_question_mark}/>
+      </button>
     </header>
     <Letters/>
     <main>
@@ -28,6 +64,9 @@ view Page() {
       <Notes/>
     </main>
     if @shows_alphabet { <MyAlphabet on.close={@shows_alphabet = false}/> }
+    if @shows_help {
+      <Help on.close={@shows_help = false}><shortcuts.Sheet commands={commands}/></Help>
+    }
     <dialog.ConfirmDialog/>
     <tooltips.Tooltips/>
   </div>

@@ -1,5 +1,5 @@
 import test_tabs { css, open_tab, wait }
-import ./student { dot, ink_count, move_to, write }
+import ./student { dot, ink_count, move_to, verdict, write }
 
 with test_tabs
 
@@ -131,4 +131,35 @@ test "the teacher stops showing when the student writes, or turns to memory" {
   tab.click("Show me")
   tab.click("From memory")
   expect tab.count(css(".demonstration")) == 0 and not tab.is_visible("Show me")
+}
+
+test "the keys do what the help says" {
+  tab = open_tab("/")
+  write(tab, [(0.0, -5.0), (0.25, 0.0)])
+  tab.press("ctrl+z")
+  expect ink_count(tab) == (0, 0)
+  tab.press("ctrl+shift+z")
+  tab.key_down("c")
+  tab.key_repeat("c")
+  tab.key_up("c")
+  expect verdict(tab) == "Excellent"
+  tab.press("s")
+  expect tab.count(css(".demonstration")) == 1
+  tab.click("From memory")
+  tab.press("s")
+  expect tab.count(css(".demonstration")) == 0
+  tab.press("?")
+  expect tab.is_visible("Back to the sheet")
+}
+
+test "a letter can't be checked while the pen is still down on an extra dot" {
+  tab = open_tab("/")
+  write(tab, [(0.0, -5.0), (0.25, 0.0)])
+  move_to(tab, 2.0, -2.0)
+  tab.pointer_down()
+  tab.press("c")
+  expect verdict(tab) is none
+  tab.pointer_up()
+  tab.press("c")
+  expect verdict(tab) == "Not yet"
 }

@@ -1,0 +1,26 @@
+import widgets/dialog
+
+// The children are the list of keys.
+pub view Help(children: view(), on.close) {
+  <dialog.Dialog class="help" aria-labelledby="help-title" on.close={on.close()}>
+    <h2 id="help-title" tabindex="-1" autofocus>"How your letters are judged"</h2>
+    <p>
+      <b>"The dot is the ruler. "</b>
+      "Pull a broad nib its own width and it leaves a diamond. An alif is five of those tall, whatever the pen. Letters are measured along the middle of the nib, to the nearest quarter of a dot, and may be half a dot out."
+    </p>
+    <p>
+      <b>"Red is the teacher's ink. "</b>
+      "Dots beside a part show the size that it should be, and the thin line through them shows yours. Dots that start on your ink lead to where it belongs. The dashed line is the model."
+    </p>
+    <p>
+      <b>"Identifying dots must be right. "</b>
+      "Tap once for each. A letter with too many, too few or misplaced dots is never accepted."
+    </p>
+    <p>
+      <b>"Take your time. "</b>
+      "Speed doesn't count. Nor does the nib's angle, which sets where the line is thick and thin. These models look best near 60°."
+    </p>
+    children()
+    <footer><button class="primary" on.click={on.close()}>"Back to the sheet"</button></footer>
+  </dialog.Dialog>
+}
