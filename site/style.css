@@ -35,3 +35,18 @@ main { display: grid; grid-template-columns: 18rem minmax(0, 1fr) 19.5rem; gap: 
 .panel { display: grid; gap: 0.55rem; padding: 0.85rem 1rem; border-radius: 10px; background: var(--paper) }
 .panel > * { min-width: 0; margin: 0 }
 .panel h2 { font-family: var(--font-heading); font-size: 1.2rem }
+
+@media (width < 70rem) {
+  main { grid-template: "sheet model" auto "sheet notes" 1fr "pen notes" auto / minmax(0, 1fr) 17rem }
+  .lesson-side { display: contents }
+  .model { grid-area: model }
+  .desk { grid-area: sheet }
+  .notes { grid-area: notes }
+  .pen-case { grid-area: pen }
+}
+
+@media (width < 44rem) {
+  .studio { gap: 0.6rem; padding: 0.6rem }
+  .masthead h1 span, .tally { display: none }
+  main { grid-template: "model" "sheet" "notes" "pen" / minmax(0, 1fr); gap: 0.6rem }
+}

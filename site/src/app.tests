@@ -163,3 +163,19 @@ test "a letter can't be checked while the pen is still down on an extra dot" {
   tab.press("c")
   expect verdict(tab) == "Not yet"
 }
+
+test "the page fits a phone and a tablet, where the ink still lands under the pen" {
+  tab = open_tab("/")
+  tab.resize(each(360, 820), 800)
+  write(tab, [(0.0, -5.0), (0.25, 0.0)])
+  tab.click("Check my letter")
+  expect tab.texts(css("tbody tr")) == ["stem, height 5 5", "stem, lean ¼ ¼"]
+  expect verdict(tab) == "Excellent" and not tab.overflows_horizontally(css("html"))
+}
+
+test "the page survives being used at random" {
+  set_time_limit(120s)
+  tab = open_tab("/")
+  tab.run_random_steps(40)
+  expect tab.count(css("#sheet")) == 1
+}

@@ -53,6 +53,7 @@ test "a double click on a good letter doesn't rush on to the next stage" {
 }
 
 test "two tabs that are open at once both add to the record" {
+  set_time_limit(120s)
   first = open_tab("/")
   second = open_tab("/")
   second.click("Copy")

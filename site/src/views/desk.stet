@@ -54,8 +54,13 @@ view EditButtons() {
   >
     <Icon name={icons.redo_2}/>
   </button>
-  <button class="ghost" disabled={sheet.marks.is_empty()} on.click={sheet.clear()}>
-    <Icon name={icons.eraser}/>"Clear"
+  <button
+    class="ghost"
+    aria-label="Clear"
+    disabled={sheet.marks.is_empty()}
+    on.click={sheet.clear()}
+  >
+    <Icon name={icons.eraser}/><span class="wide-only">"Clear"</span>
   </button>
 }
 

@@ -2,13 +2,26 @@
 import ../drawing/arrows
 import ../drawing/nib
 import ../drawing/performance { Frame }
+import ../drawing/rulers { Ruler }
 import ../rules/alphabet { Letter }
 import ../rules/model
+import ../rules/vector { Vector }
+import ../rules/writing
 import ../state/lesson
 import ../state/pen
-import ./strokes { Ink, Reed }
+import ./strokes { DotRuler, Ink, Reed }
+
+// In the sheet's units. It's inside the edge of even a phone's sheet.
+const margin = 2700.0
 
 pub view Guides(strokes_made: Int) {
+  // Five dots in the margin give the scale, even when there's no other help.
+  x = margin / writing.dot_on_sheet(pen.width)
+
+  <DotRuler
+    class="scale"
+    ruler={Ruler { from: Vector { x }, to: Vector { x, y: -5.0 }, quarters: 20 }}
+  />
   if lesson.stage != :recall {
     for level in -6..=5 { <path class="ruling" d="M-40 {level} h80"/> }
   }

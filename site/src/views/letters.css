@@ -1,4 +1,4 @@
-nav { display: grid; grid-template-columns: repeat(28, minmax(2.5rem, 1fr)); gap: 3px; overflow-x: auto; padding: 3px; margin: -3px; scrollbar-color: #ffffff40 transparent }
+nav { display: grid; grid-template-columns: repeat(28, minmax(0, 1fr)); gap: 3px }
 
 button { display: grid; justify-items: center; gap: 0; padding: 2px 1px 5px; border-radius: 6px; background: #ffffff12; color: var(--paper); transition: background 0.15s }
 button:hover { background: #ffffff2a }
@@ -11,3 +11,9 @@ button[aria-pressed="true"] { background: var(--paper); color: var(--ink) }
 .pip.again { opacity: 0.35 }
 .pip.accepted { border-color: #4fae98; background: #4fae98 }
 .pip.excellent { border-color: #d49e26; background: #d49e26 }
+
+@media (width < 56rem) {
+  nav { grid-template-columns: repeat(14, minmax(0, 1fr)); gap: 2px }
+  .letter { max-height: 2.5rem }
+  .pips { gap: 2px; font-size: 0.6rem }
+}

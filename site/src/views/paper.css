@@ -1,8 +1,8 @@
-/* paper.stet relies on the sheet being at most two and a half times as wide as it's high. */
+/* paper.stet relies on the sheet being from one to two and a half times as wide as it's high. */
 #sheet {
   display: block;
   width: 100%;
-  height: clamp(26rem, 100dvh - 15.2rem, 44rem);
+  height: min(100cqw, clamp(26rem, 100dvh - 15.2rem, 44rem));
   background: radial-gradient(ellipse at 50% 45%, #fdf8ea 55%, #f2e5c6);
   cursor: crosshair;
   touch-action: none;
@@ -12,7 +12,3 @@
 .baseline { stroke: var(--guide); stroke-width: 14 }
 .set-aside { opacity: 0.15 }
 .ink { color: var(--ink) }
-
-@media (width < 44rem) {
-  #sheet { height: min(100vw, 26rem) }
-}

@@ -10,7 +10,7 @@ const flourish = curves.from_path("M-5 0.2 C-4.4 -1.6 -3.1 -1.4 -2.6 0 C-2.1 1.3
 pub view PenCase() {
   live millimeters = (F64(pen.width) / 100.0).to_fixed(1)
 
-  <section class="panel" aria-label="Your pen">
+  <section class="panel pen-case" aria-label="Your pen">
     <h2>"Your pen"</h2>
     <svg viewBox="-2400 -560 4400 1120" aria-hidden="true">
       <g transform="scale({pen.width})">
