@@ -65,7 +65,10 @@ test "from memory, the model is uncovered only while the corrections show" {
   tab.click("From memory")
   write(tab, [(0.0, 0.0), (-0.25, -5.0)])
   expect hand_in(tab) == ["This stroke runs backward. Start the stem at the red dot."]
-  expect tab.count(css(".plate .line")) == 1
+  expect tab.count(css(".plate .line")) == 1 and tab.count(css("nav .covered")) == 0
+  expect tab.texts(css(".instruction")) == ["Not yet. Each red number has a note."]
   tab.click("Write it again")
   expect tab.count(css(".plate .line")) == 0 and tab.count(css(".advice")) == 0
+  expect tab.texts(css(".instruction")) == ["The model is covered. Write it unaided."]
+  expect tab.count(css("nav .covered")) == 1
 }

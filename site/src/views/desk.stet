@@ -9,6 +9,13 @@ import ../state/sheet
 import ./letters { Pip }
 import ./paper { Paper }
 
+// On a phone the notes are below the sheet, so the sheet itself says how the letter did.
+live instruction: Text = match lesson.review {
+  none => lesson.stage.instruction
+  some(_) if lesson.is_accepted => "Well written. The green dots measure your letter."
+  some(_) => "Not yet. Each red number has a note."
+}
+
 pub view Desk() {
   <section class="desk" aria-label="Your sheet">
     <header>
@@ -30,7 +37,7 @@ pub view Desk() {
       }
     </header>
     <tabs.Panel id="stages" class="page">
-      <p class="instruction">{lesson.stage.instruction}</p>
+      <p class="instruction">{@instruction}</p>
       <Paper/>
     </tabs.Panel>
     <footer><EditButtons/><CheckButtons/></footer>

@@ -22,6 +22,7 @@ pub view Guides(strokes_made: Int) {
     class="scale"
     ruler={Ruler { from: Vector { x }, to: Vector { x, y: -5.0 }, quarters: 20 }}
   />
+  <text class="scale-label" transform="translate({x} 0.55) scale(0.03)">"5 dots"</text>
   if lesson.stage != :recall {
     for level in -6..=5 { <path class="ruling" d="M-40 {level} h80"/> }
   }

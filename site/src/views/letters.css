@@ -5,6 +5,7 @@ button:hover { background: #ffffff2a }
 button:focus-visible { outline: 2px solid var(--gold); outline-offset: 1px }
 button[aria-pressed="true"] { background: var(--paper); color: var(--ink) }
 .letter { width: 100%; height: auto }
+.covered { visibility: hidden }
 
 .pips { display: flex; gap: 4px; font-size: 0.75rem }
 .pip { display: inline-block; width: 0.5em; height: 0.5em; border: 1px solid; rotate: 45deg }

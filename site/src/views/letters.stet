@@ -19,7 +19,12 @@ view Tile(letter: Letter) {
     data-tip="{letter.title}: {portfolio.record.stages_passed(letter)} of 3 stages passed"
     on.click={lesson.choose(letter)}
   >
-    <Miniature class="letter" written={model.written(letter)} angle={55}/>
+    <Miniature
+      class="letter"
+      class.covered={letter == lesson.letter and not lesson.shows_model}
+      written={model.written(letter)}
+      angle={55}
+    />
     <span class="pips">
       for stage in Stage.all { <Pip letter={letter} stage={stage}/> }
     </span>
