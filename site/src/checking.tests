@@ -1,4 +1,4 @@
-import test_tabs { css, open_tab }
+import test_tabs { css, open_tab, wait }
 import ./student { hand_in, ink_count, verdict, write, write_body }
 
 with test_tabs
@@ -71,4 +71,20 @@ test "from memory, the model is uncovered only while the corrections show" {
   expect tab.count(css(".plate .line")) == 0 and tab.count(css(".advice")) == 0
   expect tab.texts(css(".instruction")) == ["The model is covered. Write it unaided."]
   expect tab.count(css("nav .covered")) == 1
+}
+
+test "a stroke that takes a minute is measured as a flick is" {
+  tab = open_tab("/")
+  write(tab, [(0.0, -6.0), (0.0, 0.0)])
+  expect hand_in(tab) == ["The stem is 6 dots tall. Make it 5."]
+  tab.click("Write it again")
+  student.move_to(tab, 0.0, -6.0)
+  tab.pointer_down()
+  for y in -5..=0 {
+    wait(10s)
+    student.move_to(tab, 0.0, F64(y))
+  }
+
+  tab.pointer_up()
+  expect hand_in(tab) == ["The stem is 6 dots tall. Make it 5."]
 }

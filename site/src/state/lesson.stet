@@ -33,7 +33,9 @@ pub live can_check = not sheet.marks.is_empty() and sheet.wet is none
 // One button does both, so that it keeps the focus from one attempt to the next.
 pub fn check_or_clear() {
   if not @can_check { return }
-  if @review is none { check() } else { sheet.clear() }
+  if @review is none { return check() }
+  @checked = none
+  sheet.clear()
 }
 
 fn check() {

@@ -42,6 +42,7 @@ fn follow(event: PointerEvent) {
   sheet.move(event.id, position(event))
 }
 
+// The sheet has no context menu, since a stylus that pauses would open it and lose its stroke.
 pub view Paper() {
   var hovering: Point? = none
 
@@ -64,6 +65,7 @@ pub view Paper() {
       sheet.lift(event.id)
     }
     on.pointercancel={sheet.abandon(event.id)}
+    on.contextmenu={event.prevent_default()}
     on.pointerleave={@hovering = none}
   >
     <path class="baseline" d="M{-width / 2.0} 0 h{width}"/>
