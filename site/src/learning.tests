@@ -100,3 +100,20 @@ test "progress is erased only when the student confirms it" {
   tab.reload()
   expect pips(tab) == (0, 0)
 }
+
+test "a letter that's chosen again opens where the student left off" {
+  tab = open_tab("/")
+  hand_in_alif(tab, 5.0)
+  tab.click("Mīm")
+  tab.click("Alif")
+  expect exercise(tab) == ["Alif ألف", "Copy"]
+}
+
+test "a letter in my alphabet keeps the angle that it was written at" {
+  tab = open_tab("/")
+  tab.type("Nib angle", "30")
+  hand_in_alif(tab, 5.0)
+  tab.type("Nib angle", "80")
+  tab.click("My alphabet")
+  expect tab.attribute(css(".own .line"), "d")?.starts_with("M0.31 -5.18") == true
+}

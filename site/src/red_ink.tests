@@ -1,4 +1,4 @@
-// Reads the teacher's red marks back from the screen.
+// Reads the teacher's red marks, and the sheet's guides, back from the screen.
 import test_tabs { BrowserTab, css, open_tab }
 import ./student { dot, hand_in, write, write_body }
 
@@ -44,6 +44,7 @@ test "a red dot marks where a backward stroke should start" {
   write(tab, [(1.0, 0.0), (1.0, -5.0)])
   _ = hand_in(tab)
   expect middles(tab, ".red .spot") == [(1.0, -5.0)]
+  expect middles(tab, ".red .pen-line") == [(1.0, -4.0)]
 }
 
 test "a misplaced dot is ringed, and its place is outlined" {
@@ -71,4 +72,21 @@ test "an accepted letter is measured, with nothing in red" {
   write_body(tab, :alif)
   _ = hand_in(tab)
   expect tab.count(css(".confirmed .diamond")) == 5 and tab.count(css(".red, .red-model")) == 0
+}
+
+test "six red dots lie along a dish of eight" {
+  tab = open_tab("/")
+  tab.click("Bāʾ")
+  write(tab, [(3.7, -2.2), (4.0, -0.7), (0.0, 0.0), (-3.0, 0.0), (-4.0, -1.0), (-3.8, -1.9)])
+  write(tab, [(0.0, 1.4)])
+  expect hand_in(tab) == ["The dish is 8 dots wide. Make it 6."]
+  expect middles(tab, ".red .diamond").map(((x, _)) => x) == [3.5, 2.5, 1.5, 0.5, -0.5, -1.5]
+  expect middles(tab, ".red .bracket").map(((x, _)) => x) == [0.0]
+}
+
+test "the pale alif and the scale stand on the baseline, and shrink with the nib" {
+  tab = open_tab("/")
+  expect middles(tab, ".scale, .pale") == [(6.0, -2.5), (0.0, -2.5)]
+  tab.type("Nib width", "200")
+  expect middles(tab, ".scale, .pale") == [(6.0, -1.6), (0.0, -1.6)]
 }

@@ -98,3 +98,9 @@ test "any scribble can be judged, and is refused only for a reason" (
   found = judged(letter, marks)
   expect (found.verdict() == :again) == (found.dot_fault is not none or found.body.faults.size > 0)
 }
+
+test "a dot's place follows its own part, and not the start of the letter" {
+  // The dish now runs from 0 to 9, so its middle has moved a dot and a half.
+  long = bent(model(:ba), (x, y) => (x * 1.5, y))
+  expect judged(:ba, long).body.dot_place is some(place) and (place.x - (290 + 150)).abs() <= 3
+}
