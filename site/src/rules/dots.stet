@@ -107,7 +107,12 @@ fn is_triangle(a: Point, b: Point, top: Point) -> Bool {
 fn is_centered_near(dots: [Point], place: Point) -> Bool {
   x = dots.sum(dot => dot.x) - place.x * dots.size
   y = dots.sum(dot => dot.y) - place.y * dots.size
-  reach = one_dot * dots.size
+  is_within(x, y, one_dot * dots.size)
+}
+
+fn is_within(x: Int, y: Int, reach: Int) -> Bool {
+  claim if result and reach >= 0 { -reach <= x <= reach and -reach <= y <= reach }
+
   x * x + y * y <= reach * reach
 }
 
@@ -131,4 +136,18 @@ pub proof fn right_dots_can_be_counted(written: Writing, letter: Letter, place: 
   claim every i, a in written.dots {
     every j, b in written.dots { i == j or (a.x - b.x).abs() >= 50 or (a.y - b.y).abs() >= 50 }
   }
+}
+
+// Only the dots' middle is held to its place, so one stray dot mustn't be able to balance another.
+pub proof fn no_right_dot_is_far_away(written: Writing, letter: Letter, place: Point) {
+  require are_right(written, dotting(letter).count, dotting(letter).side, place)
+
+  spec reach = if written.dots.size == 1 { 100 } else { 250 }
+  claim every dot in written.dots {
+    (dot.x - place.x).abs() <= reach and (dot.y - place.y).abs() <= reach
+  }
+
+  spec all = written.dots
+  prove if all.size == 2 { all == [all[0], all[1]] }
+  prove if all.size == 3 { all == [all[0], all[1], all[2]] }
 }
