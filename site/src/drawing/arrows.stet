@@ -8,7 +8,7 @@ pub fn setting_off(curve: Curve) -> Text {
   along(tenths[..min(20, tenths.size)])
 }
 
-pub fn along(shaft: Curve) -> Text {
+pub fn along(shaft: [Vector]) -> Text {
   tip = shaft[shaft.size - 1]
   back = curves.heading(shaft, shaft.size - 1) * -0.3
   aside = Vector { x: back.y, y: -back.x } * 0.6

@@ -66,7 +66,7 @@ pub fn steadied(curve: Curve) -> Curve {
 }
 
 // Which way the curve is going at one of its points.
-pub fn heading(curve: Curve, at: Int) -> Vector {
+pub fn heading(curve: [Vector], at: Int) -> Vector {
   (curve[min(at + 2, curve.size - 1)] - curve[max(at - 2, 0)]).direction()
 }
 

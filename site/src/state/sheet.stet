@@ -20,7 +20,9 @@ pub fn put_down(pointer: Int, at: Point, is_stylus: Bool) {
 }
 
 pub fn move(pointer: Int, to: Point) {
-  if edit @wet is some(wet) and wet.pointer == pointer { wet.stroke = ink.extended(wet.stroke, to) }
+  if @wet?.pointer != pointer { return }
+  WetStroke { stroke, .. } = @wet.take() else return
+  @wet = WetStroke { pointer, stroke: ink.extended(stroke, to) }
 }
 
 pub fn lift(pointer: Int) {
