@@ -12,7 +12,14 @@ pub type Side = above | below | inside
 // The dots belong to the part named `part`, and `place` is their middle in the model.
 pub data Dotting { count: Int, side: Side, part: Text, place: Point }
 
-pub type DotFault = wrong_number(found: Int) | wrong_side | wrong_pattern | wrong_place
+// `short_piece` is a wrong number too, in which the extra dot may have been meant as part of a
+// stroke.
+pub type DotFault =
+  | wrong_number(found: Int)
+  | short_piece(found: Int)
+  | wrong_side
+  | wrong_pattern
+  | wrong_place
 
 pub table dotting(letter: Letter) -> Dotting {
   :ba    => dotted(1, :below, "dish", 290, 140)
@@ -53,11 +60,21 @@ pub fn arranged(count: Int, middle: Point) -> List<Point> {
 pub fn find_fault(written: Writing, count: Int, side: Side, place: Point) -> DotFault? {
   claim (result is none) == are_right(written, count, side, place)
 
-  if written.dots.size != count { return :wrong_number(written.dots.size) }
+  if written.dots.size != count { return miscount(written, count) }
   if written.dots.any(dot => side_of(dot, written.lines) != side) { return :wrong_side }
   if not is_in_pattern(written.dots) { return :wrong_pattern }
   if not is_centered_near(written.dots, place) { return :wrong_place }
   none
+}
+
+// A pen that's lifted near the start or the end of a stroke leaves a piece as small as a dot. No
+// one could tell that from an extra dot, so it's refused all the same, and only the advice differs.
+pub fn miscount(written: Writing, count: Int) -> DotFault {
+  found = written.dots.size
+  ends: List<Point> = written.lines.flat_map(line => [line[0], line[line.size - 1]])
+  is_at_an_end =
+    written.dots.any(dot => ends.any(end => is_within(dot.x - end.x, dot.y - end.y, one_dot)))
+  if found > count and is_at_an_end { :short_piece(found) } else { :wrong_number(found) }
 }
 
 // Hangs a plumb line through the dot, and sees where that meets the letter. A dot that's beside

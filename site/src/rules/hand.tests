@@ -22,6 +22,21 @@ pub fn bent(marks: [Curve], bend: fn(F64, F64) -> (F64, F64)) -> List<Curve> {
   marks.map(mark => through(mark.map(point => bend(point.x, point.y))))
 }
 
+// Each `phase` gives another wobble, at another place along the line.
+pub fn shaky(marks: [Curve], phase: F64) -> List<Curve> {
+  bent(marks, (x, y) => {
+    (x - 3.0 * phase + 0.22 * (1.7 * y + phase).sin(), y + 0.22 * (1.9 * x + 2.0 * phase).cos())
+  })
+}
+
+// The pen is lifted when it has made `share` of one of the marks, and put back on the same spot.
+pub fn lifted(marks: [Curve], which: Int, share: F64) -> List<Curve> {
+  path = curves.resampled(marks[which], 201)
+  at = (share * 200.0).round().to_int_clamped()
+  pieces: List<Curve> = [path[..=at], path[at..]]
+  marks[..which] + pieces + marks[which + 1..]
+}
+
 pub fn on_sheet(marks: [Curve], nib: NibWidth) -> List<Stroke> {
   marks.map(mark => {
     var stroke: Stroke = [sheet_point(mark[0], nib)]

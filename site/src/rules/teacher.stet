@@ -34,7 +34,7 @@ fn dot_fault(letter: Letter, written: Writing, examined: Body) -> DotFault? {
   }
 
   // With no letter to place them by, the dots can still be counted.
-  if written.dots.size == wanted.count { none } else { :wrong_number(written.dots.size) }
+  if written.dots.size == wanted.count { none } else { dots.miscount(written, wanted.count) }
 }
 
 pub proof fn wrong_dots_are_never_accepted(letter: Letter, marks: [Stroke], nib: NibWidth) {

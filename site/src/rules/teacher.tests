@@ -25,11 +25,7 @@ test "a letter that suits one nib is refused with another" {
 
 test "an unsteady hand is accepted, anywhere along the line" {
   letter = each(Letter.all)
-  phase = F64(each(0..4))
-  shaky = bent(model(letter), (x, y) => {
-    (x - 3.0 * phase + 0.22 * (1.7 * y + phase).sin(), y + 0.22 * (1.9 * x + 2.0 * phase).cos())
-  })
-
+  shaky = hand.shaky(model(letter), F64(each(0..4)))
   expect faults(letter, shaky) == [] and judged(letter, shaky).verdict() != :again
 }
 

@@ -67,6 +67,8 @@ fn describe_dots(letter: Letter, fault: DotFault) -> Text {
   match fault {
     :wrong_number(found) =>
       "{letter.title} has {counted(wanted.count, "dot")}, and you made {number(found)}."
+    :short_piece(found) => describe_dots(letter, :wrong_number(found))
+      + " A piece of a stroke that's as small as a dot counts as one, so keep the pen down there."
     :wrong_side => "{belongs} {wanted.side.name} the {wanted.part}, clear of its ink."
     :wrong_pattern => "{belongs}{pattern(wanted.count)}, close but not overlapping."
     :wrong_place => "{belongs} at the red outline, or within one dot of it."

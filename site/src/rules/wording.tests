@@ -42,3 +42,13 @@ test "each mistake with the dots has its own words" {
 test "a stroke that's missing is counted" {
   expect said(:tah, model(:tah)[..1]) == ["Strokes: Ṭāʾ takes 2 strokes, and you made 1."]
 }
+
+test "a piece of a stroke that was taken for a dot is explained" {
+  note = "Identifying dots: Sīn has no dots, and you made 1."
+    + " A piece of a stroke that's as small as a dot counts as one, so keep the pen down there."
+  expect said(:sin, hand.lifted(model(:sin), 0, 0.05)) == [note]
+  expect said(:sin, hand.lifted(model(:sin), 0, 0.95))
+    == ["Shape: The bowl strays ¾ of a dot from the model's curve.", note]
+  expect said(:shin, hand.lifted(model(:sin), 0, 0.05))
+    == ["Identifying dots: Shīn has 3 dots, and you made 1."]
+}
