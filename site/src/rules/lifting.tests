@@ -63,3 +63,53 @@ test "a tap on either end of a stroke is an extra dot" {
   expect judged(letter, model(letter) + [tap]).verdict() == :again
   expect judged(letter, [tap] + model(letter)).verdict() == :again
 }
+
+test "a dash beside the end of a stroke isn't taken for more of it" {
+  (letter, dash) =
+    each((Letter.ra, [(0.0, 1.4), (1.3, 1.5)]), (Letter.hha, [(4.9, 2.5), (3.4, 2.9)]))
+  expect judged(letter, model(letter) + [hand.through(dash)]).body.faults
+    == [:mismatch(:stroke_count(2))]
+}
+
+fn turned(direction: Vector, degrees: Int) -> Vector {
+  (sine, cosine) = (F64(degrees).to_radians().sin(), F64(degrees).to_radians().cos())
+  direction * cosine + Vector { x: -direction.y, y: direction.x } * sine
+}
+
+// Dashes that start at or near the end of a stroke, and go any way but onward.
+fn dashes_after(stroke: Curve) -> List<Curve> {
+  onward = curves.heading(stroke, stroke.size - 1)
+  var dashes = List<Curve>()
+  for offset in [0, 90, 180, 270].map(degrees => turned(onward, degrees) * 0.5) + [Vector {}] {
+    start = stroke[stroke.size - 1] + offset
+    for degrees in 90..=270 by 45 { dashes.push([start, start + turned(onward, degrees) * 1.3]) }
+  }
+
+  dashes
+}
+
+test "a dash across or back along either end of a stroke is never accepted" {
+  set_time_limit(120s)
+  letter = each(Letter.all)
+  stroke = each(0..letter.shape.strokes.size)
+  marks = model(letter)
+  for dash in dashes_after(marks[stroke]) {
+    expect judged(letter, marks[..=stroke] + [dash] + marks[stroke + 1..]).verdict() == :again
+  }
+
+  for dash in dashes_after(marks[stroke].reversed()) {
+    expect judged(letter, marks[..stroke] + [dash.reversed()] + marks[stroke..]).verdict() == :again
+  }
+}
+
+test "a dash across the place where the pen was lifted is counted" {
+  pieces = lifted(model(:alif), 0, 0.5)
+  dash = hand.through([(-0.36, -2.5), (0.77, -2.5)])
+  expect judged(:alif, [pieces[0], dash, pieces[1]]).body.faults == [:mismatch(:stroke_count(2))]
+}
+
+test "the pen may be lifted after each part, even where the next one turns back" {
+  letter = each(Letter.all)
+  pieces: List<Curve> = letter.shape.parts().map(part => part.curve)
+  expect judged(letter, pieces + hand.model_dots(letter)).verdict() == :excellent
+}

@@ -11,6 +11,10 @@ const step = 0.1
 // A pen that's put down again within this many dots of where it was lifted carries on its stroke.
 const widest_join = 0.6
 
+// Each line of such a stroke has to go the model's way, to within about 45°, or a stray dash would
+// be lost in the stroke that it lies beside. This is the cosine of that angle.
+const least_agreement = 0.7
+
 // Past this, a stroke is too unlike the model for its measurements to mean anything. A very
 // shaky letter costs about 0.7, and a nūn that's written as a V about 1.15.
 const greatest_cost = 1.3
@@ -18,8 +22,15 @@ const greatest_cost = 1.3
 // `written` runs in the model's direction, even if the student went the other way.
 pub data MatchedPart { model: Part, written: Curve }
 
-// `turn` is where the stroke came among the student's, from 0.
-pub data MatchedStroke { parts: List<MatchedPart>, turn: Int, is_backward: Bool, cost: F64 }
+// `turn` is where the stroke came among the student's, from 0. `strays` is how many of its lines
+// don't follow the model, and so are strokes of their own.
+pub data MatchedStroke {
+  parts: List<MatchedPart>,
+  turn: Int,
+  is_backward: Bool,
+  cost: F64,
+  strays: Size,
+}
 
 pub type Mismatch = stroke_count(found: Int) | unrecognized
 
@@ -34,7 +45,7 @@ pub fn match_shape(shape: Shape, lines: [Curve]) -> List<MatchedStroke> {
     for turn, stroke in strokes {
       if matched.any(earlier => earlier.turn == turn) { continue }
       candidates.push(match_stroke(parts, stroke, turn, false))
-      candidates.push(match_stroke(parts, stroke.reversed(), turn, true))
+      candidates.push(match_stroke(parts, backward(stroke), turn, true))
     }
 
     best = candidates.min_by(candidate => candidate.cost) else panic("no stroke is left")
@@ -42,6 +53,8 @@ pub fn match_shape(shape: Shape, lines: [Curve]) -> List<MatchedStroke> {
     matched.push(best)
   }
 
+  strays = matched.sum(stroke => Int(stroke.strays))
+  if strays > 0 { fail Mismatch.stroke_count(strokes.size + strays) }
   matched
 }
 
@@ -58,26 +71,32 @@ fn shift_between(from: [Vector], to: [Vector]) -> Vector {
   curves.bounds(to).center() - curves.bounds(from).center()
 }
 
-// Joins lines where the pen was lifted and put back, for as long as there are more than `wanted`.
-fn rejoined(lines: [Curve], wanted: Int) -> List<Curve> {
-  var strokes = List<Curve>(), spare = lines.size - wanted
+// Groups lines where the pen was lifted and put back, for as long as there are more than `wanted`.
+fn rejoined(lines: [Curve], wanted: Int) -> List<List<Curve>> {
+  var strokes = List<List<Curve>>(), spare = lines.size - wanted
   for line in lines {
-    if spare > 0 and strokes.last()?.last() is some(end) and end.distance(line[0]) <= widest_join {
-      strokes[strokes.size - 1].extend(line)
+    lifted_at = strokes.last()?.last()?.last()
+    if spare > 0 and lifted_at is some(end) and end.distance(line[0]) <= widest_join {
+      strokes[strokes.size - 1].push(line)
       spare -= 1
     } else {
-      strokes.push(line)
+      strokes.push([line])
     }
   }
 
   strokes
 }
 
-fn match_stroke(parts: [Part], stroke: Curve, turn: Int, is_backward: Bool) -> MatchedStroke {
+fn backward(lines: [Curve]) -> List<Curve> { lines.reversed().map(line => line.reversed()) }
+
+fn path_along(lines: [Curve]) -> Curve { lines.flat_map(line => curves.steadied(line)) }
+
+fn match_stroke(parts: [Part], lines: [Curve], turn: Int, is_backward: Bool) -> MatchedStroke {
   pieces = parts.map(part => curves.resampled(part.curve, sample_count(part.curve)))
   model: Curve = pieces.flat_map(piece => piece)
-  written = curves.resampled(curves.steadied(stroke), model.size)
-  warp = warping.warp(model, fitted(written, model))
+  written = curves.resampled(path_along(lines), model.size)
+  overlaid = fitted(written, model)
+  warp = warping.warp(model, overlaid)
 
   var matched = List<MatchedPart>(), samples_done = 0, start = 0
   for i, part in parts {
@@ -87,7 +106,24 @@ fn match_stroke(parts: [Part], stroke: Curve, turn: Int, is_backward: Bool) -> M
     start = end
   }
 
-  MatchedStroke { parts: matched, turn, is_backward, cost: warp.cost }
+  strays = count_strays(lines, warp.agreements(model, overlaid))
+  MatchedStroke { parts: matched, turn, is_backward, cost: warp.cost, strays }
+}
+
+// `agreements` are taken at even steps along all the lines. However badly those follow the model,
+// one of them is the stroke itself.
+fn count_strays(lines: [Curve], agreements: [F64]) -> Size {
+  last = agreements.size - 1
+  steps_in_a_dot = F64(last) / max(curves.length(path_along(lines)), step)
+  var strays = 0
+  for i in 0..lines.size {
+    end = curves.length(path_along(lines[..=i])) * steps_in_a_dot
+    start = end - curves.length(path_along(lines[i..=i])) * steps_in_a_dot
+    own = agreements[start.to_int_clamped(0, last)..=end.to_int_clamped(0, last)]
+    if own.sum() < least_agreement * F64(own.size) { strays += 1 }
+  }
+
+  min(strays, lines.size - 1)
 }
 
 fn sample_count(curve: Curve) -> Int { (curves.length(curve) / step).to_int_clamped(2) }

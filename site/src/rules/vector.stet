@@ -23,3 +23,6 @@ pub fn Vector.toward(self, other: Vector, share: F64) -> Vector { self + (other 
 pub fn Vector.direction(self) -> Vector {
   if @length() == 0.0 { self } else { self / @length() }
 }
+
+// How far this goes in a direction, which has a length of 1.
+pub fn Vector.along(self, direction: Vector) -> F64 { @x * direction.x + @y * direction.y }

@@ -23,6 +23,15 @@ pub fn warp(model: Curve, written: Curve) -> Warp {
   Warp { partners, cost: totals[model.size][written.size] / F64(model.size) }
 }
 
+// How nearly each written point heads the way that its partner in the model does: 1 for the same
+// way, 0 for across it and -1 for against it.
+pub fn Warp.agreements(self, model: Curve, written: Curve) -> List<F64> {
+  List.filled_by(written.size, j => {
+    partner = @partners.partition_point(last_paired => last_paired < j)
+    curves.heading(model, partner).along(curves.heading(written, j))
+  })
+}
+
 // Row i, column j has the least cost of pairing off the first i and the first j points.
 fn cheapest_totals(model: Curve, written: Curve) -> List<List<F64>> {
   headings = List.filled_by(written.size, j => curves.heading(written, j))
