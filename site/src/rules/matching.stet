@@ -1,6 +1,7 @@
 // Works out which stretch of the student's ink is which part of the model. It's lenient on
 // purpose: a bowl that's twice too wide has to be found before it can be measured.
 import ./curves { Curve }
+import ./retracing
 import ./shapes { Part, Shape }
 import ./vector { Vector }
 import ./warping
@@ -89,7 +90,7 @@ fn rejoined(lines: [Curve], wanted: Int) -> List<List<Curve>> {
 
 fn backward(lines: [Curve]) -> List<Curve> { lines.reversed().map(line => line.reversed()) }
 
-fn path_along(lines: [Curve]) -> Curve { lines.flat_map(line => curves.steadied(line)) }
+fn path_along(lines: [Curve]) -> Curve { lines.flat_map(line => retracing.retraced(line)) }
 
 fn match_stroke(parts: [Part], lines: [Curve], turn: Int, is_backward: Bool) -> MatchedStroke {
   pieces = parts.map(part => curves.resampled(part.curve, sample_count(part.curve)))
@@ -113,6 +114,7 @@ fn match_stroke(parts: [Part], lines: [Curve], turn: Int, is_backward: Bool) -> 
 // `agreements` are taken at even steps along all the lines. However badly those follow the model,
 // one of them is the stroke itself.
 fn count_strays(lines: [Curve], agreements: [F64]) -> Size {
+  if lines.size == 1 { return 0 }
   last = agreements.size - 1
   steps_in_a_dot = F64(last) / max(curves.length(path_along(lines)), step)
   var strays = 0

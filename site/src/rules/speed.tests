@@ -2,6 +2,7 @@
 import ./alphabet { Letter }
 import ./curves { Curve }
 import ./hand
+import ./measures { Quarters }
 import ./teacher { Review }
 
 // `pace` gives how many hundredths of a dot the pen travels before each sample. The samples fall on
@@ -14,6 +15,10 @@ fn sampled(curve: Curve, pace: fn(Int) -> Int) -> Curve {
     samples.push(path[at])
   }
 
+  on_pixels(samples)
+}
+
+fn on_pixels(samples: Curve) -> Curve {
   hand.bent([samples], (x, y) => ((x * 25.0).round() / 25.0, (y * 25.0).round() / 25.0))[0]
 }
 
@@ -42,4 +47,100 @@ test "crawling, rushing and halting give the same verdict, on a good letter and 
     judged(letter, marks, sample => if sample % 20 < 12 { 0 } else { sample % 30 }),
     steady,
   )
+}
+
+// A pen that never slows, even for a corner. Where its samples fall depends on when the first one
+// came, so there are eight tries.
+fn rushed(letter: Letter, marks: [Curve], pace: Int) -> List<Review> {
+  List.filled_by(8, phase => {
+    judged(letter, marks, sample => if sample == 1 { pace * (phase + 1) / 8 } else { pace })
+  })
+}
+
+// A hand that reaches a dot for each sample where the line is straight, and brakes for each bend.
+fn sampled_with_braking(curve: Curve, phase: F64) -> Curve {
+  path = curves.resampled(curve, (curves.length(curve) * 100.0).to_int_clamped(2))
+  last = path.size - 1
+  var speeds = List.filled_by(path.size, i => {
+    turn = curves.heading(path, max(i - 3, 0)).distance(curves.heading(path, min(i + 3, last)))
+    if i == 0 or i == last { 0.1 } else { min(1.0, 0.8 / (turn / 0.06 + 0.001).pow(0.4)) }
+  })
+
+  for i in 1..=last { speeds[i] = min(speeds[i], speeds[i - 1].hypot(0.1)) }
+  for i in reverse 0..last { speeds[i] = min(speeds[i], speeds[i + 1].hypot(0.1)) }
+  var samples: Curve = [path[0]], time = phase
+  for i in 1..=last {
+    time += 0.01 / speeds[i]
+    if time >= F64(samples.size) or i == last { samples.push(path[i]) }
+  }
+
+  on_pixels(samples)
+}
+
+fn braked(letter: Letter, marks: [Curve]) -> List<Review> {
+  List.filled_by(8, phase => {
+    samples = marks.map(mark => sampled_with_braking(mark, F64(phase) / 8.0))
+    teacher.judge(letter, hand.on_sheet(samples, 300), 300)
+  })
+}
+
+test "every model is excellent with as few as one sample to a dot" {
+  set_time_limit(120s)
+  letter = each(Letter.all)
+  marks = hand.model(letter)
+  slow = judged(letter, marks, _ => 8)
+  expect slow.verdict() == :excellent
+  tries = [50, 70, 85, 100].flat_map(pace => rushed(letter, marks, pace)) + braked(letter, marks)
+  for quick in tries { expect_alike(quick, slow) }
+}
+
+test "a jim whose brow is a little short is accepted, though its corner falls between samples" {
+  marks = hand.bent(hand.model(:jim), (x, y) => (x * 0.96, y * 0.96))
+  slow = judged(:jim, marks, _ => 8)
+  expect slow.verdict() == :excellent and slow.body.measures[0].found == 15
+  for quick in rushed(:jim, marks, 100) {
+    expect quick.verdict() != :again and quick.body.measures[0].found >= 14
+  }
+}
+
+// Any difference at all can tip a letter that's on the edge of a grade, so these limit its size.
+fn expect_close(tries: [Review], slow: Review, allowed: Quarters) {
+  for quick in tries {
+    expect (Int(quick.verdict()) - Int(slow.verdict())).abs() <= 1
+    expect quick.body.measures.size == slow.body.measures.size
+    for i, measure in quick.body.measures {
+      expect (measure.found - slow.body.measures[i].found).abs() <= allowed
+    }
+  }
+}
+
+test "near the tolerance, speed never turns excellent into not yet, or the other way" {
+  set_time_limit(120s)
+  letter = each(Letter.all)
+  resized = [0.86, 0.9, 0.93, 0.96, 1.04, 1.07, 1.1, 1.14].map(zoom => {
+    hand.bent(hand.model(letter), (x, y) => (x * zoom, y * zoom))
+  })
+
+  for marks in resized + [0.0, 1.0].map(phase => hand.shaky(hand.model(letter), phase)) {
+    slow = judged(letter, marks, _ => 8)
+    expect_close(rushed(letter, marks, 70), slow, 1)
+    expect_close(rushed(letter, marks, 100) + braked(letter, marks), slow, 2)
+  }
+}
+
+fn total_size(review: Review) -> Quarters {
+  review.body.measures.filter(measure => measure.gauge != :lean).sum(measure => measure.found)
+}
+
+test "a quick alphabet measures the same as a slow one, to one part in fifty" {
+  set_time_limit(120s)
+  var slow = 0, steady = 0, braking = 0
+  for letter in Letter.all {
+    marks = hand.shaky(hand.model(letter), 2.0)
+    slow += rushed(letter, marks, 8).sum(total_size)
+    steady += rushed(letter, marks, 100).sum(total_size)
+    braking += braked(letter, marks).sum(total_size)
+  }
+
+  expect (steady - slow).abs() * 50 <= slow and (braking - slow).abs() * 50 <= slow
 }

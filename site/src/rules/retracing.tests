@@ -1,0 +1,43 @@
+import ./hand { through }
+
+fn along_the_line(places: [F64]) -> Curve { through(places.map(x => (x, 0.0))) }
+
+test "a steady pen that turned back between two samples went beyond them" {
+  // At a dot for each sample, it turned at 3.5.
+  expect curves.bounds(retraced(along_the_line([0.0, 1.0, 2.0, 3.0, 3.0, 2.0, 1.0, 0.0]))).right
+    == 3.4
+}
+
+test "a pen that slowed to a stop turned where it was seen to" {
+  braking = along_the_line([0.0, 1.0, 2.0, 2.6, 2.9, 3.0, 2.9, 2.6, 2.0, 1.0, 0.0])
+  expect curves.bounds(retraced(braking)).right == 3.0
+}
+
+test "the points that are added between samples of a circle are on it" {
+  way_round = each(1.0, -1.0)
+  samples = through(List.filled_by(9, i => {
+    (2.0 * (F64(i) / 2.0).cos(), 2.0 * way_round * (F64(i) / 2.0).sin())
+  }))
+
+  path = retraced(samples)
+  expect path.count(point => not samples.has(point)) >= 6
+  expect path.all(point => (point.length() - 2.0).abs() < 0.01)
+}
+
+test "straight runs stay straight, whether they're long or a slow pen's" {
+  ruled = through([(0.0, 0.0), (0.0, 2.0), (2.0, 2.0), (2.0, 1.0), (0.0, 1.0), (0.0, 0.0)])
+  crawled = through([(0.0, 0.0), (0.1, 0.1), (0.2, 0.2), (1.6, 0.2), (1.7, 0.1), (1.8, 0.0)])
+  samples = each(ruled, crawled)
+  expect curves.length(retraced(samples)) == curves.length(samples)
+}
+
+test "the ends stay, and nothing is added far from the samples" (steps: List<(i8, i8)>) {
+  var samples: Curve = [Vector {}]
+  for (x, y) in steps {
+    samples.push(samples[samples.size - 1] + Vector { x: F64(x), y: F64(y) } / 100.0)
+  }
+
+  path = retraced(samples)
+  expect path[0] == samples[0] and path.last() == samples.last()
+  expect path.all(point => samples.any(sample => sample.distance(point) <= 1.0))
+}
