@@ -40,6 +40,8 @@ fn dot_fault(letter: Letter, written: Writing, examined: Body) -> DotFault? {
 pub proof fn wrong_dots_are_never_accepted(letter: Letter, marks: [Stroke], nib: NibWidth) {
   require judge(letter, marks, nib).verdict() != :again
   claim writing.read(marks, nib).dots.size == dotting(letter).count
+  claim writing.all_in_dots(marks, nib).count(mark => writing.is_small(mark))
+    == dotting(letter).count
   claim judge(letter, marks, nib).body.dot_place is some(place)
     and dots.are_right(writing.read(marks, nib), dotting(letter).count, dotting(letter).side, place)
 }

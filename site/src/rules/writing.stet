@@ -18,8 +18,19 @@ pub Writing is Json
 
 pub fn read(marks: [Stroke], nib: NibWidth) -> Writing {
   claim result.lines.size + result.dots.size == marks.size
+  claim is_sorted_out(result, all_in_dots(marks, nib))
 
-  measured = marks.map(mark => in_dots(mark, nib))
+  sorted_out(all_in_dots(marks, nib))
+}
+
+pub fn all_in_dots(marks: [Stroke], nib: NibWidth) -> List<Stroke> {
+  marks.map(mark => in_dots(mark, nib))
+}
+
+fn sorted_out(measured: [Stroke]) -> Writing {
+  claim result.lines.size + result.dots.size == measured.size
+  claim is_sorted_out(result, measured)
+
   Writing {
     lines: measured.filter(mark => not is_dot(mark)),
     dots: measured.filter(mark => is_dot(mark)).map(mark => middle(mark)),
@@ -32,22 +43,32 @@ pub fn in_dots(mark: Stroke, nib: NibWidth) -> Stroke {
 
 // The nib's dot is a square with sides as long as the nib is wide. Teachers lay dots corner to
 // corner, so each one counts for 1.4 nib widths.
-fn length_in_dots(length: Int, nib: NibWidth) -> Int { (length * one_dot * 10) / (nib * 14) }
+fn length_in_dots(length: Int, nib: NibWidth) -> Int {
+  claim (result * 14 * nib - length * 1000).abs() < 14 * nib
+
+  (length * one_dot * 10) / (nib * 14)
+}
 
 // The same measure the other way round, for drawing on the sheet.
 pub fn dot_on_sheet(nib: NibWidth) -> F64 { F64(nib) * 1.4 }
 
 fn is_dot(mark: Stroke) -> Bool {
+  claim result == is_small(mark)
+
   (low, high) = corners(mark)
   high.x - low.x <= largest_dot and high.y - low.y <= largest_dot
 }
 
 fn middle(mark: Stroke) -> Point {
+  claim is_middle(result, mark)
+
   (low, high) = corners(mark)
   Point { x: (low.x + high.x) / 2, y: (low.y + high.y) / 2 }
 }
 
 fn corners(mark: Stroke) -> (Point, Point) {
+  claim is_box_round(mark, result.0, result.1)
+
   var low = mark[0], high = mark[0]
   for point in mark {
     low = Point { x: min(low.x, point.x), y: min(low.y, point.y) }
@@ -55,6 +76,72 @@ fn corners(mark: Stroke) -> (Point, Point) {
   }
 
   (low, high)
+}
+
+// The dots are the middles of the small marks, and the lines are all the others, in their order.
+spec fn is_sorted_out(written: Writing, marks: [Stroke]) -> Bool {
+  small = marks.filter(mark => is_small(mark))
+  written.lines == marks.filter(mark => not is_small(mark))
+    and written.dots.size == small.size
+    and every i in 0..small.size { is_middle(written.dots[i], small[i]) }
+}
+
+// No two of the mark's points are more than 1.1 dots apart, across or down.
+pub spec fn is_small(mark: Stroke) -> Bool {
+  every a in mark {
+    every b in mark { a.x - b.x <= 110 and a.y - b.y <= 110 }
+  }
+}
+
+// Give or take a hundredth of a dot, the mark reaches as far to each side of `dot` as to the other.
+spec fn is_middle(dot: Point, mark: Stroke) -> Bool {
+  (any right in mark {
+    every point in mark { dot.x - point.x <= right.x - dot.x + 1 }
+  })
+    and (any left in mark {
+      every point in mark { point.x - dot.x <= dot.x - left.x + 1 }
+    })
+    and (any bottom in mark {
+      every point in mark { dot.y - point.y <= bottom.y - dot.y + 1 }
+    })
+    and (any top in mark {
+      every point in mark { point.y - dot.y <= dot.y - top.y + 1 }
+    })
+}
+
+spec fn is_box_round(mark: [Point], low: Point, high: Point) -> Bool {
+  (every point in mark { low.x <= point.x <= high.x and low.y <= point.y <= high.y })
+    and (any point in mark { point.x == low.x })
+    and (any point in mark { point.x == high.x })
+    and (any point in mark { point.y == low.y })
+    and (any point in mark { point.y == high.y })
+}
+
+// An extra dot can't hide among the lines. This is in the sheet's units, as the student made it.
+pub proof fn a_tap_or_a_short_pull_is_a_dot(mark: Stroke, nib: NibWidth) {
+  require every a in mark {
+    every b in mark { (a.x - b.x) * 2 <= nib * 3 and (a.y - b.y) * 2 <= nib * 3 }
+  }
+
+  claim is_small(in_dots(mark, nib))
+}
+
+// Nor can a line stand in for a dot, once it reaches 1.6 nib widths.
+pub proof fn a_dash_is_not_a_dot(mark: Stroke, nib: NibWidth, i: Size, j: Size) {
+  require i < mark.size and j < mark.size
+  require max(mark[i].x - mark[j].x, mark[i].y - mark[j].y) * 10 >= nib * 16
+  claim not is_small(in_dots(mark, nib))
+
+  far_apart_in_dots(mark[i].x, mark[j].x, nib)
+  far_apart_in_dots(mark[i].y, mark[j].y, nib)
+  (a, b) = (in_dots(mark, nib)[i], in_dots(mark, nib)[j])
+  prove a.x - b.x > 110 or a.y - b.y > 110
+}
+
+proof fn far_apart_in_dots(high: Int, low: Int, nib: NibWidth) {
+  claim if (high - low) * 10 >= nib * 16 {
+    length_in_dots(high, nib) - length_in_dots(low, nib) > 110
+  }
 }
 
 // Whether `large` is `small` written `times` as large, on the same baseline.

@@ -15,3 +15,8 @@ test "a tap and a short pull are dots, and a dash is a line" {
   expect writing.dots == [Point { x: 100, y: -200 }, Point { x: 25, y: 25 }]
   expect writing.lines == [mark((0, 0), (120, 0))]
 }
+
+test "a dot may be 1.1 dots each way, and no more" {
+  expect read([mark((154, 0), (0, 154))], 100).dots == [Point { x: 55, y: 55 }]
+  expect read([mark((0, 0), each((156, 0), (0, 156), (-156, 0), (0, -156)))], 100).dots == []
+}
