@@ -80,10 +80,33 @@ pub fn miscount(written: Writing, count: Int) -> DotFault {
 // Hangs a plumb line through the dot, and sees where that meets the letter. A dot that's beside
 // the letter, or lost in its ink, is on no side.
 fn side_of(dot: Point, lines: [Stroke]) -> Side? {
+  if lines.any(line => touches(dot, line)) { return none }
   heights = crossings(lines, dot.x)
   if heights.is_empty() or heights.any(y => (y - dot.y).abs() < clearance) { return none }
   if heights.all(y => y > dot.y) { return :above }
   if heights.all(y => y < dot.y) { :below } else { :inside }
+}
+
+// A plumb line can just miss an upright stem that the dot is lying on, so this looks all round.
+fn touches(dot: Point, line: Stroke) -> Bool {
+  for i in 1..line.size {
+    if is_close_beside(dot, line[i - 1], line[i]) { return true }
+  }
+
+  line.any(point => distance_squared(dot, point) < clearance * clearance)
+}
+
+// Whether the dot is level with the run from `from` to `to`, and too near it. `along` and `across`
+// are multiplied by the run's length, which keeps them whole numbers.
+fn is_close_beside(dot: Point, from: Point, to: Point) -> Bool {
+  along = (dot.x - from.x) * (to.x - from.x) + (dot.y - from.y) * (to.y - from.y)
+  across = (dot.x - from.x) * (to.y - from.y) - (dot.y - from.y) * (to.x - from.x)
+  run = distance_squared(from, to)
+  0 < along < run and across * across < clearance * clearance * run
+}
+
+fn distance_squared(a: Point, b: Point) -> Int {
+  (a.x - b.x) * (a.x - b.x) + (a.y - b.y) * (a.y - b.y)
 }
 
 // The y of each place where the lines meet the vertical through x.
@@ -135,6 +158,7 @@ fn is_within(x: Int, y: Int, reach: Int) -> Bool {
 
 pub spec fn are_right(written: Writing, count: Int, side: Side, place: Point) -> Bool {
   written.dots.size == count
+    and (every dot in written.dots { not written.lines.any(line => touches(dot, line)) })
     and is_in_pattern(written.dots)
     and is_centered_near(written.dots, place)
     and every dot in written.dots { is_on_side(dot, crossings(written.lines, dot.x), side) }

@@ -59,3 +59,11 @@ test "the plumb line meets a slope where it passes the dot" {
   expect side_of(Point { x: 300, y: -200 }, [wedge]) == :inside
   expect side_of(Point { x: 100, y: 200 }, [wedge]) == :below
 }
+
+test "a dot has to be clear of the line all round, and not just above and below" {
+  corner: Stroke = points([(0, -500), (0, 0), (600, 0)])
+  expect side_of(Point { x: 60, y: -200 }, [corner]) == :above
+  expect side_of(Point { x: each(0, 1, 59), y: -200 }, [corner]) is none
+  expect side_of(Point { x: 36, y: -548 }, [corner]) == :above
+  expect side_of(Point { x: 36, y: -547 }, [corner]) is none
+}

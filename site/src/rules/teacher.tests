@@ -1,6 +1,7 @@
 import ./body { Fault }
 import ./curves { Curve }
 import ./hand { bent, model, on_sheet, taps, through }
+import ./ink { Point }
 
 fn judged(letter: Letter, marks: [Curve]) -> Review { judge(letter, on_sheet(marks, 300), 300) }
 
@@ -77,6 +78,18 @@ test "a dot more, a dot less or a dot moved is refused on every letter" {
   for (across, down) in [(1.2, 0.0), (-1.2, 0.0), (0.0, 1.2), (0.0, -1.2)] {
     expect judged(letter, lines + bent(marks, (x, y) => (x + across, y + down))).verdict() == :again
   }
+}
+
+test "the dot of a zah can't be on its stem, though each is within a dot of its place" {
+  lines = model(:zah)[..1] + bent(model(:zah)[1..2], (x, y) => (x + 1.0, y))
+  expect judged(:zah, lines + taps([(3.6, -3.4)])).verdict() == :excellent
+  expect judged(:zah, lines + taps([(2.85, -3.4)])).dot_fault == :wrong_side
+}
+
+test "ink from corner to corner of the sheet can be judged with the finest nib" {
+  diagonal: Stroke = [Point { x: -8000, y: -3500 }, Point { x: 8000, y: 2900 }]
+  written = writing.read([diagonal, [Point { x: 7000, y: -3500 }]], 160)
+  expect dots.find_fault(written, 1, :above, Point { x: -3600, y: 1300 }) == :wrong_place
 }
 
 test "a dash is never overlooked, nor taken for two dots" {
