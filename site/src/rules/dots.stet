@@ -2,6 +2,7 @@
 // of a dot.
 import ./alphabet { Letter }
 import ./ink { Point, Stroke }
+import ./right_dots
 import ./writing { Writing, one_dot }
 
 // How far a dot's middle has to be from the path of a line, to be seen apart from it.
@@ -58,7 +59,7 @@ pub fn arranged(count: Int, middle: Point) -> List<Point> {
 
 // `place` is where the dots' middle belongs on the letter as the student wrote it.
 pub fn find_fault(written: Writing, count: Int, side: Side, place: Point) -> DotFault? {
-  claim (result is none) == are_right(written, count, side, place)
+  claim (result is none) == right_dots.are_right(written, count, side, place)
 
   if written.dots.size != count { return miscount(written, count) }
   if written.dots.any(dot => side_of(dot, written.lines) != side) { return :wrong_side }
@@ -80,6 +81,8 @@ pub fn miscount(written: Writing, count: Int) -> DotFault {
 // Hangs a plumb line through the dot, and sees where that meets the letter. A dot that's beside
 // the letter, or lost in its ink, is on no side.
 fn side_of(dot: Point, lines: [Stroke]) -> Side? {
+  claim every side: Side { (result == side) == right_dots.is_on_side(dot, lines, side) }
+
   if lines.any(line => touches(dot, line)) { return none }
   heights = crossings(lines, dot.x)
   if heights.is_empty() or heights.any(y => (y - dot.y).abs() < clearance) { return none }
@@ -89,6 +92,8 @@ fn side_of(dot: Point, lines: [Stroke]) -> Side? {
 
 // A plumb line can just miss an upright stem that the dot is lying on, so this looks all round.
 fn touches(dot: Point, line: Stroke) -> Bool {
+  claim result != right_dots.is_clear_of(dot, line)
+
   for i in 1..line.size {
     if is_close_beside(dot, line[i - 1], line[i]) { return true }
   }
@@ -99,6 +104,8 @@ fn touches(dot: Point, line: Stroke) -> Bool {
 // Whether the dot is level with the run from `from` to `to`, and too near it. `along` and `across`
 // are multiplied by the run's length, which keeps them whole numbers.
 fn is_close_beside(dot: Point, from: Point, to: Point) -> Bool {
+  claim result != right_dots.is_clear_between(dot, from, to)
+
   along = (dot.x - from.x) * (to.x - from.x) + (dot.y - from.y) * (to.y - from.y)
   across = (dot.x - from.x) * (to.y - from.y) - (dot.y - from.y) * (to.x - from.x)
   run = distance_squared(from, to)
@@ -111,9 +118,19 @@ fn distance_squared(a: Point, b: Point) -> Int {
 
 // The y of each place where the lines meet the vertical through x.
 fn crossings(lines: [Stroke], x: Int) -> List<Int> {
+  claim every y: Int { result.has(y) == right_dots.has_ink_at(lines, x, y) }
+
   var heights = List<Int>()
-  for line in lines {
+  for at, line in lines {
+    invariant every y: Int { heights.has(y) == right_dots.has_ink_at(lines[..at], x, y) }
+
+    spec before = heights
     for i in 1..line.size {
+      invariant every y: Int {
+        heights.has(y)
+          == (before.has(y) or any j in 1..i { right_dots.passes(line[j - 1], line[j], x, y) })
+      }
+
       (from, to) = (line[i - 1], line[i])
       if from.x == x and to.x == x {
         heights.extend([from.y, to.y])
@@ -127,6 +144,8 @@ fn crossings(lines: [Stroke], x: Int) -> List<Int> {
 }
 
 fn is_in_pattern(dots: [Point]) -> Bool {
+  claim result == right_dots.make_their_pattern(dots)
+
   match dots {
     [a, b] => is_pair(a, b)
     [a, b, c] => is_triangle(a, b, c) or is_triangle(b, c, a) or is_triangle(c, a, b)
@@ -145,6 +164,8 @@ fn is_triangle(a: Point, b: Point, top: Point) -> Bool {
 
 // Adding up the offsets, in place of averaging them, keeps this exact.
 fn is_centered_near(dots: [Point], place: Point) -> Bool {
+  claim result == right_dots.are_round(dots, place)
+
   x = dots.sum(dot => dot.x) - place.x * dots.size
   y = dots.sum(dot => dot.y) - place.y * dots.size
   is_within(x, y, one_dot * dots.size)
@@ -154,41 +175,4 @@ fn is_within(x: Int, y: Int, reach: Int) -> Bool {
   claim if result and reach >= 0 { -reach <= x <= reach and -reach <= y <= reach }
 
   x * x + y * y <= reach * reach
-}
-
-pub spec fn are_right(written: Writing, count: Int, side: Side, place: Point) -> Bool {
-  written.dots.size == count
-    and (every dot in written.dots { not written.lines.any(line => touches(dot, line)) })
-    and is_in_pattern(written.dots)
-    and is_centered_near(written.dots, place)
-    and every dot in written.dots { is_on_side(dot, crossings(written.lines, dot.x), side) }
-}
-
-spec fn is_on_side(dot: Point, heights: [Int], side: Side) -> Bool {
-  has_ink_over = any y in heights { y < dot.y }
-  has_ink_under = any y in heights { y > dot.y }
-  is_clear = every y in heights { y <= dot.y - 60 or y >= dot.y + 60 }
-  is_clear and has_ink_over == (side != :above) and has_ink_under == (side != :below)
-}
-
-// Tapping twice on one spot can't pass for the two dots of ت, since a reader would see only one.
-pub proof fn right_dots_can_be_counted(written: Writing, letter: Letter, place: Point) {
-  require are_right(written, dotting(letter).count, dotting(letter).side, place)
-  claim every i, a in written.dots {
-    every j, b in written.dots { i == j or (a.x - b.x).abs() >= 50 or (a.y - b.y).abs() >= 50 }
-  }
-}
-
-// Only the dots' middle is held to its place, so one stray dot mustn't be able to balance another.
-pub proof fn no_right_dot_is_far_away(written: Writing, letter: Letter, place: Point) {
-  require are_right(written, dotting(letter).count, dotting(letter).side, place)
-
-  spec reach = if written.dots.size == 1 { 100 } else { 250 }
-  claim every dot in written.dots {
-    (dot.x - place.x).abs() <= reach and (dot.y - place.y).abs() <= reach
-  }
-
-  spec all = written.dots
-  prove if all.size == 2 { all == [all[0], all[1]] }
-  prove if all.size == 3 { all == [all[0], all[1], all[2]] }
 }

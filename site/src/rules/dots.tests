@@ -22,6 +22,11 @@ test "the letters have the dots that Arabic gives them" {
   expect Letter.all.count(letter => dotting(letter).count == 0) == 13
 }
 
+test "the part that a letter's dots belong to is one of its own" {
+  letter = each(Letter.all.filter(dotted_letter => dotting(dotted_letter).count > 0))
+  expect letter.shape.parts().any(part => part.name == dotting(letter).part)
+}
+
 test "a dot too few or too many is a fault" {
   expect fault_above(0, []) is none
   expect fault_above(1, []) == :wrong_number(0)

@@ -4,6 +4,7 @@ import ./alphabet { Letter }
 import ./body { Body, examine }
 import ./dots { DotFault, dotting }
 import ./ink { Stroke }
+import ./right_dots
 import ./writing { NibWidth, Writing }
 
 pub type Review { pub readonly body: Body, pub readonly dot_fault: DotFault? }
@@ -43,7 +44,12 @@ pub proof fn wrong_dots_are_never_accepted(letter: Letter, marks: [Stroke], nib:
   claim writing.all_in_dots(marks, nib).count(mark => writing.is_small(mark))
     == dotting(letter).count
   claim judge(letter, marks, nib).body.dot_place is some(place)
-    and dots.are_right(writing.read(marks, nib), dotting(letter).count, dotting(letter).side, place)
+    and right_dots.are_right(
+      writing.read(marks, nib),
+      dotting(letter).count,
+      dotting(letter).side,
+      place,
+    )
 }
 
 pub proof fn large_and_small_writing_are_judged_alike(
