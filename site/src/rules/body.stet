@@ -5,6 +5,7 @@ import ./dots
 import ./ink { Point, Stroke }
 import ./matching { MatchedPart, MatchedStroke, Mismatch }
 import ./measures { Gap, Measure, Quarters }
+import ./right_body
 import ./vector { Vector }
 
 // A letter may be out by half a dot, and an excellent one by a quarter.
@@ -35,16 +36,44 @@ pub data Body {
 }
 
 pub fn examine(letter: Letter, lines: [Stroke]) -> Body {
-  drawn = lines.map(curves.from_line)
-  strokes = matching.match_shape(letter.shape, drawn) catch mismatch {
-    middle = if drawn.first() is some(first) { curves.bounds(first).center().x } else { 0.0 }
+  spec is_sound = result.faults.is_empty()
+  claim is_sound == right_body.reads_as(letter, lines, 2)
+  claim (is_sound and result.is_fine) == right_body.reads_as(letter, lines, 1)
+  claim if is_sound {
+    right_body.are_shown_within(result.measures, if result.is_fine { 1 } else { 2 })
+  }
+
+  claim if is_sound { result.dot_place is not none }
+
+  strokes = match_lines(letter, lines) catch mismatch {
+    middle = if lines.is_empty() {
+      0.0
+    } else {
+      curves.bounds(curves.from_line(lines[0])).center().x
+    }
+
     return Body {
       faults: [:mismatch(mismatch)],
       model_x: middle - letter.shape.bounds().center().x,
     }
   }
 
-  parts = strokes.flat_map(stroke => stroke.parts)
+  examine_strokes(letter, strokes)
+}
+
+// Fails with a Mismatch if the lines can't be read as this letter.
+pub fn match_lines(letter: Letter, lines: [Stroke]) -> List<MatchedStroke> {
+  matching.match_shape(letter.shape, lines.map(curves.from_line))
+}
+
+fn examine_strokes(letter: Letter, strokes: [MatchedStroke]) -> Body {
+  claim result.faults.is_empty() == right_body.is_right(strokes, letter.shape.seat, 2)
+  claim result.is_fine == right_body.is_within(matching.parts_of(strokes), letter.shape.seat, 1)
+  claim if result.faults.is_empty() { right_body.are_shown_within(result.measures, 2) }
+  claim if result.is_fine { right_body.are_shown_within(result.measures, 1) }
+  claim result.dot_place is not none
+
+  parts = matching.parts_of(strokes)
   Body {
     faults: stroke_faults(strokes) + part_faults(parts, letter.shape.seat, tolerance),
     measures: parts.flat_map(part => measures.measure(part.model, part.written)),
@@ -55,6 +84,8 @@ pub fn examine(letter: Letter, lines: [Stroke]) -> Body {
 }
 
 fn stroke_faults(strokes: [MatchedStroke]) -> List<Fault> {
+  claim result.is_empty() == (right_body.are_in_order(strokes) and right_body.are_in_place(strokes))
+
   var faults = List<Fault>()
   first = strokes[0]
   if first.turn != 0 {
@@ -65,8 +96,7 @@ fn stroke_faults(strokes: [MatchedStroke]) -> List<Fault> {
     name = stroke.parts[0].model.name
     if stroke.is_backward { faults.push(:backward(name, stroke.written())) }
 
-    from = curves.bounds(stroke.written()).center()
-    drift = Gap { from, to: from - stroke.shift() + first.shift() }
+    drift = measures.drift(stroke, first)
     if drift.error() > drift_tolerance { faults.push(:adrift(name, drift)) }
   }
 
@@ -74,6 +104,8 @@ fn stroke_faults(strokes: [MatchedStroke]) -> List<Fault> {
 }
 
 fn part_faults(parts: [MatchedPart], seat: Str, allowed: Quarters) -> List<Fault> {
+  claim result.is_empty() == right_body.is_within(parts, seat, allowed)
+
   var faults = parts.flat_map(part => shape_faults(part, allowed))
   seated = parts.first_where(part => part.model.name == seat) else panic("a shape has no seat")
   gap = measures.baseline_gap(seated)
@@ -83,6 +115,9 @@ fn part_faults(parts: [MatchedPart], seat: Str, allowed: Quarters) -> List<Fault
 
 // A part of the wrong size is bound to stray from the model, so that isn't said as well.
 fn shape_faults(part: MatchedPart, allowed: Quarters) -> List<Fault> {
+  claim result.is_empty()
+    == (right_body.is_sized_within(part, allowed) and right_body.is_curved_within(part, allowed))
+
   wrong = measures.measure(part.model, part.written).filter(measure => measure.error() > allowed)
   if not wrong.is_empty() { return wrong.map(measure => :proportion(measure)) }
   if measures.has_extra_turn(part) { return [:extra_turn(part.model.name, part.written)] }

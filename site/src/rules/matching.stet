@@ -37,6 +37,12 @@ pub type Mismatch = stroke_count(found: Int) | unrecognized
 
 // Returns the student's strokes in the model's order, or fails with a Mismatch.
 pub fn match_shape(shape: Shape, lines: [Curve]) -> List<MatchedStroke> {
+  // No part of the model is left out, where it would escape being measured.
+  claim if succeeds {
+    result.size == shape.strokes.size
+      and every i, stroke in result { covers(stroke, shape.strokes[i]) }
+  }
+
   strokes = rejoined(lines, shape.strokes.size)
   if strokes.size != shape.strokes.size { fail Mismatch.stroke_count(strokes.size) }
 
@@ -57,6 +63,15 @@ pub fn match_shape(shape: Shape, lines: [Curve]) -> List<MatchedStroke> {
   strays = matched.sum(stroke => Int(stroke.strays))
   if strays > 0 { fail Mismatch.stroke_count(strokes.size + strays) }
   matched
+}
+
+pub spec fn covers(stroke: MatchedStroke, parts: [Part]) -> Bool {
+  stroke.parts.size == parts.size
+    and every i, part in parts { identical(stroke.parts[i].model, part) }
+}
+
+pub fn parts_of(strokes: [MatchedStroke]) -> List<MatchedPart> {
+  strokes.flat_map(stroke => stroke.parts)
 }
 
 pub fn MatchedStroke.written(self) -> Curve { @parts.flat_map(part => part.written) }
@@ -93,6 +108,8 @@ fn backward(lines: [Curve]) -> List<Curve> { lines.reversed().map(line => line.r
 fn path_along(lines: [Curve]) -> Curve { lines.flat_map(line => retracing.retraced(line)) }
 
 fn match_stroke(parts: [Part], lines: [Curve], turn: Int, is_backward: Bool) -> MatchedStroke {
+  claim covers(result, parts)
+
   pieces = parts.map(part => curves.resampled(part.curve, sample_count(part.curve)))
   model: Curve = pieces.flat_map(piece => piece)
   written = curves.resampled(path_along(lines), model.size)

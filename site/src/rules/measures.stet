@@ -1,6 +1,6 @@
 // Measures a matched letter against its model, to the nearest quarter of a dot.
 import ./curves { Curve }
-import ./matching { MatchedPart }
+import ./matching { MatchedPart, MatchedStroke }
 import ./shapes { Gauge, Part }
 import ./vector { Vector }
 
@@ -34,6 +34,12 @@ pub fn measure(model: Part, written: Curve) -> List<Measure> {
 pub fn baseline_gap(part: MatchedPart) -> Gap {
   lowest = part.written.max_by(point => point.y) else panic("a curve is empty")
   Gap { from: lowest, to: Vector { x: lowest.x, y: curves.bounds(part.model.curve).bottom } }
+}
+
+// From a stroke to where it belongs, given where the student put the first.
+pub fn drift(stroke: MatchedStroke, first: MatchedStroke) -> Gap {
+  from = curves.bounds(stroke.written()).center()
+  Gap { from, to: from - stroke.shift() + first.shift() }
 }
 
 // Lays the model's part over the student's, and finds where they're furthest apart. It looks from

@@ -3,7 +3,9 @@ import json { Json }
 import ./alphabet { Letter }
 import ./body { Body, examine }
 import ./dots { DotFault, dotting }
-import ./ink { Stroke }
+import ./ink { Point, Stroke }
+import ./measures { Quarters }
+import ./right_body
 import ./right_dots
 import ./writing { NibWidth, Writing }
 
@@ -20,10 +22,22 @@ pub fn Review.verdict(self) -> Verdict {
 }
 
 pub fn judge(letter: Letter, marks: [Stroke], nib: NibWidth) -> Review {
+  // The tolerances are in quarters of a dot. A letter that meets them is never refused, either.
+  spec written = writing.read(marks, nib)
+  claim (result.verdict() != :again) == is_right(letter, written, result.body.dot_place, 2)
+  claim (result.verdict() == :excellent) == is_right(letter, written, result.body.dot_place, 1)
+  claim if result.verdict() != :again { right_body.are_shown_within(result.body.measures, 2) }
+  claim if result.verdict() == :excellent { right_body.are_shown_within(result.body.measures, 1) }
+
   review(letter, writing.read(marks, nib))
 }
 
 fn review(letter: Letter, written: Writing) -> Review {
+  claim (result.verdict() != :again) == is_right(letter, written, result.body.dot_place, 2)
+  claim (result.verdict() == :excellent) == is_right(letter, written, result.body.dot_place, 1)
+  claim if result.verdict() != :again { right_body.are_shown_within(result.body.measures, 2) }
+  claim if result.verdict() == :excellent { right_body.are_shown_within(result.body.measures, 1) }
+
   examined = examine(letter, written.lines)
   Review { body: examined, dot_fault: dot_fault(letter, written, examined) }
 }
@@ -36,6 +50,12 @@ fn dot_fault(letter: Letter, written: Writing, examined: Body) -> DotFault? {
 
   // With no letter to place them by, the dots can still be counted.
   if written.dots.size == wanted.count { none } else { dots.miscount(written, wanted.count) }
+}
+
+spec fn is_right(letter: Letter, written: Writing, dot_place: Point?, allowed: Quarters) -> Bool {
+  right_body.reads_as(letter, written.lines, allowed)
+    and dot_place is some(place)
+    and right_dots.are_right(written, dotting(letter).count, dotting(letter).side, place)
 }
 
 pub proof fn wrong_dots_are_never_accepted(letter: Letter, marks: [Stroke], nib: NibWidth) {

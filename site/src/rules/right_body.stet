@@ -1,0 +1,50 @@
+// What it means for a letter's body to be within a tolerance, once its parts have been matched to
+// the model's. body.stet is proved to agree with it.
+import ./alphabet { Letter }
+import ./body
+import ./ink { Stroke }
+import ./matching { MatchedPart, MatchedStroke }
+import ./measures { Measure, Quarters, quarters }
+
+pub spec fn reads_as(letter: Letter, lines: [Stroke], allowed: Quarters) -> Bool {
+  body.match_lines(letter, lines) returns strokes and is_right(strokes, letter.shape.seat, allowed)
+}
+
+pub spec fn is_right(strokes: [MatchedStroke], seat: Str, allowed: Quarters) -> Bool {
+  are_in_order(strokes)
+    and are_in_place(strokes)
+    and is_within(matching.parts_of(strokes), seat, allowed)
+}
+
+pub spec fn is_within(parts: [MatchedPart], seat: Str, allowed: Quarters) -> Bool {
+  (every part in parts {
+    is_sized_within(part, allowed) and is_curved_within(part, allowed)
+  })
+    and parts.first_where(part => part.model.name == seat) is some(seated)
+    and measures.baseline_gap(seated).error() <= allowed
+}
+
+pub spec fn is_sized_within(part: MatchedPart, allowed: Quarters) -> Bool {
+  every gauge in part.model.gauges {
+    -allowed
+      <= quarters(gauge.read(part.written)) - quarters(gauge.read(part.model.curve))
+      <= allowed
+  }
+}
+
+pub spec fn is_curved_within(part: MatchedPart, allowed: Quarters) -> Bool {
+  not measures.has_extra_turn(part) and measures.widest_gap(part).error() <= allowed
+}
+
+pub spec fn are_in_order(strokes: [MatchedStroke]) -> Bool {
+  strokes.size > 0 and strokes[0].turn == 0 and every stroke in strokes { not stroke.is_backward }
+}
+
+pub spec fn are_in_place(strokes: [MatchedStroke]) -> Bool {
+  every stroke in strokes { measures.drift(stroke, strokes[0]).error() <= 4 }
+}
+
+// This is about the figures that the student is shown.
+pub spec fn are_shown_within(shown: [Measure], allowed: Quarters) -> Bool {
+  every row in shown { row.wanted - allowed <= row.found <= row.wanted + allowed }
+}
