@@ -12,6 +12,7 @@ pub fn Bounds.center(self) -> Vector { Vector { x: @left + @right, y: @top + @bo
 
 pub fn bounds(points: [Vector]) -> Bounds {
   require points.size >= 1
+  claim if is_ordinary(points) { is_box_round(points, result) }
 
   var left = points[0].x, right = left, top = points[0].y, bottom = top
   for point in points {
@@ -20,6 +21,21 @@ pub fn bounds(points: [Vector]) -> Bounds {
   }
 
   Bounds { left, right, top, bottom }
+}
+
+// This rules out NaN, and anything far beyond the sheet, which is under a hundred dots across.
+pub spec fn is_ordinary(points: [Vector]) -> Bool {
+  every point in points { point.x.abs() <= 1e3 and point.y.abs() <= 1e3 }
+}
+
+pub spec fn is_box_round(points: [Vector], box: Bounds) -> Bool {
+  (every point in points {
+    box.left <= point.x <= box.right and box.top <= point.y <= box.bottom
+  })
+    and (any point in points { point.x == box.left })
+    and (any point in points { point.x == box.right })
+    and (any point in points { point.y == box.top })
+    and (any point in points { point.y == box.bottom })
 }
 
 // These convert from and to a line of a `Writing`.

@@ -8,7 +8,11 @@ import ./vector { Vector }
 // always agrees with the figures that the student is shown.
 pub type Quarters = Int
 
-pub fn quarters(dots: F64) -> Quarters { (dots * 4.0).round().to_int_clamped() }
+pub fn quarters(dots: F64) -> Quarters {
+  claim if dots.abs() <= 1e4 { (F64(result) / 4.0 - dots).abs() <= 0.1251 }
+
+  (dots * 4.0).round().to_int_clamped()
+}
 
 // `curve` is the part that was measured.
 pub data Measure { part: Text, gauge: Gauge, wanted: Quarters, found: Quarters, curve: Curve }
@@ -18,7 +22,16 @@ pub fn Measure.error(self) -> Quarters { (@found - @wanted).abs() }
 // Something is at `from` that belongs at `to`.
 pub data Gap { from: Vector, to: Vector }
 
-pub fn Gap.error(self) -> Quarters { quarters(@from.distance(@to)) }
+pub fn Gap.error(self) -> Quarters {
+  claim if @from.x == @to.x
+      and @from.x.abs() <= 1e3
+      and @from.y.abs() <= 1e3
+      and @to.y.abs() <= 1e3 {
+    (F64(result) / 4.0 - (@to.y - @from.y).abs()).abs() <= 0.126
+  }
+
+  quarters(@from.distance(@to))
+}
 
 pub fn measure(model: Part, written: Curve) -> List<Measure> {
   model.gauges.map(gauge => Measure {
@@ -32,8 +45,18 @@ pub fn measure(model: Part, written: Curve) -> List<Measure> {
 
 // From the part's lowest point, straight up or down to the level of the model's.
 pub fn baseline_gap(part: MatchedPart) -> Gap {
+  claim if curves.is_ordinary(part.written) and curves.is_ordinary(part.model.curve) {
+    is_lowest(result.from.y, part.written)
+      and is_lowest(result.to.y, part.model.curve)
+      and result.from.x == result.to.x
+  }
+
   lowest = part.written.max_by(point => point.y) else panic("a curve is empty")
   Gap { from: lowest, to: Vector { x: lowest.x, y: curves.bounds(part.model.curve).bottom } }
+}
+
+spec fn is_lowest(level: F64, curve: Curve) -> Bool {
+  (every point in curve { point.y <= level }) and any point in curve { point.y == level }
 }
 
 // From a stroke to where it belongs, given where the student put the first.

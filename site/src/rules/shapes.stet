@@ -17,6 +17,22 @@ pub fn part(name: Str, gauges: [Gauge], advice: Str, path: Str) -> Part {
 }
 
 pub fn Gauge.read(self, curve: Curve) -> F64 {
+  claim if curves.is_ordinary(curve) and self is :height | :depth {
+    any top in curve {
+      any bottom in curve {
+        result == bottom.y - top.y and every point in curve { top.y <= point.y <= bottom.y }
+      }
+    }
+  }
+
+  claim if curves.is_ordinary(curve) and self == :width {
+    any left in curve {
+      any right in curve {
+        result == right.x - left.x and every point in curve { left.x <= point.x <= right.x }
+      }
+    }
+  }
+
   match self {
     :height | :depth => curves.bounds(curve).height()
     :width => curves.bounds(curve).width()

@@ -38,6 +38,18 @@ test "a quarter of a dot out is excellent, half is accepted, and more is not" {
   expect verdicts == [:again, :accepted, :excellent, :excellent, :accepted, :again]
 }
 
+test "the seat and the curves have the same tolerances as the measures" {
+  (out, verdict) =
+    each((0.33, Verdict.excellent), (0.4, :accepted), (0.58, :accepted), (0.68, :again))
+  shift = out * each(-1.0, 1.0)
+  expect judged(:ba, bent(model(:ba), (x, y) => (x, y + shift))).verdict() == verdict
+
+  // The model is laid over the middle of the bowed stem. So that's out by half of the bow, and by
+  // 0.03 more, since the model's own bow is widest lower down.
+  bowed = bent(model(:alif), (x, y) => (x + 2.0 * out * (1.0 - (y / 2.5 + 1.0).pow(2.0)), y))
+  expect judged(:alif, bowed).verdict() == verdict
+}
+
 test "a letter that floats or sinks has that fault and no other" {
   letter = each(Letter.all)
   drop = each(-1.0, 1.0)

@@ -15,7 +15,12 @@ pub fn Vector.to_point(self) -> Point {
   Point { x: scaled.x.round().to_int_clamped(), y: scaled.y.round().to_int_clamped() }
 }
 
-pub fn Vector.length(self) -> F64 { (@x * @x + @y * @y).sqrt() }
+pub fn Vector.length(self) -> F64 {
+  claim if @x == 0.0 and @y.abs() <= 3e3 { (result - @y.abs()).abs() <= 1e-4 }
+
+  (@x * @x + @y * @y).sqrt()
+}
+
 pub fn Vector.distance(self, other: Vector) -> F64 { (other - self).length() }
 pub fn Vector.toward(self, other: Vector, share: F64) -> Vector { self + (other - self) * share }
 
