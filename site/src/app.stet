@@ -3,6 +3,7 @@ import site
 import widgets/dialog
 import widgets/shortcuts { Command }
 import widgets/tooltips
+import ./rules/teacher
 import ./state/demonstration
 import ./state/lesson
 import ./state/portfolio
@@ -16,6 +17,15 @@ import ./views/notes { Notes }
 import ./views/pen_case { PenCase }
 
 const config = site.Config { base: "./" }
+
+// Whichever control does it, a grade is only ever recorded as the teacher gave it, for that letter.
+claim before portfolio.add(letter, sample) {
+  any teacher.judge(judged, _, _) returned review {
+    judged == letter and sample.verdict == review.verdict()
+  }
+}
+
+claim before portfolio.erase() { dialog.confirm returned true }
 
 type Shortcut = check | show | undo | redo | help
 

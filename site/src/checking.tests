@@ -88,3 +88,11 @@ test "a stroke that takes a minute is measured as a flick is" {
   tab.pointer_up()
   expect hand_in(tab) == ["The stem is 6 dots tall. Make it 5."]
 }
+
+test "the nib's angle doesn't change a measure or the verdict" {
+  tab = open_tab("/")
+  tab.type("Nib angle", each("30", "80"))
+  write(tab, [(0.0, -5.55), (0.8, 0.0)])
+  expect hand_in(tab) == [] and verdict(tab) == "Accepted"
+  expect tab.texts(css("tbody tr")) == ["stem, height 5 5½", "stem, lean ¼ ¾"]
+}
