@@ -13,6 +13,23 @@ test "every model is excellent, with a fine nib or a broad one" {
   expect judge(letter, on_sheet(model(letter), nib), nib).verdict() == :excellent
 }
 
+// The ink is rounded to the sheet's units, so only a whole ratio gives an identical review.
+test "near the tolerance, every nib measures a letter alike to a quarter of a dot" {
+  set_time_limit(120s)
+  letter = each(Letter.all)
+  zoom = each(0.88, 0.93, 1.07, 1.12)
+  marks = bent(model(letter), (x, y) => (x * zoom, y * zoom))
+  usual = judged(letter, marks)
+  for nib in 160..=360 by 20 {
+    found = judge(letter, on_sheet(marks, nib), nib)
+    expect (Int(found.verdict()) - Int(usual.verdict())).abs() <= 1
+    expect found.body.measures.size == letter.shape.parts().sum(part => part.gauges.size)
+    for i, measure in found.body.measures {
+      expect (measure.found - usual.body.measures[i].found).abs() <= 1
+    }
+  }
+}
+
 test "no letter passes for another" {
   set_time_limit(120s)
   letter = each(Letter.all)
