@@ -113,3 +113,8 @@ test "the pen may be lifted after each part, even where the next one turns back"
   pieces: List<Curve> = letter.shape.parts().map(part => part.curve)
   expect judged(letter, pieces + hand.model_dots(letter)).verdict() == :excellent
 }
+
+test "a stroke that's written backward in two pieces has that fault and no other" {
+  backward: List<Curve> = [model(:lam)[0].reversed()]
+  expect judged(:lam, lifted(backward, 0, 0.4)).body.faults is [:backward("stem", _)]
+}

@@ -39,6 +39,20 @@ test "the pen may be lifted partway, if it's put back where it was" {
   ]) fails Mismatch.stroke_count(2)
 }
 
+test "a stroke goes on from within 0.6 dots, and not at a steep angle" {
+  upper = through([(0.0, -5.0), (0.0, -1.5)])
+  onward = each([(0.0, -0.91), (0.0, 0.5)], [(0.0, -1.5), (0.9, 0.0)])
+  expect match_shape(naskh.alif, [upper, through(onward)]).size == 1
+  apart = each([(0.0, -0.89), (0.0, 0.5)], [(0.0, -1.5), (1.2, -1.0)])
+  expect match_shape(naskh.alif, [upper, through(apart)]) fails Mismatch.stroke_count(2)
+}
+
+test "a second stroke that starts where the first ended is still a second stroke" {
+  [first, second] = naskh.tah.curves() else panic("a tah has two strokes")
+  touching = curves.moved(second, first[first.size - 1] - second[0])
+  expect match_shape(naskh.tah, [first, touching]).size == 2
+}
+
 test "nothing, a quite different shape and a scribble don't match" {
   expect match_shape(naskh.alif, []) fails Mismatch.stroke_count(0)
   expect match_shape(naskh.sin, naskh.jim.curves()) fails Mismatch.unrecognized

@@ -13,6 +13,12 @@ test "a pen that slowed to a stop turned where it was seen to" {
   expect curves.bounds(retraced(braking)).right == 3.0
 }
 
+test "a pen that was slowing down is taken to have gone on slowing" {
+  // It braked evenly, and turned at 3.
+  braking = along_the_line([0.0, 0.55, 1.75, 2.55, 2.95, 2.95, 2.55, 1.75, 0.55, 0.0])
+  expect (curves.bounds(retraced(braking)).right - 3.0).abs() < 0.05
+}
+
 test "the points that are added between samples of a circle are on it" {
   way_round = each(1.0, -1.0)
   samples = through(List.filled_by(9, i => {

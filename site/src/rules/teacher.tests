@@ -85,6 +85,7 @@ test "the stem of a tah has to come second, and stand on the loop" {
   expect faults(:tah, model(:tah).reversed()) is [:out_of_order("loop", _)]
   apart = model(:tah)[..1] + bent(model(:tah)[1..], (x, y) => (x + 2.0, y))
   expect faults(:tah, apart) is [:adrift("stem", gap)] and gap.error() == 8
+  expect faults(:tah, apart) is [:adrift(_, way_back)] and way_back.to.x < way_back.from.x
 }
 
 test "a pointed nun is refused, though it's the right size" {
