@@ -121,9 +121,7 @@ fn crossings(lines: [Stroke], x: Int) -> List<Int> {
   claim every y: Int { result.has(y) == right_dots.has_ink_at(lines, x, y) }
 
   var heights = List<Int>()
-  for at, line in lines {
-    invariant every y: Int { heights.has(y) == right_dots.has_ink_at(lines[..at], x, y) }
-
+  for line in lines {
     spec before = heights
     for i in 1..line.size {
       invariant every y: Int {

@@ -1,5 +1,6 @@
 // What it means for a letter's body to be within a tolerance, once its parts have been matched to
-// the model's. body.stet is proved to agree with it.
+// the model's. body.stet is proved to agree with it. Both use the same measuring: `Gauge.read`,
+// `quarters` and `baseline_gap` have claims of their own, and the rest of it is only tested.
 import ./alphabet { Letter }
 import ./body
 import ./ink { Stroke }

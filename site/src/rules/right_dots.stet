@@ -118,9 +118,6 @@ proof fn clear_all_along(dot: Point, from: Point, to: Point, part: Int, whole: I
 
   spare = square(x) + square(y) - square(60)
   (along, run) = (x * across + y * down, square(across) + square(down))
-  prove spare * run - square(along) == square(x * down - y * across) - square(60) * run
-  prove apart - square(60 * whole)
-    == spare * whole * whole - 2 * along * whole * part + run * part * part
   parabola_stays_up(spare, along, run, part, whole)
 }
 
@@ -132,6 +129,7 @@ proof fn parabola_stays_up(spare: Int, along: Int, run: Int, part: Int, whole: I
   spec height = spare * whole * whole - 2 * along * whole * part + run * part * part
   claim height >= 0
 
+  // Wherever its lowest point is, the height is a sum of terms that can't be negative.
   if along <= 0 {
     prove along * whole * part <= 0
   } else if along >= run {
@@ -164,7 +162,6 @@ pub proof fn no_right_dot_is_far_away(written: Writing, letter: Letter, place: P
   }
 
   group = written.dots
-  prove 0 <= group.size <= 3
   each_way_within(
     group.sum(dot => dot.x) - group.size * place.x,
     group.sum(dot => dot.y) - group.size * place.y,
@@ -188,6 +185,7 @@ proof fn group_stays_near(group: [Point], place: Point) {
     (dot.x - place.x).abs() <= reach and (dot.y - place.y).abs() <= reach
   }
 
+  // Spelling out a pair or a triangle lets its sums be worked out.
   prove if group.size == 2 { group == [group[0], group[1]] }
   prove if group.size == 3 { group == [group[0], group[1], group[2]] }
 }

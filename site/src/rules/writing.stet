@@ -132,10 +132,9 @@ pub proof fn a_dash_is_not_a_dot(mark: Stroke, nib: NibWidth, i: Size, j: Size) 
   require max(mark[i].x - mark[j].x, mark[i].y - mark[j].y) * 10 >= nib * 16
   claim not is_small(in_dots(mark, nib))
 
+  // The dash may run across or down.
   far_apart_in_dots(mark[i].x, mark[j].x, nib)
   far_apart_in_dots(mark[i].y, mark[j].y, nib)
-  (a, b) = (in_dots(mark, nib)[i], in_dots(mark, nib)[j])
-  prove a.x - b.x > 110 or a.y - b.y > 110
 }
 
 proof fn far_apart_in_dots(high: Int, low: Int, nib: NibWidth) {
