@@ -94,6 +94,14 @@ test "every model is excellent with as few as one sample to a dot" {
   for quick in tries { expect_alike(quick, slow) }
 }
 
+// A pause leaves no trace, so nothing shows that the pen went out to the tooth's tip and back.
+test "a sin loses one grade if the samples on both sides of a corner fall on the same pixel" {
+  marks = hand.model(:sin)
+  samples = sampled(marks[0], sample => if sample == 1 { 70 } else { 80 })
+  expect List.filled_by(samples.size - 1, i => samples[i] == samples[i + 1]).has(true)
+  expect teacher.judge(:sin, hand.on_sheet([samples], 300), 300).verdict() == :accepted
+}
+
 test "a jim whose brow is a little short is accepted, though its corner falls between samples" {
   marks = hand.bent(hand.model(:jim), (x, y) => (x * 0.96, y * 0.96))
   slow = judged(:jim, marks, _ => 8)
