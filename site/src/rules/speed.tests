@@ -152,3 +152,13 @@ test "a quick alphabet measures the same as a slow one, to one part in fifty" {
 
   expect (steady - slow).abs() * 50 <= slow and (braking - slow).abs() * 50 <= slow
 }
+
+test "a slow hha whose brow runs level into its corner is no wider than its ink" {
+  brow = hand.through([(0.2, -1.4), (0.9, -1.9), (2.9, -1.56), (4.4, -1.56)])
+  turn = hand.through([(4.4, -1.52), (3.0, -1.52), (1.5, -0.5), (0.3, 0.6)])
+  bowl = hand.through([(0.0, 1.7), (0.7, 3.1), (2.5, 3.5), (4.0, 3.3), (5.0, 2.9)])
+  stroke: Curve = brow + turn + bowl
+  slow = judged(:hha, [stroke], _ => 1)
+  expect slow.body.measures[0].found == 17
+  expect slow.verdict() == :accepted
+}
