@@ -14,6 +14,7 @@ pub type Stroke = List<Point> where it.size >= 1
 // The stroke after the nib has moved on to `next`.
 pub fn extended(take stroke: Stroke, next: Point) -> Stroke {
   claim result[0] == old stroke[0] and result.last() == next
+  claim result == if old stroke.last() == next { old stroke } else { old stroke + [next] }
 
   last = stroke.size - 1
   if stroke[last] == next { return stroke }

@@ -1,4 +1,5 @@
 import ./hand { through }
+import ./writing
 
 fn along_the_line(places: [F64]) -> Curve { through(places.map(x => (x, 0.0))) }
 
@@ -46,4 +47,22 @@ test "the ends stay, and nothing is added far from the samples" (steps: List<(i8
   path = retraced(samples)
   expect path[0] == samples[0] and path.last() == samples.last()
   expect path.all(point => samples.any(sample => sample.distance(point) <= 1.0))
+}
+
+// A mouse goes a pixel at a time, in straight runs. Here a pixel is a twenty-fifth of a dot.
+test "a slow pen is measured just where it went, whatever it writes" (runs: List<(u8, u8)>) {
+  ways = [(1, 0), (1, 1), (0, 1), (-1, 1), (-1, 0), (-1, -1), (0, -1), (1, -1)]
+  var went: Curve = [Vector {}], x = 0, y = 0
+  for (way, pixels) in runs {
+    for _ in 0..=Int(pixels) % 40 {
+      (x, y) = (x + ways[way % 8].0, y + ways[way % 8].1)
+      went.push(Vector { x: F64(x), y: F64(y) } / 25.0)
+    }
+  }
+
+  path = retraced(curves.from_line(writing.in_dots(hand.on_sheet([went], 250)[0], 250)))
+  expect path.all(point => went.any(place => place.distance(point) < 0.01))
+
+  (found, ink) = (curves.bounds(path), curves.bounds(went))
+  expect ink.width() - found.width() <= 0.2 and ink.height() - found.height() <= 0.2
 }
