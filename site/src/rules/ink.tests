@@ -4,10 +4,10 @@ fn drawn(samples: [(Int, Int)]) -> List<(Int, Int)> {
   stroke.map(point => (point.x, point.y))
 }
 
-test "a slow, halting hand and a quick one leave the same stroke" {
-  slow = drawn([(0, 0), (0, 0), (1, 2), (2, 4), (2, 4), (5, 10), (4, 10), (3, 10), (0, 10)])
-  expect slow == [(0, 0), (5, 10), (0, 10)]
-  expect drawn([(0, 0), (5, 10), (0, 10)]) == slow
+test "a halting hand and a steady one leave the same stroke" {
+  halting = drawn([(0, 0), (0, 0), (1, 2), (2, 4), (2, 4), (5, 10), (4, 10), (3, 10), (0, 10)])
+  expect halting == [(0, 0), (1, 2), (2, 4), (5, 10), (4, 10), (3, 10), (0, 10)]
+  expect drawn(halting) == halting
 }
 
 test "going back over a line keeps the place where the pen turned" {

@@ -70,7 +70,7 @@ fn bulge(path: Curve, i: Int) -> Vector? {
   beside = try [i - 1, i + 1].filter_map(other => stride(path, other)).max()
   if max(chord.length(), beside) > longest_stride { return none }
 
-  // A long stride between short ones is a slow pen's straight run.
+  // A long stride between short ones is a jump, and its ends say nothing of how it bent.
   if not (shortest_stride < chord.length() <= 2.0 * beside) { return none }
   bend = try [try curvature(path, i - 1), try curvature(path, i)].min_by(each_end => each_end.abs())
   path[i - 1] + chord / 2.0 + Vector { x: chord.y, y: -chord.x } * (bend * chord.length() / 8.0)

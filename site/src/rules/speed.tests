@@ -153,12 +153,15 @@ test "a quick alphabet measures the same as a slow one, to one part in fifty" {
   expect (steady - slow).abs() * 50 <= slow and (braking - slow).abs() * 50 <= slow
 }
 
-test "a slow hha whose brow runs level into its corner is no wider than its ink" {
+test "a hha whose brow runs level into its corner is no wider than its ink, however slow" {
   brow = hand.through([(0.2, -1.4), (0.9, -1.9), (2.9, -1.56), (4.4, -1.56)])
   turn = hand.through([(4.4, -1.52), (3.0, -1.52), (1.5, -0.5), (0.3, 0.6)])
   bowl = hand.through([(0.0, 1.7), (0.7, 3.1), (2.5, 3.5), (4.0, 3.3), (5.0, 2.9)])
   stroke: Curve = brow + turn + bowl
-  slow = judged(:hha, [stroke], _ => 1)
-  expect slow.body.measures[0].found == 17
-  expect slow.verdict() == :accepted
+  pace = each(1, 4, 8, 30, 60)
+  found = judged(:hha, [stroke], _ => pace)
+
+  // The ink is 4.2 dots wide, and measuring in steps of a tenth takes a little off its corner.
+  expect 4.0 <= curves.bounds(found.body.measures[0].curve).width() <= 4.2
+  expect found.verdict() == :excellent
 }
