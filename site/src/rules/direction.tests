@@ -34,3 +34,44 @@ test "a sad whose loop is written counterclockwise is refused" {
 test "a ba whose dish is scrubbed back over for three dots is refused" {
   expect judged(:ba, gone_over(model(:ba), 25, 55)).verdict() == :again
 }
+
+// The same letter from a hand that's true, small, large or unsteady.
+fn in_each_hand(marks: [Curve]) -> List<List<Curve>> {
+  [1.0, 0.92, 1.08].map(zoom => hand.bent(marks, (x, y) => (x * zoom, y * zoom)))
+    + [0.0, 1.0, 2.0, 3.0].map(phase => hand.shaky(marks, phase))
+}
+
+// Each pair of places, at least three dots apart along the first stroke, at which its ink meets.
+fn loops(marks: [Curve]) -> List<(Int, Int)> {
+  path = tenths(marks)
+  var found = List<(Int, Int)>()
+  for from in 0..path.size by 2 {
+    for to in from + 30..path.size by 2 {
+      if path[from].distance(path[to]) < 0.45 { found.push((from, to)) }
+    }
+  }
+
+  found
+}
+
+expect Letter.all.filter(letter => not loops(model(letter)).is_empty())
+  == [:sad, :dad, :tah, :zah, :fa, :qaf, :mim, :ha, :waw]
+
+test "no loop of any letter is accepted the wrong way round" {
+  set_time_limit(120s)
+  letter = each(Letter.all)
+  for (from, to) in loops(model(letter)) {
+    for marks in in_each_hand(looped_backward(model(letter), from, to)) {
+      expect judged(letter, marks).verdict() == :again
+    }
+  }
+}
+
+test "no letter is accepted if the pen goes back over a dot and a half of it, or more" {
+  set_time_limit(120s)
+  letter = each(Letter.all)
+  length = each(15, 30)
+  for from in 0..tenths(model(letter)).size - length by 5 {
+    expect judged(letter, gone_over(model(letter), from, from + length)).verdict() == :again
+  }
+}
