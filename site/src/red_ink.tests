@@ -47,6 +47,17 @@ test "a red dot marks where a backward stroke should start" {
   expect middles(tab, ".red .pen-line") == [(1.0, -4.0)]
 }
 
+test "a red arrow leads to the left along a dish, where the pen went back to the right" {
+  tab = open_tab("/")
+  tab.click("Bāʾ")
+  onward = [(-2.5, -0.2), (-3.0, -1.0), (-2.8, -1.9)]
+  write(tab, [(2.7, -2.2), (3.0, -0.7), (1.0, -0.1), (-2.0, 0.0), (1.0, -0.1)] + onward)
+  write(tab, [(0.0, 1.4)])
+  expect hand_in(tab) == ["The pen goes the wrong way in the dish. Follow the red arrow."]
+  expect middles(tab, ".red .spot") == [(1.0, -0.1)]
+  expect middles(tab, ".red .pen-line") == [(0.0, 0.0)]
+}
+
 test "a misplaced dot is ringed, and its place is outlined" {
   tab = open_tab("/")
   tab.click("Bāʾ")

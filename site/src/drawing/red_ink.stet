@@ -1,6 +1,7 @@
 // Works out what the teacher draws on the sheet for each fault.
 import ../rules/alphabet { Letter }
 import ../rules/body { Fault }
+import ../rules/curves { Curve }
 import ../rules/dots { dotting }
 import ../rules/measures { Gap, Measure }
 import ../rules/teacher { Review }
@@ -51,16 +52,18 @@ fn mark_fault(fault: Fault, starts: [Vector], edit layout: Layout) -> Mark {
   match fault {
     :mismatch(_) => Mark { anchor: starts[0], spots: starts }
     :out_of_order(_, start) => Mark { anchor: start, spots: [start] }
-    :backward(_, curve) => Mark {
-      anchor: curve[0],
-      spots: [curve[0]],
-      pen_line: arrows.setting_off(curve),
-    }
+    :backward(_, curve) => mark_way(curve)
+    :wrong_way(_, stretch) => mark_way(stretch.reversed())
     :proportion(measure) if measure.gauge == :lean => mark_lean(measure)
     :proportion(measure) => ruled(layout.place(measure))
     :off_baseline(gap) | :misshapen(_, gap) | :adrift(_, gap) => ruled(rulers.spanning(gap))
     :extra_turn(_, curve) => Mark { anchor: curve[curve.size / 2], pen_line: nib.polyline(curve) }
   }
+}
+
+// A dot and an arrow show the way that the pen should have gone along a curve.
+fn mark_way(curve: Curve) -> Mark {
+  Mark { anchor: curve[0], spots: [curve[0]], pen_line: arrows.setting_off(curve) }
 }
 
 fn ruled(ruler: Ruler) -> Mark { Mark { anchor: ruler.middle(), ruler } }

@@ -19,6 +19,7 @@ pub type Fault =
   | mismatch(Mismatch)
   | out_of_order(first_part: Text, start: Vector)
   | backward(first_part: Text, curve: Curve)
+  | wrong_way(part: Text, stretch: Curve)
   | proportion(Measure)
   | off_baseline(Gap)
   | misshapen(part: Text, gap: Gap)
@@ -113,7 +114,8 @@ fn part_faults(parts: [MatchedPart], seat: Str, allowed: Quarters) -> List<Fault
   faults
 }
 
-// A part of the wrong size is bound to stray from the model, so that isn't said as well.
+// A part of the wrong size is bound to stray from the model, so that isn't said as well. Nor can
+// the pen be said to go against a model that it's far from.
 fn shape_faults(part: MatchedPart, allowed: Quarters) -> List<Fault> {
   claim result.is_empty()
     == (right_body.is_sized_within(part, allowed) and right_body.is_curved_within(part, allowed))
@@ -122,7 +124,12 @@ fn shape_faults(part: MatchedPart, allowed: Quarters) -> List<Fault> {
   if not wrong.is_empty() { return wrong.map(measure => :proportion(measure)) }
   if measures.has_extra_turn(part) { return [:extra_turn(part.model.name, part.written)] }
   gap = measures.widest_gap(part)
-  if gap.error() > allowed { [:misshapen(part.model.name, gap)] } else { [] }
+  if gap.error() > allowed { return [:misshapen(part.model.name, gap)] }
+  if measures.wrong_way(part) is some(stretch) {
+    [:wrong_way(part.model.name, stretch)]
+  } else {
+    []
+  }
 }
 
 // The dots follow the part that they belong to, wherever the student has put it.

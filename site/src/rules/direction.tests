@@ -28,11 +28,11 @@ fn gone_over(marks: [Curve], from: Int, to: Int) -> List<Curve> {
 }
 
 test "a sad whose loop is written counterclockwise is refused" {
-  expect judged(:sad, looped_backward(model(:sad), 0, 79)).verdict() == :again
+  expect judged(:sad, looped_backward(model(:sad), 0, 79)).body.faults is [:wrong_way("loop", _)]
 }
 
 test "a ba whose dish is scrubbed back over for three dots is refused" {
-  expect judged(:ba, gone_over(model(:ba), 25, 55)).verdict() == :again
+  expect judged(:ba, gone_over(model(:ba), 25, 55)).body.faults is [:wrong_way("dish", _)]
 }
 
 // The same letter from a hand that's true, small, large or unsteady.
@@ -41,13 +41,15 @@ fn in_each_hand(marks: [Curve]) -> List<List<Curve>> {
     + [0.0, 1.0, 2.0, 3.0].map(phase => hand.shaky(marks, phase))
 }
 
-// Each pair of places, at least three dots apart along the first stroke, at which its ink meets.
+// Each pair of places at which the first stroke's ink meets, round more than a hairpin turn.
 fn loops(marks: [Curve]) -> List<(Int, Int)> {
   path = tenths(marks)
   var found = List<(Int, Int)>()
-  for from in 0..path.size by 2 {
-    for to in from + 30..path.size by 2 {
-      if path[from].distance(path[to]) < 0.45 { found.push((from, to)) }
+  for from in 0..path.size by 3 {
+    for to in from..path.size by 3 {
+      if path[from].distance(path[to]) > 0.55 { continue }
+      box = curves.bounds(path[from..=to])
+      if min(box.width(), box.height()) > 1.3 { found.push((from, to)) }
     }
   }
 
@@ -67,11 +69,34 @@ test "no loop of any letter is accepted the wrong way round" {
   }
 }
 
-test "no letter is accepted if the pen goes back over a dot and a half of it, or more" {
+// Whether the model itself goes both ways here, as it does at a sharp turn or a crossing.
+fn doubles_back(path: Curve, from: Int, to: Int) -> Bool {
+  for i in from..=to {
+    for j, point in path {
+      is_opposed = curves.heading(path, i).along(curves.heading(path, j)) < 0.0
+      if is_opposed and point.distance(path[i]) < 0.5 { return true }
+    }
+  }
+
+  false
+}
+
+test "the pen can't go back over three dots, or a dot and a half where the model goes one way" {
   set_time_limit(120s)
   letter = each(Letter.all)
   length = each(15, 30)
-  for from in 0..tenths(model(letter)).size - length by 5 {
+  path = tenths(model(letter))
+  for from in 0..path.size - length by 5 {
+    if length == 15 and doubles_back(path, from, from + length) { continue }
     expect judged(letter, gone_over(model(letter), from, from + length)).verdict() == :again
+  }
+}
+
+test "a pen that slips back by half a dot isn't faulted for it" {
+  set_time_limit(120s)
+  letter = each(Letter.all)
+  for from in 0..tenths(model(letter)).size - 5 by 10 {
+    found = judged(letter, gone_over(model(letter), from, from + 5))
+    expect not found.body.faults.any(fault => fault is :wrong_way(_, _))
   }
 }

@@ -79,6 +79,43 @@ fn nearest(curve: Curve, place: Vector) -> Vector {
   curve.min_by(point => point.distance(place)) else panic("a curve is empty")
 }
 
+// Ink that runs against the model for more than this many dots is no slip of the pen.
+const longest_hook = 1.0
+
+// A loop leaves the same ink whichever way round it's written, and so does going back over a line.
+// Returns the first stretch of the part in which the pen went against the model.
+pub fn wrong_way(part: MatchedPart) -> Curve? {
+  model = curves.moved(curves.resampled(part.model.curve, 100), part.shift())
+  var stretch = List<Vector>()
+  for i, point in part.written {
+    if goes_against(model, point, curves.heading(part.written, i)) {
+      stretch.push(point)
+    } else if is_more_than_a_hook(stretch) {
+      break
+    } else {
+      stretch.clear()
+    }
+  }
+
+  if is_more_than_a_hook(stretch) { stretch } else { none }
+}
+
+fn is_more_than_a_hook(stretch: List<Vector>) -> Bool {
+  not stretch.is_empty() and curves.length(stretch) > longest_hook
+}
+
+// The model goes up and down a tooth on nearly the same line, so its nearest point isn't enough.
+fn goes_against(model: Curve, place: Vector, heading: Vector) -> Bool {
+  reach = nearest(model, place).distance(place) + 0.2
+  for i, point in model {
+    if point.distance(place) <= reach and curves.heading(model, i).along(heading) >= 0.0 {
+      return false
+    }
+  }
+
+  true
+}
+
 // A fourth tooth on a sīn is never far from the model's ink, so it has to be counted. Only large
 // swings count against the student, while even small ones count for the model.
 pub fn has_extra_turn(part: MatchedPart) -> Bool {

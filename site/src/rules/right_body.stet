@@ -34,7 +34,9 @@ pub spec fn is_sized_within(part: MatchedPart, allowed: Quarters) -> Bool {
 }
 
 pub spec fn is_curved_within(part: MatchedPart, allowed: Quarters) -> Bool {
-  not measures.has_extra_turn(part) and measures.widest_gap(part).error() <= allowed
+  not measures.has_extra_turn(part)
+    and measures.wrong_way(part) is none
+    and measures.widest_gap(part).error() <= allowed
 }
 
 pub spec fn are_in_order(strokes: [MatchedStroke]) -> Bool {

@@ -21,7 +21,7 @@ pub fn notes(letter: Letter, review: Review) -> List<Note> {
 fn topic(fault: Fault) -> Text {
   match fault {
     :mismatch(_) | :out_of_order(_, _) => "Strokes"
-    :backward(_, _) => "Direction"
+    :backward(_, _) | :wrong_way(_, _) => "Direction"
     :proportion(measure) => if measure.gauge == :lean { "Direction" } else { "Proportion" }
     :off_baseline(_) => "Baseline"
     :misshapen(_, _) | :extra_turn(_, _) | :adrift(_, _) => "Shape"
@@ -35,6 +35,7 @@ fn describe(letter: Letter, fault: Fault) -> Text {
       "I can't read this as {letter.title}. Compare it with the red model."
     :out_of_order(part, _) => "Write the {part} first."
     :backward(part, _) => "This stroke runs backward. Start the {part} at the red dot."
+    :wrong_way(part, _) => "The pen goes the wrong way in the {part}. Follow the red arrow."
     :proportion(measure) => describe_measure(measure)
     :off_baseline(gap) => "The letter sits {length(gap.error())} too {high_or_low(gap)}."
     :misshapen(part, gap) => "The {part} strays {length(gap.error())} from the model's curve."
