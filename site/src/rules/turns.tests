@@ -14,3 +14,38 @@ test "a sin with a flat line in place of its teeth is refused" {
   flat = through([(6.5, -1.05), (6.6, -0.5), (3.3, -0.5)] + bowl)
   expect judged(:sin, [flat]).verdict() == :again
 }
+
+test "a sin or a shin is never accepted without its middle tooth, its last one or both" {
+  set_time_limit(120s)
+  letter = each(Letter.sin, Letter.shin)
+  (has_middle, has_last) = each((false, true), (true, false), (false, false))
+  for cups in [0.0, -0.2, -0.35, -0.5, -0.6] {
+    for tips in [-0.9, -1.05, -1.2, -1.5] {
+      middle = if has_middle { tips } else { cups }
+      last = if has_last { tips } else { cups }
+      teeth = [(6.5, tips), (6.6, cups), (5.6, cups), (5.15, middle), (4.7, cups), (3.7, cups)]
+      marks = [through(teeth + [(3.2, last)] + bowl)] + hand.model_dots(letter)
+      expect judged(letter, marks).verdict() == :again
+    }
+  }
+}
+
+test "a sad or a dad is never accepted without the tooth after its loop" {
+  letter = each(Letter.sad, Letter.dad)
+  for level in [0.0, -0.2, -0.35, -0.5, -0.6] {
+    for top in [-1.8, -2.1, -2.4] {
+      arch = [(3.9, level), (5.2, top + 0.4), (6.2, top), (7.1, top + 0.8), (6.6, level - 0.3)]
+      marks = [through(arch + [(5.4, level), (3.2, level)] + bowl)] + hand.model_dots(letter)
+      expect judged(letter, marks).verdict() == :again
+    }
+  }
+}
+
+test "a kaf is never accepted with a dash or a plain curve in place of its zigzag" {
+  for lean in [0.0, 0.2, 0.4, 0.6] {
+    for bow in [-0.3, -0.15, 0.0, 0.15, 0.3] {
+      sign = through([(2.4 + lean, -4.0), (2.4 + bow, -3.1), (2.4 - lean, -2.2)])
+      expect judged(:kaf, hand.model(:kaf)[..1] + [sign]).verdict() == :again
+    }
+  }
+}
