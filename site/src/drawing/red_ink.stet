@@ -57,7 +57,10 @@ fn mark_fault(fault: Fault, starts: [Vector], edit layout: Layout) -> Mark {
     :proportion(measure) if measure.gauge == :lean => mark_lean(measure)
     :proportion(measure) => ruled(layout.place(measure))
     :off_baseline(gap) | :misshapen(_, gap) | :adrift(_, gap) => ruled(rulers.spanning(gap))
-    :extra_turn(_, curve) => Mark { anchor: curve[curve.size / 2], pen_line: nib.polyline(curve) }
+    :extra_turn(_, curve) | :missing_turn(_, curve) => Mark {
+      anchor: curve[curve.size / 2],
+      pen_line: nib.polyline(curve),
+    }
   }
 }
 

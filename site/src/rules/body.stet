@@ -24,6 +24,7 @@ pub type Fault =
   | off_baseline(Gap)
   | misshapen(part: Text, gap: Gap)
   | extra_turn(part: Text, curve: Curve)
+  | missing_turn(part: Text, model: Curve)
   | adrift(part: Text, gap: Gap)
 
 // `model_x` is how far to move the model sideways to lay it over the student's letter, and
@@ -123,6 +124,10 @@ fn shape_faults(part: MatchedPart, allowed: Quarters) -> List<Fault> {
   wrong = measures.measure(part.model, part.written).filter(measure => measure.error() > allowed)
   if not wrong.is_empty() { return wrong.map(measure => :proportion(measure)) }
   if measures.has_extra_turn(part) { return [:extra_turn(part.model.name, part.written)] }
+  if measures.lacks_a_turn(part) {
+    return [:missing_turn(part.model.name, curves.moved(part.model.curve, part.shift()))]
+  }
+
   gap = measures.widest_gap(part)
   if gap.error() > allowed { return [:misshapen(part.model.name, gap)] }
   if measures.wrong_way(part) is some(stretch) {

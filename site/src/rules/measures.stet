@@ -123,20 +123,30 @@ pub fn has_extra_turn(part: MatchedPart) -> Bool {
     > swings(part.model.curve.map(point => point.y), 0.1)
 }
 
-// How many times the heights rise or fall by at least `least`.
-fn swings(heights: [F64], least: F64) -> Int {
-  var count = 0, low = heights[0], high = heights[0], last_swing = 0
-  for height in heights {
-    (low, high) = (min(low, height), max(high, height))
-    swing = if last_swing != 1 and height - low >= least {
+// Nor is a straight line through the middle of the teeth, or of a kaf's zigzag. This time only the
+// model's large swings count, and even small ones count for the student, since a quick pen's
+// samples may miss most of a tooth.
+pub fn lacks_a_turn(part: MatchedPart) -> Bool {
+  [Vector { x: 1.0 }, Vector { y: 1.0 }].any(axis => {
+    swings(part.written.map(point => point.along(axis)), 0.2)
+      < swings(part.model.curve.map(point => point.along(axis)), 0.9)
+  })
+}
+
+// How many times the levels rise or fall by at least `least`.
+fn swings(levels: [F64], least: F64) -> Int {
+  var count = 0, low = levels[0], high = levels[0], last_swing = 0
+  for level in levels {
+    (low, high) = (min(low, level), max(high, level))
+    swing = if last_swing != 1 and level - low >= least {
       1
-    } else if last_swing != -1 and high - height >= least {
+    } else if last_swing != -1 and high - level >= least {
       -1
     } else {
       continue
     }
 
-    (count, last_swing, low, high) = (count + 1, swing, height, height)
+    (count, last_swing, low, high) = (count + 1, swing, level, level)
   }
 
   count

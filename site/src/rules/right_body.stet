@@ -35,6 +35,7 @@ pub spec fn is_sized_within(part: MatchedPart, allowed: Quarters) -> Bool {
 
 pub spec fn is_curved_within(part: MatchedPart, allowed: Quarters) -> Bool {
   not measures.has_extra_turn(part)
+    and not measures.lacks_a_turn(part)
     and measures.wrong_way(part) is none
     and measures.widest_gap(part).error() <= allowed
 }

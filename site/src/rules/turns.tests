@@ -3,6 +3,7 @@ import ./alphabet { Letter }
 import ./curves { Curve }
 import ./hand { through }
 import ./teacher { Review }
+import ./wording
 
 fn judged(letter: Letter, marks: [Curve]) -> Review {
   teacher.judge(letter, hand.on_sheet(marks, 300), 300)
@@ -12,7 +13,13 @@ const bowl = [(3.5, 0.5), (2.8, 1.7), (1.5, 2.0), (0.3, 1.7), (0.0, 0.8), (0.3, 
 
 test "a sin with a flat line in place of its teeth is refused" {
   flat = through([(6.5, -1.05), (6.6, -0.5), (3.3, -0.5)] + bowl)
-  expect judged(:sin, [flat]).verdict() == :again
+  expect wording.notes(:sin, judged(:sin, [flat])).map(note => note.text)
+    == ["The row of teeth is missing a turn. Follow the red line."]
+}
+
+test "a sin whose teeth are only low has no fault" {
+  teeth = [(6.5, -1.3), (6.6, -0.1), (5.6, -0.1), (5.15, -0.65), (4.7, -0.1), (3.7, -0.1)]
+  expect judged(:sin, [through(teeth + [(3.2, -0.65)] + bowl)]).body.faults == []
 }
 
 test "a sin or a shin is never accepted without its middle tooth, its last one or both" {

@@ -24,7 +24,7 @@ fn topic(fault: Fault) -> Text {
     :backward(_, _) | :wrong_way(_, _) => "Direction"
     :proportion(measure) => if measure.gauge == :lean { "Direction" } else { "Proportion" }
     :off_baseline(_) => "Baseline"
-    :misshapen(_, _) | :extra_turn(_, _) | :adrift(_, _) => "Shape"
+    :misshapen(_, _) | :extra_turn(_, _) | :missing_turn(_, _) | :adrift(_, _) => "Shape"
   }
 }
 
@@ -40,6 +40,7 @@ fn describe(letter: Letter, fault: Fault) -> Text {
     :off_baseline(gap) => "The letter sits {length(gap.error())} too {high_or_low(gap)}."
     :misshapen(part, gap) => "The {part} strays {length(gap.error())} from the model's curve."
     :extra_turn(part, _) => "The {part} goes up and down more often than the model's."
+    :missing_turn(part, _) => "The {part} is missing a turn. Follow the red line."
     :adrift(part, gap) => "The {part} is {length(gap.error())} from its place."
   }
 }
