@@ -57,6 +57,10 @@ test "three dots make a triangle that points up, in whatever order they're made"
   expect fault_above(3, [a, b, each((300, -80), (450, -170), (400, -260))]) == :wrong_pattern
 }
 
+test "the top dot of three can't be heaped on one of the others" {
+  expect fault_above(3, [(260, -180), (340, -180), (each(260, 340), -230)]) == :wrong_pattern
+}
+
 test "the plumb line meets a slope where it passes the dot" {
   wedge: Stroke = points([(400, -400), (0, 0), (400, 400)])
   expect crossings([wedge], 100) == [-100, 100]
