@@ -145,10 +145,13 @@ proof fn parabola_stays_up(spare: Int, along: Int, run: Int, part: Int, whole: I
 }
 
 // Tapping twice on one spot can't pass for the two dots of ت, since a reader would see only one.
+// Any two dots are a nib's width apart, which is the side of the diamond that each is drawn as.
 pub proof fn right_dots_can_be_counted(written: Writing, letter: Letter, place: Point) {
   require are_right(written, dotting(letter).count, dotting(letter).side, place)
   claim every i, a in written.dots {
-    every j, b in written.dots { i == j or (a.x - b.x).abs() >= 50 or (a.y - b.y).abs() >= 50 }
+    every j, b in written.dots {
+      i == j or square(a.x - b.x) + square(a.y - b.y) >= square(70)
+    }
   }
 }
 
