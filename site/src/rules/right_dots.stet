@@ -37,6 +37,8 @@ spec fn is_over(top: Point, left: Point, right: Point) -> Bool {
     and top.y <= left.y - 50
     and top.y <= right.y - 50
     and (top.y >= left.y - 180 or top.y >= right.y - 180)
+    and square(top.x - left.x) + square(top.y - left.y) >= square(70)
+    and square(top.x - right.x) + square(top.y - right.y) >= square(70)
 }
 
 // The dots' average is within one dot of `place`.
