@@ -73,6 +73,19 @@ test "from memory, the model is uncovered only while the corrections show" {
   expect tab.count(css("nav .covered")) == 1
 }
 
+test "from memory, the red model can't be traced" {
+  tab = open_tab("/")
+  tab.click("Bāʾ")
+  tab.click("From memory")
+  write(tab, [(0.0, 1.4)])
+  _ = hand_in(tab)
+  expect tab.count(css(".red-model")) == 1
+  student.move_to(tab, 2.7, -2.2)
+  tab.pointer_down()
+  student.move_to(tab, 3.0, -0.7)
+  expect tab.count(css(".red-model")) == 0
+}
+
 test "a stroke that takes a minute is measured as a flick is" {
   tab = open_tab("/")
   write(tab, [(0.0, -6.0), (0.0, 0.0)])
