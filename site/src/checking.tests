@@ -86,6 +86,28 @@ test "from memory, the red model can't be traced" {
   expect tab.count(css(".red-model")) == 0
 }
 
+test "after Trace, there's nothing under the pen to trace, and the sheet stays still" {
+  set_time_limit(120s)
+  tab = open_tab("/")
+  tab.resize(each(390, 1280), 800)
+  tab.click("Bāʾ")
+  stage = each("Copy", "From memory")
+  tab.click(stage)
+  (keys_before, keys_during) =
+    each(("c", ""), ("c ctrl+z ctrl+shift+z", ""), ("s", ""), ("", "s c"))
+  write(tab, [(2.7, -2.2), (3.0, -0.7)])
+  for key in keys_before.words() { tab.press(key) }
+  student.move_to(tab, 3.0, -0.7)
+  place = tab.bounding_box(css("#sheet"))
+  tab.pointer_down()
+  student.move_to(tab, 1.0, -0.1)
+  for key in keys_during.words() { tab.press(key) }
+  wait(100ms)
+  expect tab.count(css("#sheet path:not(.baseline, .ruling, .scale *, .ink *, .reed *)")) == 0
+  expect tab.count(css(".plate .line")) == if stage == "Copy" { 1 } else { 0 }
+  expect tab.bounding_box(css("#sheet")) == place
+}
+
 test "a stroke that takes a minute is measured as a flick is" {
   tab = open_tab("/")
   write(tab, [(0.0, -6.0), (0.0, 0.0)])
