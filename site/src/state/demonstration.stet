@@ -7,7 +7,7 @@ var seconds = 0.0
 
 pub live is_offered = lesson.stage != :recall
 
-pub live frame: Frame? = if play.running {
+pub live frame: Frame? = if play.running and sheet.wet is none {
   performance.frame(lesson.letter, @seconds)
 } else {
   none

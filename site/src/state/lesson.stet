@@ -26,7 +26,9 @@ pub live review: Review? = if @checked is some(checked) and checked.attempt == @
   none
 }
 
-pub live shows_model = @stage != :recall or @review is not none
+// The red ink includes the model, so it goes as soon as the pen is down, or it could be traced.
+pub live shows_red_ink = @review is not none and sheet.wet is none
+pub live shows_model = @stage != :recall or @shows_red_ink
 pub live is_accepted = @review is some(review) and review.verdict() != :again
 pub live can_check = not sheet.marks.is_empty() and sheet.wet is none
 

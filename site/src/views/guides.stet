@@ -26,7 +26,7 @@ pub view Guides(strokes_made: Int) {
   if lesson.stage != :recall {
     for level in -6..=5 { <path class="ruling" d="M-40 {level} h80"/> }
   }
-  if lesson.stage == :trace and lesson.review is none {
+  if lesson.stage == :trace and not lesson.shows_red_ink {
     <g transform="translate({model.centering(lesson.letter)})">
       <Ink class="pale" written={model.written(lesson.letter)} angle={pen.angle}/>
       <Starts letter={lesson.letter} strokes_made={strokes_made}/>

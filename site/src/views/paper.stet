@@ -91,7 +91,7 @@ view Work(dry: Writing) {
       angle={pen.angle}
     />
   }
-  if lesson.review is some(review) {
+  if lesson.shows_red_ink and lesson.review is some(review) {
     <Corrections letter={lesson.letter} written={dry} review={review}/>
   }
 }
