@@ -117,3 +117,30 @@ test "a letter in my alphabet keeps the angle that it was written at" {
   tab.click("My alphabet")
   expect tab.attribute(css(".own .line"), "d")?.starts_with("M0.31 -5.18") == true
 }
+
+test "my alphabet shows all of a ba whose tooth was written separately" {
+  tab = open_tab("/")
+  tab.click("Bāʾ")
+  write(tab, [(2.7, -2.2), (3.0, -0.7)])
+  write(tab, [(3.0, -0.7), (1.0, -0.1), (-2.0, 0.0), (-3.0, -0.8), (-2.8, -1.9)])
+  write(tab, [(0.0, 1.4)])
+  expect hand_in(tab) == []
+  tab.click("My alphabet")
+  expect shows_all_its_ink(tab)
+}
+
+fn shows_all_its_ink(tab: BrowserTab) -> Bool {
+  (frame, ink) = (tab.bounding_box(css(".own")), tab.bounding_box(css(".own > g")))
+  frame.x <= ink.x
+    and ink.x + ink.width <= frame.x + frame.width
+    and frame.y <= ink.y
+    and ink.y + ink.height <= frame.y + frame.height
+}
+
+test "my alphabet shows the top of a tall alif that floats a little" {
+  tab = open_tab("/")
+  write(tab, [(0.0, -6.1), (0.25, -0.55)])
+  expect hand_in(tab) == []
+  tab.click("My alphabet")
+  expect shows_all_its_ink(tab)
+}
