@@ -66,7 +66,7 @@ fn middle(mark: Stroke) -> Point {
   Point { x: (low.x + high.x) / 2, y: (low.y + high.y) / 2 }
 }
 
-fn corners(mark: Stroke) -> (Point, Point) {
+pub fn corners(mark: Stroke) -> (Point, Point) {
   claim is_box_round(mark, result.0, result.1)
 
   var low = mark[0], high = mark[0]

@@ -1,4 +1,5 @@
 // Ink, the reed pen and rows of dots, for any picture that's measured in dots.
+import ../drawing/framing
 import ../drawing/nib { Angle }
 import ../drawing/rulers { Ruler }
 import ../rules/curves
@@ -45,10 +46,7 @@ pub view DotRuler(ruler: Ruler, ...g) {
 
 // A letter in the middle of a small picture of its own, with the baseline always at the same level.
 pub view Miniature(written: Writing, angle: Angle, ...svg) {
-  live middle =
-    written.lines.first().map(line => curves.bounds(curves.from_line(line)).center().x) else 0.0
-
-  <svg viewBox="{@middle - 4.5} -6 9 10.8" aria-hidden="true" ...>
+  <svg viewBox={framing.round(written).view_box()} aria-hidden="true" ...>
     <Ink written={written} angle={angle}/>
   </svg>
 }
