@@ -8,9 +8,6 @@ import ./writing { Writing, one_dot }
 // How far a dot's middle has to be from the path of a line, to be seen apart from it.
 const clearance = 60
 
-// Two dots whose middles were any closer would read as one.
-const spacing = 70
-
 pub type Side = above | below | inside
 
 // The dots belong to the part named `part`, and `place` is their middle in the model.
@@ -154,15 +151,17 @@ fn is_in_pattern(dots: [Point]) -> Bool {
   }
 }
 
+// Two dots that were any closer would read as one.
 fn is_pair(a: Point, b: Point) -> Bool {
-  spacing <= (a.x - b.x).abs() <= 200 and (a.y - b.y).abs() <= 50
+  70 <= (a.x - b.x).abs() <= 200 and (a.y - b.y).abs() <= 50
 }
 
+// The top dot is tucked in beside two others, so it may just touch one.
 fn is_triangle(a: Point, b: Point, top: Point) -> Bool {
   is_pair(a, b)
     and min(a.x, b.x) <= top.x <= max(a.x, b.x)
     and 50 <= min(a.y, b.y) - top.y <= 180
-    and min(distance_squared(top, a), distance_squared(top, b)) >= spacing * spacing
+    and min(distance_squared(top, a), distance_squared(top, b)) >= 65 * 65
 }
 
 // Adding up the offsets, in place of averaging them, keeps this exact.

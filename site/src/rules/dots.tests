@@ -59,8 +59,8 @@ test "three dots make a triangle that points up, in whatever order they're made"
 
 test "the top dot of three can't be heaped on one of the others" {
   expect fault_above(3, [(260, -180), (340, -180), (each(260, 340), -230)]) == :wrong_pattern
-  expect fault_above(3, [(260, -180), (340, -180), (300, -237)]) == :wrong_pattern
-  expect fault_above(3, [(260, -180), (340, -180), (300, -238)]) is none
+  expect fault_above(3, [(260, -180), (340, -180), (300, -231)]) == :wrong_pattern
+  expect fault_above(3, [(260, -180), (340, -180), (300, -232)]) is none
 }
 
 test "the plumb line meets a slope where it passes the dot" {

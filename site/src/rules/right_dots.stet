@@ -37,8 +37,8 @@ spec fn is_over(top: Point, left: Point, right: Point) -> Bool {
     and top.y <= left.y - 50
     and top.y <= right.y - 50
     and (top.y >= left.y - 180 or top.y >= right.y - 180)
-    and square(top.x - left.x) + square(top.y - left.y) >= square(70)
-    and square(top.x - right.x) + square(top.y - right.y) >= square(70)
+    and square(top.x - left.x) + square(top.y - left.y) >= square(65)
+    and square(top.x - right.x) + square(top.y - right.y) >= square(65)
 }
 
 // The dots' average is within one dot of `place`.
@@ -147,12 +147,12 @@ proof fn parabola_stays_up(spare: Int, along: Int, run: Int, part: Int, whole: I
 }
 
 // Tapping twice on one spot can't pass for the two dots of ت, since a reader would see only one.
-// Any two dots are a nib's width apart, which is the side of the diamond that each is drawn as.
+// Each is drawn as a diamond with a side of 71, and any two are nine tenths of that apart.
 pub proof fn right_dots_can_be_counted(written: Writing, letter: Letter, place: Point) {
   require are_right(written, dotting(letter).count, dotting(letter).side, place)
   claim every i, a in written.dots {
     every j, b in written.dots {
-      i == j or square(a.x - b.x) + square(a.y - b.y) >= square(70)
+      i == j or square(a.x - b.x) + square(a.y - b.y) >= square(65)
     }
   }
 }
