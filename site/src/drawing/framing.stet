@@ -4,6 +4,11 @@ import ../rules/writing { Writing }
 
 pub data Frame { left: Int, right: Int, top: Int, bottom: Int }
 
+// Every model fits this, so their pictures have one scale and one baseline.
+const usual = Frame { left: -450, right: 450, top: -600, bottom: 480 }
+const margin = 55
+
+// The usual frame, moved sideways to the letter, and widened on any side that would cut it off.
 pub fn round(written: Writing) -> Frame {
   claim every line in written.lines {
     every point in line { shows_ink_at(result, point) }
@@ -11,9 +16,16 @@ pub fn round(written: Writing) -> Frame {
 
   claim every dot in written.dots { shows_ink_at(result, dot) }
 
-  (low, high) = writing.corners(written.lines.first() else [Point { x: 0, y: 0 }])
+  points = written.lines.flat_map(line => line) + written.dots
+  if points.is_empty() { return usual }
+  (low, high) = writing.corners(points)
   middle = (low.x + high.x) / 2
-  Frame { left: middle - 450, right: middle + 450, top: -600, bottom: 480 }
+  Frame {
+    left: min(middle + usual.left, low.x - margin),
+    right: max(middle + usual.right, high.x + margin),
+    top: min(usual.top, low.y - margin),
+    bottom: max(usual.bottom, high.y + margin),
+  }
 }
 
 // Ink reaches furthest at the corner of a dot, which is a little over half a dot from its middle.

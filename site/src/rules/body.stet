@@ -48,12 +48,8 @@ pub fn examine(letter: Letter, lines: [Stroke]) -> Body {
   claim if is_sound { result.dot_place is not none }
 
   strokes = match_lines(letter, lines) catch mismatch {
-    middle = if lines.is_empty() {
-      0.0
-    } else {
-      curves.bounds(curves.from_line(lines[0])).center().x
-    }
-
+    ink = lines.flat_map(curves.from_line)
+    middle = if ink.is_empty() { 0.0 } else { curves.bounds(ink).center().x }
     return Body {
       faults: [:mismatch(mismatch)],
       model_x: middle - letter.shape.bounds().center().x,

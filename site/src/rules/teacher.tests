@@ -143,3 +143,10 @@ test "a dot's place follows its own part, and not the start of the letter" {
   long = bent(model(:ba), (x, y) => (x * 1.5, y))
   expect judged(:ba, long).body.dot_place is some(place) and (place.x - (290 + 150)).abs() <= 3
 }
+
+test "the red model lies over the whole of a letter that's broken in two" {
+  [tooth, dish] = Letter.ba.shape.parts() else panic("a ba has two parts")
+  broken: List<Curve> = [tooth.curve, dish.curve[4..]]
+  found = judged(:ba, broken).body
+  expect found.faults == [:mismatch(:stroke_count(2))] and found.model_x.abs() < 0.05
+}

@@ -44,7 +44,7 @@ pub view DotRuler(ruler: Ruler, ...g) {
   </g>
 }
 
-// A letter in the middle of a small picture of its own, with the baseline always at the same level.
+// A letter in the middle of a small picture of its own.
 pub view Miniature(written: Writing, angle: Angle, ...svg) {
   <svg viewBox={framing.round(written).view_box()} aria-hidden="true" ...>
     <Ink written={written} angle={angle}/>

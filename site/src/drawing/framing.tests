@@ -1,0 +1,9 @@
+import ../rules/alphabet { Letter }
+import ../rules/model
+
+test "every model is pictured at one scale, on one baseline" {
+  frame = round(model.written(each(Letter.all)))
+  expect (frame.right - frame.left, frame.top, frame.bottom) == (900, -600, 480)
+}
+
+expect round(Writing { dots: [Point { x: 100, y: -700 }] }).view_box() == "-3.5 -7.55 9 12.35"
