@@ -1,6 +1,7 @@
 #!/usr/bin/env python3
 """Writes on the built page in ways that Stet's test tabs can't: with several positions in one
-pointer event, and with a stylus. `stet test --scripts` runs it, with the site's folder in SITE."""
+pointer event, with a stylus, and with an Arabic keyboard. `stet test --scripts` runs it, with the
+site's folder in SITE."""
 import functools
 import http.server
 import json
@@ -193,6 +194,23 @@ class PointerTests(unittest.TestCase):
         self.touch("touchEnd")
         self.assertEqual(self.hand_in(), ["5", "¼"])
         self.assertEqual(self.texts(".verdict > :first-child"), ["Excellent"])
+
+    def press(self, key, code, modifiers=0):
+        for kind in ["keyDown", "keyUp"]:
+            self.tab.call("Input.dispatchKeyEvent", type=kind, key=key, code=code, modifiers=modifiers)
+
+    def test_every_key_in_the_help_works_on_an_arabic_keyboard(self):
+        control, shift = 2, 8
+        self.write_in_frames((0, -5), [[(0.25, 0)]])
+        for key, code, modifiers, shown in [
+            ("ئ", "KeyZ", control, "#sheet:not(:has(.ink .line))"),
+            ("~", "KeyZ", control + shift, "#sheet .ink .line"),
+            ("ؤ", "KeyC", 0, ".verdict"),
+            ("س", "KeyS", 0, ".demonstration"),
+            ("؟", "Slash", shift, "#help-title"),
+        ]:
+            self.press(key, code, modifiers)
+            self.tab.wait_for(f"!!document.querySelector('{shown}')")
 
 
 if __name__ == "__main__":
