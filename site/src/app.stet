@@ -41,8 +41,16 @@ var shows_alphabet = false
 var shows_help = false
 var listener = shortcuts.Listener()
 
+// An Arabic keyboard has Latin letters on its keys too, but doesn't type them. Its Shift+Z is a ~.
+fn latin_key(event: KeyEvent) -> Text {
+  if event.key == "؟" { return "?" }
+  letter = event.code.strip_prefix("Key") else return event.key
+  is_arabic = event.key.chars.all(typed => typed is 'ء'..='ي' | '~')
+  if is_arabic { letter.lower_ascii() } else { event.key }
+}
+
 fn press(event: KeyEvent) {
-  shortcut = @listener.press(event, commands) else return
+  shortcut = @listener.press(KeyEvent { ..event, key: latin_key(event) }, commands) else return
   match shortcut {
     :check => if not event.repeat { lesson.check_or_clear() }
     :show => if demonstration.is_offered { demonstration.play() }
