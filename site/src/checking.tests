@@ -89,9 +89,11 @@ test "from memory, the red model can't be traced" {
 test "after Trace, there's nothing under the pen to trace, and the sheet stays still" {
   set_time_limit(120s)
   tab = open_tab("/")
-  tab.resize(each(390, 1280), 800)
+
+  // On a phone the model is above the sheet, so covering it mustn't change its height.
+  (stage, width) = each(("Copy", 1280), ("From memory", 390))
+  tab.resize(width, 800)
   tab.click("Bāʾ")
-  stage = each("Copy", "From memory")
   tab.click(stage)
   (keys_before, keys_during) =
     each(("c", ""), ("c ctrl+z ctrl+shift+z", ""), ("s", ""), ("", "s c"))

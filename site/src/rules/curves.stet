@@ -44,7 +44,7 @@ pub fn to_line(curve: Curve) -> Stroke { curve.map(point => point.to_point()) }
 
 pub fn moved(curve: Curve, shift: Vector) -> Curve { curve.map(point => point + shift) }
 
-pub fn length(curve: Curve) -> F64 {
+pub fn length(curve: [Vector]) -> F64 {
   var total = 0.0
   for i in 1..curve.size { total += curve[i - 1].distance(curve[i]) }
   total

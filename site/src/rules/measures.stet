@@ -90,18 +90,14 @@ pub fn wrong_way(part: MatchedPart) -> Curve? {
   for i, point in part.written {
     if goes_against(model, point, curves.heading(part.written, i)) {
       stretch.push(point)
-    } else if is_more_than_a_hook(stretch) {
+    } else if curves.length(stretch) > longest_hook {
       break
     } else {
       stretch.clear()
     }
   }
 
-  if is_more_than_a_hook(stretch) { stretch } else { none }
-}
-
-fn is_more_than_a_hook(stretch: List<Vector>) -> Bool {
-  not stretch.is_empty() and curves.length(stretch) > longest_hook
+  if curves.length(stretch) > longest_hook { stretch } else { none }
 }
 
 // The model goes up and down a tooth on nearly the same line, so its nearest point isn't enough.
