@@ -4,8 +4,10 @@ import widgets/dialog
 import widgets/shortcuts { Command }
 import widgets/tooltips
 import ./rules/teacher
+import ./rules/writing
 import ./state/demonstration
 import ./state/lesson
+import ./state/pen
 import ./state/portfolio
 import ./state/sheet
 import ./views/desk { Desk }
@@ -18,14 +20,22 @@ import ./views/pen_case { PenCase }
 
 const config = site.Config { base: "./" }
 
-// Whichever control does it, a grade is only ever recorded as the teacher gave it, for that letter.
+// Whichever control does it, a grade is only ever recorded as the teacher gave it, for that letter,
+// and with the ink that earned it.
 claim before portfolio.add(letter, sample) {
-  any teacher.judge(judged, _, _) returned review {
-    judged == letter and sample.verdict == review.verdict()
+  any teacher.judge(judged, marks, nib) returned review {
+    judged == letter
+      and sample.verdict == review.verdict()
+      and any writing.read(kept, kept_nib) returned written {
+        kept == marks and kept_nib == nib and sample.written == written
+      }
   }
 }
 
 claim before portfolio.erase() { dialog.confirm returned true }
+
+// There's no other way to the record.
+claim never uses Storage.set except [portfolio.add, portfolio.erase, pen.set_width, pen.set_angle]
 
 type Shortcut = check | show | undo | redo | help
 

@@ -20,6 +20,17 @@ pub fn Album.new() -> Album { Album {} }
 fn Sample.merit(self) -> (Int, Int) { (Int(@stage), Int(@verdict)) }
 
 pub fn Album.offer(edit self, letter: Letter, sample: Sample) {
+  claim if sample.verdict != :again { @samples.has(letter) }
+
+  // Nothing is lost, unless to a try at the same letter from a harder stage, or one that's as good.
+  claim every other, kept in old @samples {
+    @samples.get(other) is some(now)
+      and (now == kept
+        or (other == letter
+          and (Int(now.stage) > Int(kept.stage)
+            or (now.stage == kept.stage and Int(now.verdict) >= Int(kept.verdict)))))
+  }
+
   if sample.verdict == :again { return }
   if @samples.get(letter) is some(kept) and kept.merit() > sample.merit() { return }
   @samples[letter] = Sample { ..sample, written: compacted(sample.written) }
