@@ -66,3 +66,8 @@ test "a slow pen is measured just where it went, whatever it writes" (runs: List
   (found, ink) = (curves.bounds(path), curves.bounds(went))
   expect ink.width() - found.width() <= 0.2 and ink.height() - found.height() <= 0.2
 }
+
+test "a stride between a hook and a sharp turn isn't bowed out" {
+  samples = through([(0.0, 0.0), (0.1, 0.0), (-0.72, -1.27), (-0.69, -0.51)])
+  expect retraced(samples).all(point => samples.has(point))
+}
