@@ -71,3 +71,21 @@ test "a stride between a hook and a sharp turn isn't bowed out" {
   samples = through([(0.0, 0.0), (0.1, 0.0), (-0.72, -1.27), (-0.69, -0.51)])
   expect retraced(samples).all(point => samples.has(point))
 }
+
+// The pen makes one stride along the baseline, and turns by some degrees at each end of it.
+test "whatever the turns at its ends, a stride is bowed by at most a quarter of its length" {
+  (length, before, after) = (each(0.4, 1.0, 1.55), each(0.12, 0.5, 1.5), each(0.12, 0.5, 1.5))
+  for first in -170..=170 by 20 {
+    for second in -170..=170 by 20 {
+      (arriving, leaving) = (F64(first).to_radians(), F64(second).to_radians())
+      samples = through([
+        (-before * arriving.cos(), before * arriving.sin()),
+        (0.0, 0.0),
+        (length, 0.0),
+        (length + after * leaving.cos(), after * leaving.sin()),
+      ])
+
+      expect retraced(samples).all(point => samples.has(point) or point.y.abs() <= length / 4.0)
+    }
+  }
+}
