@@ -11,6 +11,9 @@ const longest_stride = 1.6
 // A corner is a turn of more than about 75°. This is the cosine of that angle.
 const gentlest_corner = 0.25
 
+// A stride whose arc would turn through more radians than this has a corner at each end.
+const tightest_arc = 2.0
+
 // A hand rounds a corner a little, and so goes only this share of the way to its tip.
 const sharpness = 0.8
 
@@ -73,7 +76,9 @@ fn bulge(path: Curve, i: Int) -> Vector? {
   // A long stride between short ones is a jump, and its ends say nothing of how it bent.
   if not (shortest_stride < chord.length() <= 2.0 * beside) { return none }
   bend = try [try curvature(path, i - 1), try curvature(path, i)].min_by(each_end => each_end.abs())
-  path[i - 1] + chord / 2.0 + Vector { x: chord.y, y: -chord.x } * (bend * chord.length() / 8.0)
+  arc = bend * chord.length()
+  if arc.abs() > tightest_arc { return none }
+  path[i - 1] + chord / 2.0 + Vector { x: chord.y, y: -chord.x } * (arc / 8.0)
 }
 
 // How many radians the path turns for each dot that it goes, at one of its inner points.
