@@ -5,7 +5,7 @@ with test_tabs
 
 test "a stroke is inked where it was written, by the chosen nib" {
   tab = open_tab("/")
-  write(tab, [(1.0, -4.0), (1.0, -2.0)])
+  student.write_seen_at(tab, [(1.0, -4.0), (1.0, -2.0)])
   line = css("#sheet .ink .line")
   expect tab.attribute(line, "d")?.starts_with("M1.18 -4.31L1.18 -2.31L0.82 -1.69") == true
   tab.type("Nib angle", "30")

@@ -110,7 +110,7 @@ test "after Trace, there's nothing under the pen to trace, and the sheet stays s
   expect tab.bounding_box(css("#sheet")) == place
 }
 
-test "a stroke that takes a minute is measured as a flick is" {
+test "a stroke that takes a minute is measured as one that takes a moment is" {
   tab = open_tab("/")
   write(tab, [(0.0, -6.0), (0.0, 0.0)])
   expect hand_in(tab) == ["The stem is 6 dots tall. Make it 5."]

@@ -3,6 +3,7 @@
 import test_tabs { BrowserTab, css }
 import ./rules/alphabet { Letter }
 import ./rules/curves
+import ./rules/hand
 import ./rules/model
 
 // The nib is 3.2 mm wide, and a dot is 1.4 times that.
@@ -10,7 +11,13 @@ pub const dot = 448.0
 
 pub fn move_to(tab: BrowserTab, x: F64, y: F64) { tab.point_at(css("#sheet"), x * dot, y * dot) }
 
+// The pen is seen often enough along the way for even the finest nib.
 pub fn write(tab: BrowserTab, points: [(F64, F64)]) {
+  write_seen_at(tab, hand.in_steps(hand.through(points), 0.6).map(point => (point.x, point.y)))
+}
+
+// The pen is seen at these places alone.
+pub fn write_seen_at(tab: BrowserTab, points: [(F64, F64)]) {
   move_to(tab, points[0].0, points[0].1)
   tab.pointer_down()
   for (x, y) in points[1..] { move_to(tab, x, y) }

@@ -18,6 +18,9 @@ import unittest
 # The sheet is 6400 units high, with its baseline at 3500, and the first nib's dot is 448.
 HEIGHT, BASELINE, DOT = 6400, 3500, 448
 
+# Where the pen is seen, a dot apart, in an alif that starts at (0, -5).
+ALIF = [(0.08, -4), (0.16, -3), (0.2, -2), (0.23, -1), (0.25, 0)]
+
 
 class Chromium:
     """One tab, driven by the DevTools protocol over a pipe."""
@@ -188,7 +191,8 @@ class PointerTests(unittest.TestCase):
         self.touch("touchStart", (3, 2))
         self.tab.wait_for("!!document.querySelector('#sheet .wet')")
         self.point("mousePressed", (0, -5), "pen")
-        self.point("mouseMoved", (0.2, -2.5), "pen")
+        for place in ALIF[:-1]:
+            self.point("mouseMoved", place, "pen")
         self.touch("touchMove", (5, 3))
         self.point("mouseReleased", (0.25, 0), "pen")
         self.touch("touchEnd")
@@ -201,7 +205,7 @@ class PointerTests(unittest.TestCase):
 
     def test_every_key_in_the_help_works_on_an_arabic_keyboard(self):
         control, shift = 2, 8
-        self.write_in_frames((0, -5), [[(0.25, 0)]])
+        self.write_in_frames((0, -5), [ALIF])
         for key, code, modifiers, shown in [
             ("ئ", "KeyZ", control, "#sheet:not(:has(.ink .line))"),
             ("~", "KeyZ", control + shift, "#sheet .ink .line"),

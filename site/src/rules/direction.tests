@@ -5,7 +5,7 @@ import ./hand { model }
 import ./teacher { Review }
 
 fn judged(letter: Letter, marks: [Curve]) -> Review {
-  teacher.judge(letter, hand.on_sheet(marks, 300), 300)
+  teacher.judge(letter, hand.on_sheet(hand.unhurried(marks), 300), 300)
 }
 
 // The stretch of the first stroke between two distances from its start, in tenths of a dot.

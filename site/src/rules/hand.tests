@@ -37,6 +37,23 @@ pub fn lifted(marks: [Curve], which: Int, share: F64) -> List<Curve> {
   marks[..which] + pieces + marks[which + 1..]
 }
 
+// The same path, with the pen also seen at even steps along each stretch longer than `longest`.
+pub fn in_steps(path: Curve, longest: F64) -> Curve {
+  var seen: Curve = [path[0]]
+  for i in 1..path.size {
+    count = (path[i - 1].distance(path[i]) / longest).ceil().to_int_clamped()
+    for step in 1..count {
+      seen.push(path[i - 1].toward(path[i], F64(step) / F64(count)))
+    }
+
+    seen.push(path[i])
+  }
+
+  seen
+}
+
+pub fn unhurried(marks: [Curve]) -> List<Curve> { marks.map(mark => in_steps(mark, 1.2)) }
+
 pub fn on_sheet(marks: [Curve], nib: NibWidth) -> List<Stroke> {
   marks.map(mark => {
     var stroke: Stroke = [sheet_point(mark[0], nib)]

@@ -7,7 +7,7 @@ import ./vector { Vector }
 import ./dots
 
 fn judged(letter: Letter, marks: [Curve]) -> Review {
-  teacher.judge(letter, hand.on_sheet(marks, 500), 500)
+  teacher.judge(letter, hand.on_sheet(hand.unhurried(marks), 500), 500)
 }
 
 // Each piece is put on whole hundredths of a dot, so that the test can tell its size exactly.

@@ -3,7 +3,9 @@ import ./curves { Curve }
 import ./hand { bent, model, on_sheet, taps, through }
 import ./ink { Point }
 
-fn judged(letter: Letter, marks: [Curve]) -> Review { judge(letter, on_sheet(marks, 300), 300) }
+fn judged(letter: Letter, marks: [Curve]) -> Review {
+  judge(letter, on_sheet(hand.unhurried(marks), 300), 300)
+}
 
 fn faults(letter: Letter, marks: [Curve]) -> List<Fault> { judged(letter, marks).body.faults }
 

@@ -6,7 +6,7 @@ import ./teacher { Review }
 import ./wording
 
 fn judged(letter: Letter, marks: [Curve]) -> Review {
-  teacher.judge(letter, hand.on_sheet(marks, 300), 300)
+  teacher.judge(letter, hand.on_sheet(hand.unhurried(marks), 300), 300)
 }
 
 const bowl = [(3.5, 0.5), (2.8, 1.7), (1.5, 2.0), (0.3, 1.7), (0.0, 0.8), (0.3, -0.4)]

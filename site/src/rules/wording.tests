@@ -5,7 +5,7 @@ expect [0, 1, 4, 14, 23, -2].map(figure) == ["0", "¼", "1", "3½", "5¾", "−�
 expect [3, 4, 5].map(length) == ["¾ of a dot", "1 dot", "1¼ dots"]
 
 fn said(letter: Letter, marks: [Curve]) -> List<Text> {
-  review = teacher.judge(letter, hand.on_sheet(marks, 300), 300)
+  review = teacher.judge(letter, hand.on_sheet(hand.unhurried(marks), 300), 300)
   notes(letter, review).map(note => "{note.topic}: {note.text}")
 }
 
