@@ -1,0 +1,73 @@
+// Letters that are written too quickly for the page to know where the pen went.
+import test_tabs { BrowserTab, css, open_tab }
+import ./rules/alphabet { Letter }
+import ./rules/curves
+import ./rules/model
+import ./student { hand_in, ink_count, verdict, write, write_seen_at }
+
+with test_tabs
+
+fn expect_too_quick(tab: BrowserTab) {
+  expect tab.texts(css(".notes h2")) == ["Too quick to read"] and verdict(tab) is none
+  expect tab.count(css(".corrections, .measurements, .red, .red-model, .confirmed")) == 0
+}
+
+test "a hurried sin isn't told of faults that it doesn't have" {
+  tab = open_tab("/")
+  tab.click("Sīn")
+  teeth = [(3.1, -1.5), (2.6, 0.0), (1.7, -0.7), (0.2, -0.4)]
+  write_seen_at(tab, teeth + [(0.2, 0.2), (-0.8, 1.8), (-2.7, 1.8), (-3.2, 0.0), (-3.0, -0.4)])
+  expect hand_in(tab) == []
+  expect_too_quick(tab)
+  expect ink_count(tab) == (1, 0)
+}
+
+test "a ba that's too wide doesn't pass by being rushed" {
+  tab = open_tab("/")
+  tab.click("Bāʾ")
+  dish = [(3.1, -0.5), (1.2, -0.1), (-0.8, 0.0), (-2.8, -0.2), (-3.2, -1.9)]
+  write_seen_at(tab, [(3.2, -2.2)] + dish)
+  write(tab, [(-0.1, 1.4)])
+  _ = hand_in(tab)
+  expect_too_quick(tab)
+  expect tab.attribute("Bāʾ", "data-tip") == "Bāʾ: 0 of 3 stages passed"
+  expect not tab.is_visible("Next: Copy")
+  tab.click("My alphabet")
+  expect tab.count(css(".own")) == 0
+}
+
+test "a step of 1.2 dots is read and one of 1.3 isn't, in large writing and in small" {
+  tab = open_tab("/")
+  (nib, zoom) = each(("320", 1.0), ("160", 0.5))
+  (second, heading) = each((-3.8, "Excellent"), (-3.7, "Too quick to read"))
+  tab.type("Nib width", nib)
+  stem = [(0.0, -5.0), (0.06, second), (0.12, -2.6), (0.18, -1.4), (0.24, -0.2), (0.25, 0.0)]
+  write_seen_at(tab, stem.map(((x, y)) => (x * zoom, y * zoom)))
+  _ = hand_in(tab)
+  expect tab.texts(css(".notes h2 > :first-child")) == [heading]
+}
+
+// One of the strokes of the model's ṭāʾ, by `count` places along it.
+fn tah_stroke(which: Int, count: Int) -> List<(F64, F64)> {
+  places = curves.resampled(Letter.tah.shape.curves()[which], count)
+  places.map(place => (place.x + model.centering(:tah), place.y))
+}
+
+test "from memory, a hurried stem is picked out, and can be written again at no cost" {
+  tab = open_tab("/")
+  tab.click("Ṭāʾ")
+  tab.click("From memory")
+  write(tab, tah_stroke(0, 30))
+  write_seen_at(tab, tah_stroke(1, 3))
+  _ = hand_in(tab)
+  expect_too_quick(tab)
+  expect tab.count(css("#sheet .hurried")) == 1
+  picked = tab.bounding_box(css("#sheet .hurried"))
+  expect picked.height > 2.0 * picked.width
+  expect tab.count(css(".plate .line")) == 0 and tab.count(css("nav .covered")) == 1
+  tab.click("Undo")
+  expect tab.count(css("#sheet .hurried")) == 0
+  write(tab, tah_stroke(1, 14))
+  expect hand_in(tab) == [] and verdict(tab) == "Excellent"
+  expect tab.texts(css(".tally")) == ["1 of 28 from memory"]
+}
