@@ -3,6 +3,7 @@ import site
 import widgets/dialog
 import widgets/shortcuts { Command }
 import widgets/tooltips
+import ./rules/pace
 import ./rules/teacher
 import ./rules/writing
 import ./state/demonstration
@@ -21,10 +22,11 @@ import ./views/pen_case { PenCase }
 const config = site.Config { base: "./" }
 
 // Whichever control does it, a grade is only ever recorded as the teacher gave it, for that letter,
-// and with the ink that earned it.
+// and with the ink that earned it, which wasn't hurried.
 claim before portfolio.add(letter, sample) {
   any teacher.judge(judged, marks, nib) returned review {
     judged == letter
+      and not pace.has_long_step(marks, nib)
       and sample.verdict == review.verdict()
       and any writing.read(kept, kept_nib) returned written {
         kept == marks and kept_nib == nib and sample.written == written

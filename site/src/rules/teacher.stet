@@ -5,6 +5,7 @@ import ./body { Body, examine }
 import ./dots { DotFault, dotting }
 import ./ink { Point, Stroke }
 import ./measures { Quarters }
+import ./pace
 import ./right_body
 import ./right_dots
 import ./writing { NibWidth, Writing }
@@ -22,6 +23,8 @@ pub fn Review.verdict(self) -> Verdict {
 }
 
 pub fn judge(letter: Letter, marks: [Stroke], nib: NibWidth) -> Review {
+  claim succeeds == not pace.has_long_step(marks, nib)
+
   // The tolerances are in quarters of a dot. A letter that meets them is never refused, either.
   spec written = writing.read(marks, nib)
   claim (result.verdict() != :again) == is_right(letter, written, result.body.dot_place, 2)
