@@ -10,6 +10,7 @@
   --rule: #e2d3ae;
   --ink: #211a14;
   --red: #c22a1c;
+  --blue: #1f5fae;
   --guide: #5f948d;
   --gold: #e0b659;
   --font-heading: "Iowan Old Style", Palatino, Georgia, serif;

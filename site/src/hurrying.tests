@@ -44,7 +44,7 @@ test "a step of 1.2 dots is read and one of 1.3 isn't, in large writing and in s
   stem = [(0.0, -5.0), (0.06, second), (0.12, -2.6), (0.18, -1.4), (0.24, -0.2), (0.25, 0.0)]
   write_seen_at(tab, stem.map(((x, y)) => (x * zoom, y * zoom)))
   _ = hand_in(tab)
-  expect tab.texts(css(".notes h2 > :first-child")) == [heading]
+  expect (verdict(tab) else tab.texts(css(".notes h2"))[0]) == heading
 }
 
 // One of the strokes of the model's ṭāʾ, by `count` places along it.
@@ -54,6 +54,7 @@ fn tah_stroke(which: Int, count: Int) -> List<(F64, F64)> {
 }
 
 test "from memory, a hurried stem is picked out, and can be written again at no cost" {
+  set_time_limit(120s)
   tab = open_tab("/")
   tab.click("Ṭāʾ")
   tab.click("From memory")
@@ -70,4 +71,52 @@ test "from memory, a hurried stem is picked out, and can be written again at no 
   write(tab, tah_stroke(1, 14))
   expect hand_in(tab) == [] and verdict(tab) == "Excellent"
   expect tab.texts(css(".tally")) == ["1 of 28 from memory"]
+}
+
+test "each hurried line is picked out, by the nib that's set at the check" {
+  tab = open_tab("/")
+  write_seen_at(tab, [(2.0, -3.0), (2.0, -2.0), (2.0, -1.0)])
+  write(tab, [(0.0, -3.0), (0.0, -1.0)])
+  write_seen_at(tab, [(-2.0, -3.0), (-2.0, -2.0), (-2.0, -1.0)])
+  tab.type("Nib width", "160")
+  _ = hand_in(tab)
+  expect_too_quick(tab)
+  expect tab.count(css("#sheet .hurried")) == 2
+  expect tab.is_visible("Undo the 2 lines in blue, and write them again more slowly.")
+  tab.type("Nib width", "320")
+  expect tab.count(css("#sheet .hurried")) == 0
+  _ = hand_in(tab)
+  expect verdict(tab) == "Not yet"
+}
+
+test "checking a hurried line stops Show me, and checking it again leaves it on the sheet" {
+  tab = open_tab("/")
+  write_seen_at(tab, [(0.0, -5.0), (0.25, 0.0)])
+  tab.press("s")
+  expect tab.count(css(".demonstration")) == 1
+  tab.press("c")
+  expect tab.count(css(".demonstration")) == 0
+  tab.press("c")
+  expect_too_quick(tab)
+  expect ink_count(tab) == (1, 0)
+}
+
+test "on a phone, either way up, the reason is in view with the button that was pressed" {
+  tab = open_tab("/")
+  (width, height) = each((360, 640), (640, 360))
+  tab.resize(width, height)
+  write_seen_at(tab, [(0.0, -5.0), (0.25, 0.0)])
+  _ = hand_in(tab)
+  expect tab.texts(css(".instruction"))
+    == ["Too quick to read. Undo the line in blue, and write it again more slowly."]
+  for shown in [".instruction", ".desk .end"] {
+    box = tab.bounding_box(css(shown))
+    expect box.y >= 0.0 and box.y + box.height <= F64(height + 1)
+  }
+}
+
+test "the help gives the limit" {
+  tab = open_tab("/")
+  tab.click("Help")
+  expect tab.has_text(css(".help"), "more than 1¼ dots")
 }

@@ -165,3 +165,13 @@ test "a hha whose brow runs level into its corner is no wider than its ink, howe
   expect 4.0 <= curves.bounds(found.body.measures[0].curve).width() <= 4.2
   expect found.verdict() == :excellent
 }
+
+test "a model is never refused just under the limit on a step, and never graded over it" {
+  set_time_limit(120s)
+  letter = each(Letter.all)
+  marks = hand.model(letter)
+  for quick in rushed(letter, marks, 120) { expect quick.verdict() != :again }
+  for pace in [135, 200] {
+    expect judged(letter, marks, _ => pace) fails teacher.TooQuick(_)
+  }
+}

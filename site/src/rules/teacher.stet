@@ -12,6 +12,9 @@ import ./writing { NibWidth, Writing }
 
 pub type Review { pub readonly body: Body, pub readonly dot_fault: DotFault? }
 
+// The lines that have to be written again more slowly, measured in dots. This isn't a grade.
+pub data TooQuick { lines: List<Stroke> }
+
 // These are in order, from worst to best.
 pub type Verdict = again | accepted | excellent
 pub Verdict is Json
@@ -27,11 +30,21 @@ pub fn judge(letter: Letter, marks: [Stroke], nib: NibWidth) -> Review {
 
   // The tolerances are in quarters of a dot. A letter that meets them is never refused, either.
   spec written = writing.read(marks, nib)
-  claim (result.verdict() != :again) == is_right(letter, written, result.body.dot_place, 2)
-  claim (result.verdict() == :excellent) == is_right(letter, written, result.body.dot_place, 1)
-  claim if result.verdict() != :again { right_body.are_shown_within(result.body.measures, 2) }
-  claim if result.verdict() == :excellent { right_body.are_shown_within(result.body.measures, 1) }
+  claim if succeeds {
+    (result.verdict() != :again) == is_right(letter, written, result.body.dot_place, 2)
+      and (result.verdict() == :excellent) == is_right(letter, written, result.body.dot_place, 1)
+  }
 
+  claim if succeeds and result.verdict() != :again {
+    right_body.are_shown_within(result.body.measures, 2)
+  }
+
+  claim if succeeds and result.verdict() == :excellent {
+    right_body.are_shown_within(result.body.measures, 1)
+  }
+
+  lines = pace.hurried_lines(marks, nib)
+  if not lines.is_empty() { fail TooQuick { lines } }
   review(letter, writing.read(marks, nib))
 }
 

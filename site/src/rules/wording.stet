@@ -77,6 +77,14 @@ fn describe_dots(letter: Letter, fault: DotFault) -> Text {
   }
 }
 
+pub fn ask_for_slower(line_count: Int) -> Text {
+  if line_count == 1 {
+    return "Undo the line in blue, and write it again more slowly."
+  }
+
+  "Undo the {line_count} lines in blue, and write them again more slowly."
+}
+
 pub fn dot_advice(letter: Letter) -> Text? {
   wanted = dotting(letter)
   if wanted.count == 0 { return none }

@@ -52,7 +52,7 @@ fn length_in_dots(length: Int, nib: NibWidth) -> Int {
 // The same measure the other way round, for drawing on the sheet.
 pub fn dot_on_sheet(nib: NibWidth) -> F64 { F64(nib) * 1.4 }
 
-fn is_dot(mark: Stroke) -> Bool {
+pub fn is_dot(mark: Stroke) -> Bool {
   claim result == is_small(mark)
 
   (low, high) = corners(mark)

@@ -26,7 +26,11 @@ pub action play() {
 
 // The teacher gives way as soon as the student does anything.
 task give_way {
-  restart on lesson.letter, lesson.stage, lesson.review is none, sheet.wet is none
+  restart on lesson.letter,
+    lesson.stage,
+    lesson.review is none,
+    lesson.is_too_quick,
+    sheet.wet is none
 
   play.stop()
 }

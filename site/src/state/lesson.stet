@@ -3,14 +3,15 @@ import ../rules/album { Sample }
 import ../rules/alphabet { Letter }
 import ../rules/ink { Stroke }
 import ../rules/progress { Stage }
-import ../rules/teacher { Review }
+import ../rules/teacher { Review, TooQuick }
 import ../rules/writing
 import ./pen
 import ./portfolio
 import ./sheet
 
 data Attempt { letter: Letter, marks: List<Stroke>, width: pen.Width }
-data Checked { attempt: Attempt, review: Review }
+type Reply = graded(Review) | too_quick(lines: List<Stroke>)
+data Checked { attempt: Attempt, reply: Reply }
 
 pub var letter = portfolio.record.first_unlearned()
 pub var stage = portfolio.record.stage_for(@letter)
@@ -19,12 +20,16 @@ var checked: Checked? = none
 
 live attempt = Attempt { letter: @letter, marks: sheet.marks, width: pen.width }
 
-// A review shows only while the ink and the nib are those that it was about.
-pub live review: Review? = if @checked is some(checked) and checked.attempt == @attempt {
-  checked.review
+// A reply shows only while the ink and the nib are those that it was about.
+live reply: Reply? = if @checked is some(checked) and checked.attempt == @attempt {
+  checked.reply
 } else {
   none
 }
+
+pub live review: Review? = if @reply is some(:graded(review)) { review } else { none }
+pub live hurried_lines: List<Stroke> = if @reply is some(:too_quick(lines)) { lines } else { [] }
+pub live is_too_quick = not @hurried_lines.is_empty()
 
 // The red ink includes the model, so it goes as soon as the pen is down, or it could be traced.
 pub live shows_red_ink = @review is not none and sheet.wet is none
@@ -41,7 +46,11 @@ pub fn check_or_clear() {
 }
 
 fn check() {
-  judged = teacher.judge(@letter, sheet.marks, pen.width)
+  judged = teacher.judge(@letter, sheet.marks, pen.width) catch TooQuick(refusal) {
+    @checked = Checked { attempt: @attempt, reply: :too_quick(refusal.lines) }
+    return
+  }
+
   written = writing.read(sheet.marks, pen.width)
   portfolio.add(@letter, Sample {
     written,
@@ -50,7 +59,7 @@ fn check() {
     verdict: judged.verdict(),
   })
 
-  @checked = Checked { attempt: @attempt, review: judged }
+  @checked = Checked { attempt: @attempt, reply: :graded(judged) }
 }
 
 // A new exercise gets a new sheet, so that a tracing can't be handed in as unaided work.

@@ -5,6 +5,8 @@ header :global([role="tablist"]) { border: 0; box-shadow: none }
 
 .page { position: relative; margin: 0; padding: 0 }
 .instruction { position: absolute; inset: 0.6rem 1rem auto; margin: 0; color: var(--muted-foreground); font-size: 0.875rem; pointer-events: none }
+/* It's beside the buttons, since a phone on its side can't show those and the sheet's top at once. */
+.instruction.notice { inset: auto 1rem 0.6rem; color: var(--blue); font-weight: bold }
 .end { margin-left: auto }
 footer { display: flex; flex-wrap: wrap; justify-content: end; gap: 0.4rem; padding: 0.6rem 0.75rem; border-top: 1px solid var(--rule) }
 

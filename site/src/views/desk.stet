@@ -2,6 +2,7 @@
 import icons { Icon }
 import widgets/tabs
 import ../rules/progress { Stage }
+import ../rules/wording
 import ../state/demonstration
 import ../state/lesson
 import ../state/portfolio
@@ -11,6 +12,8 @@ import ./paper { Paper }
 
 // On a phone the notes are below the sheet, so the sheet itself says how the letter did.
 live instruction: Text = match lesson.review {
+  none if lesson.is_too_quick =>
+    "Too quick to read. {wording.ask_for_slower(lesson.hurried_lines.size)}"
   none => lesson.stage.instruction
   some(_) if lesson.is_accepted => "Well written. The green dots measure your letter."
   some(_) => "Not yet. Each red number has a note."
@@ -37,7 +40,7 @@ pub view Desk() {
       }
     </header>
     <tabs.Panel id="stages" class="page">
-      <p class="instruction">{@instruction}</p>
+      <p class="instruction" class.notice={lesson.is_too_quick}>{@instruction}</p>
       <Paper/>
     </tabs.Panel>
     <footer><EditButtons/><CheckButtons/></footer>

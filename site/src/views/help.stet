@@ -18,7 +18,11 @@ pub view Help(children: view(), on.close) {
     </p>
     <p>
       <b>"Take your time. "</b>
-      "Speed doesn't count. Nor does the nib's angle, which sets where the line is thick and thin. These models look best near 60°."
+      "The page follows your pen in small steps. If any step is more than 1¼ dots, even along a straight stem, the line is too quick to read. It's picked out in blue for you to write again, and nothing is graded."
+    </p>
+    <p>
+      <b>"The nib's angle doesn't count. "</b>
+      "It sets where the line is thick and thin. These models look best near 60°."
     </p>
     children()
     <footer><button class="primary" on.click={on.close()}>"Back to the sheet"</button></footer>

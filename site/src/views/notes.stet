@@ -12,6 +12,8 @@ pub view Notes() {
     <div role="status">
       if lesson.review is some(review) {
         <Heading verdict={review.verdict()}/>
+      } else if lesson.is_too_quick {
+        <h2 class="too-quick">"Too quick to read"</h2>
       } else {
         <h2>"How to write {lesson.letter.title}"</h2>
       }
@@ -19,6 +21,11 @@ pub view Notes() {
     if lesson.review is some(review) {
       <Corrections review={review}/>
       if not review.body.measures.is_empty() { <Measurements measured={review.body.measures}/> }
+    } else if lesson.is_too_quick {
+      <p>{wording.ask_for_slower(lesson.hurried_lines.size)}</p>
+      <p class="aside">
+        "The pen moved more than 1¼ dots in one step, so its path would be a guess. This isn't a grade, and nothing has been recorded."
+      </p>
     } else if lesson.stage == :recall {
       <p>
         "Picture the letter first. Where does the pen start, how many dots does each part measure, and where does it meet the line?"

@@ -12,3 +12,4 @@
 .baseline { stroke: var(--guide); stroke-width: 14 }
 .set-aside { opacity: 0.15 }
 .ink { color: var(--ink) }
+.hurried { fill: none; stroke: var(--blue); stroke-width: 1.2; stroke-linecap: round; stroke-linejoin: round; opacity: 0.35 }

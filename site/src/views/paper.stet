@@ -1,5 +1,7 @@
 // The sheet that the student writes on.
 import browser
+import ../drawing/nib
+import ../rules/curves
 import ../rules/ink { Point }
 import ../rules/vector { Vector }
 import ../rules/writing { Writing }
@@ -83,6 +85,9 @@ pub view Paper() {
 
 // The student's ink, and the teacher's marks on it.
 view Work(dry: Writing) {
+  for i, line in lesson.hurried_lines key i {
+    <path class="hurried" d={nib.polyline(curves.from_line(line))}/>
+  }
   <Ink class="ink" written={dry} angle={pen.angle}/>
   if sheet.wet is some(wet) {
     <Ink
