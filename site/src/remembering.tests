@@ -1,0 +1,83 @@
+// Which tries count as From memory, and which as a Copy.
+import test_tabs { BrowserTab, css, open_tab }
+import ./student { hand_in, verdict, write, write_body, write_seen_at }
+
+with test_tabs
+
+fn from_memory(letter: Str) -> BrowserTab {
+  tab = open_tab("/")
+  tab.click(letter)
+  tab.click("From memory")
+  tab
+}
+
+fn tally(tab: BrowserTab) -> Text { tab.texts(css(".tally"))[0] }
+
+fn passed_stages(tab: BrowserTab) -> List<Text> {
+  tab.texts(css("[role=tab]:has(.pip.accepted, .pip.excellent)"))
+}
+
+fn hand_in_dotless_nun(tab: BrowserTab) {
+  write_body(tab, :nun)
+  expect hand_in(tab) == ["Nūn has 1 dot, and you made none."]
+}
+
+fn dot_the_nun(tab: BrowserTab) { write(tab, [(-0.1, -1.7)]) }
+
+fn write_short_alif(tab: BrowserTab) {
+  write_seen_at(tab, List.filled_by(7, i => (0.025 * F64(i), 0.5 * F64(i) - 3.0)))
+}
+
+fn expect_excellent_copy(tab: BrowserTab) {
+  expect hand_in(tab) == [] and verdict(tab) == "Excellent"
+  expect tally(tab) == "0 of 28 from memory" and passed_stages(tab) == ["Copy"]
+  expect tab.texts(css(".instruction")) == [
+    "This counted as a Copy, since some of its ink was graded before. Write it again from memory.",
+  ]
+
+  expect tab.texts(css(".desk footer > :is(.end, .primary)")) == ["Write it again"]
+}
+
+test "a nun that's given its dot after the correction counts as a Copy" {
+  set_time_limit(120s)
+  tab = from_memory("Nūn")
+  hand_in_dotless_nun(tab)
+  dot_the_nun(tab)
+  expect_excellent_copy(tab)
+  tab.reload()
+  tab.click("Nūn")
+  expect passed_stages(tab) == ["Copy"]
+  tab.click("My alphabet")
+  expect tab.texts(css(".cell:has(.own)")) == ["Nūn Copy"]
+}
+
+test "a refused alif that passes with another nib counts as a Copy" {
+  tab = from_memory("Alif")
+  write_short_alif(tab)
+  expect hand_in(tab) == ["The stem is 3 dots tall. Make it 5."]
+  tab.type("Nib width", "200")
+  expect_excellent_copy(tab)
+}
+
+test "a nun that's brought back by Undo is a Copy, and the same one written afresh isn't" {
+  set_time_limit(120s)
+  tab = from_memory("Nūn")
+  hand_in_dotless_nun(tab)
+  tab.click("Write it again")
+  tab.click("Undo")
+  dot_the_nun(tab)
+  expect_excellent_copy(tab)
+  tab.click("Write it again")
+  write_body(tab, :nun)
+  dot_the_nun(tab)
+  expect hand_in(tab) == [] and tally(tab) == "1 of 28 from memory"
+  expect tab.texts(css(".desk footer > :is(.end, .primary)")) == ["Write it again", "Next: Hāʾ"]
+}
+
+test "the nib may be changed before the first check" {
+  tab = from_memory("Alif")
+  write_short_alif(tab)
+  tab.type("Nib width", "200")
+  expect hand_in(tab) == [] and verdict(tab) == "Excellent"
+  expect tally(tab) == "1 of 28 from memory"
+}
