@@ -81,3 +81,62 @@ test "the nib may be changed before the first check" {
   expect hand_in(tab) == [] and verdict(tab) == "Excellent"
   expect tally(tab) == "1 of 28 from memory"
 }
+
+// Alif is written in two halves. A `dot` is a stray one, and a `flick` is too quick to read.
+fn act(tab: BrowserTab, moves: Str) {
+  for move in moves.words() {
+    match move {
+      "top" => write_seen_at(tab, [(0.0, -5.0), (0.06, -4.2), (0.12, -3.4), (0.18, -2.5)])
+      "bottom" => write_seen_at(tab, [(0.18, -2.5), (0.22, -1.6), (0.24, -0.8), (0.25, 0.0)])
+      "dot" => write_seen_at(tab, [(2.0, -2.0)])
+      "flick" => write_seen_at(tab, [(2.0, -4.0), (2.0, 0.0)])
+      "fine" => tab.type("Nib width", "260")
+      "usual" => tab.type("Nib width", "320")
+      "check" => tab.click("Check my letter")
+      "again" => tab.click("Write it again")
+      "undo" => tab.click("Undo")
+      "redo" => tab.click("Redo")
+      "clear" => tab.click("Clear")
+      else => panic("{move} isn't a move")
+    }
+  }
+}
+
+// Each way for a grade to be given, and then for the ink that got it to be on the sheet again.
+test "ink that has been graded is a Copy, however it comes back" {
+  set_time_limit(120s)
+  tab = from_memory("Alif")
+  act(
+    tab,
+    each(
+      "top check bottom",
+      "top bottom dot check undo",
+      "top bottom fine check usual",
+      "top bottom dot check undo undo undo redo redo",
+      "top bottom dot check clear undo undo",
+      "top bottom dot check again undo undo undo bottom",
+      "top check again dot check undo undo bottom",
+      "top check flick check undo bottom",
+    ),
+  )
+
+  expect_excellent_copy(tab)
+}
+
+test "ink that has never been graded is From memory, whatever else has been" {
+  set_time_limit(120s)
+  tab = from_memory("Alif")
+  act(
+    tab,
+    each(
+      "top bottom undo redo clear undo",
+      "top check undo top bottom",
+      "top check bottom check clear top bottom",
+      "top bottom clear dot check undo undo",
+      "top bottom flick check undo",
+    ),
+  )
+
+  expect hand_in(tab) == [] and tally(tab) == "1 of 28 from memory"
+  expect tab.is_visible("Next: Bāʾ")
+}
