@@ -31,10 +31,8 @@ fn write_short_alif(tab: BrowserTab) {
 fn expect_excellent_copy(tab: BrowserTab) {
   expect hand_in(tab) == [] and verdict(tab) == "Excellent"
   expect tally(tab) == "0 of 28 from memory" and passed_stages(tab) == ["Copy"]
-  expect tab.texts(css(".instruction")) == [
-    "This counted as a Copy, since some of its ink was graded before. Write it again from memory.",
-  ]
-
+  why = "It counted as a Copy: some of this ink was graded before. Write it all again."
+  expect tab.texts(css(".instruction, .as-copy")) == [why, why]
   expect tab.texts(css(".desk footer > :is(.end, .primary)")) == ["Write it again"]
 }
 
@@ -139,4 +137,28 @@ test "ink that has never been graded is From memory, whatever else has been" {
 
   expect hand_in(tab) == [] and tally(tab) == "1 of 28 from memory"
   expect tab.is_visible("Next: Bāʾ")
+}
+
+test "in Trace and Copy, a letter that's mended still passes its own stage" {
+  tab = open_tab("/")
+  (stage, next) = each(("Trace", "Next: Copy"), ("Copy", "Next: From memory"))
+  tab.click(stage)
+  act(tab, "top check bottom check")
+  expect passed_stages(tab) == [stage] and tab.is_visible(next)
+  expect tab.texts(css(".instruction")) == ["Well written. The green dots measure your letter."]
+}
+
+test "a letter that was remembered stays so when its ink is graded again" {
+  tab = from_memory("Alif")
+  act(tab, "top bottom check again undo check")
+  expect passed_stages(tab) == ["Copy", "From memory"] and tally(tab) == "1 of 28 from memory"
+  tab.click("My alphabet")
+  expect tab.texts(css(".cell:has(.own)")) == ["Alif From memory"]
+}
+
+test "old ink that's refused again isn't said to have counted" {
+  tab = from_memory("Alif")
+  act(tab, "top check dot check")
+  expect tab.texts(css(".instruction")) == ["Not yet. Each red number has a note."]
+  expect passed_stages(tab) == [] and tab.count(css(".as-copy")) == 0
 }

@@ -10,6 +10,10 @@ pub Point is Json
 // The path of the nib's middle, from where it touched the sheet to where it was lifted.
 pub type Stroke = List<Point> where it.size >= 1
 
+// A mark keeps its number through Undo and Redo. One that's written afresh gets another, even if it
+// goes through the very same places.
+pub data Numbered { number: Int, stroke: Stroke }
+
 // The stroke after the nib has moved on to `next`. Even the samples along a straight run are kept,
 // since they're what tells the teacher that the pen was too slow to have cut the next corner.
 pub fn extended(take stroke: Stroke, next: Point) -> Stroke {

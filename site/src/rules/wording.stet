@@ -77,6 +77,9 @@ fn describe_dots(letter: Letter, fault: DotFault) -> Text {
   }
 }
 
+pub const counted_as_copy =
+  "It counted as a Copy: some of this ink was graded before. Write it all again."
+
 pub fn ask_for_slower(line_count: Int) -> Text {
   if line_count == 1 {
     return "Undo the line in blue, and write it again more slowly."

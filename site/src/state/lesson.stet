@@ -1,7 +1,8 @@
 // Which letter is being practiced, at which stage, and what the teacher made of it.
 import ../rules/album { Sample }
 import ../rules/alphabet { Letter }
-import ../rules/ink { Stroke }
+import ../rules/gradebook { Gradebook }
+import ../rules/ink { Numbered, Stroke }
 import ../rules/progress { Stage }
 import ../rules/teacher { Review, TooQuick }
 import ../rules/writing
@@ -9,16 +10,17 @@ import ./pen
 import ./portfolio
 import ./sheet
 
-data Attempt { letter: Letter, marks: List<Stroke>, width: pen.Width }
-type Reply = graded(Review) | too_quick(lines: List<Stroke>)
+data Attempt { letter: Letter, marks: List<Numbered>, width: pen.Width }
+type Reply = graded(review: Review, counted_as: Stage) | too_quick(lines: List<Stroke>)
 data Checked { attempt: Attempt, reply: Reply }
 
 pub var letter = portfolio.record.first_unlearned()
 pub var stage = portfolio.record.stage_for(@letter)
 
 var checked: Checked? = none
+var graded_marks = Gradebook()
 
-live attempt = Attempt { letter: @letter, marks: sheet.marks, width: pen.width }
+live attempt = Attempt { letter: @letter, marks: sheet.numbered, width: pen.width }
 
 // A reply shows only while the ink and the nib are those that it was about.
 live reply: Reply? = if @checked is some(checked) and checked.attempt == @attempt {
@@ -27,7 +29,7 @@ live reply: Reply? = if @checked is some(checked) and checked.attempt == @attemp
   none
 }
 
-pub live review: Review? = if @reply is some(:graded(review)) { review } else { none }
+pub live review: Review? = if @reply is some(:graded(review, _)) { review } else { none }
 pub live hurried_lines: List<Stroke> = if @reply is some(:too_quick(lines)) { lines } else { [] }
 pub live is_too_quick = not @hurried_lines.is_empty()
 
@@ -35,6 +37,11 @@ pub live is_too_quick = not @hurried_lines.is_empty()
 pub live shows_red_ink = @review is not none and sheet.wet is none
 pub live shows_model = @stage != :recall or @shows_red_ink
 pub live is_accepted = @review is some(review) and review.verdict() != :again
+
+pub live passed_as_copy_instead =
+  @is_accepted and @reply is some(:graded(_, counted_as)) and counted_as != @stage
+
+pub live can_move_on = @is_accepted and not @passed_as_copy_instead
 pub live can_check = not sheet.marks.is_empty() and sheet.wet is none
 
 // One button does both, so that it keeps the focus from one attempt to the next.
@@ -51,15 +58,16 @@ fn check() {
     return
   }
 
+  counted_as = @graded_marks.enter(sheet.numbered, @stage)
   written = writing.read(sheet.marks, pen.width)
   portfolio.add(@letter, Sample {
     written,
     angle: pen.angle,
-    stage: @stage,
+    stage: counted_as,
     verdict: judged.verdict(),
   })
 
-  @checked = Checked { attempt: @attempt, reply: :graded(judged) }
+  @checked = Checked { attempt: @attempt, reply: :graded(judged, counted_as) }
 }
 
 // A new exercise gets a new sheet, so that a tracing can't be handed in as unaided work.

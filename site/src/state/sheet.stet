@@ -1,15 +1,17 @@
 // The ink on the sheet, and the stroke that's being written.
 import extra/undo { History }
-import ../rules/ink { Point, Stroke }
+import ../rules/ink { Numbered, Point, Stroke }
 
 // Only the pointer that began a stroke can add to it, so a resting hand leaves no ink.
 pub data WetStroke { pointer: Int, stroke: Stroke }
 
-pub var marks = List<Stroke>()
+pub var numbered = List<Numbered>()
 pub var wet: WetStroke? = none
 
-var history = History<List<Stroke>>.new(max_steps: 100)
+var history = History<List<Numbered>>.new(max_steps: 100)
+var marks_made = 0
 
+pub live marks: List<Stroke> = @numbered.map(mark => mark.stroke)
 pub live can_undo = @history.can_undo()
 pub live can_redo = @history.can_redo()
 
@@ -27,7 +29,9 @@ pub fn move(pointer: Int, to: Point) {
 
 pub fn lift(pointer: Int) {
   if @wet is some(wet) and wet.pointer == pointer {
-    @history.change(edit @marks, it => it.push(wet.stroke))
+    @marks_made += 1
+    mark = Numbered { number: @marks_made, stroke: wet.stroke }
+    @history.change(edit @numbered, it => it.push(mark))
     @wet = none
   }
 }
@@ -39,17 +43,17 @@ pub fn abandon(pointer: Int) {
 
 pub fn take_back() {
   @wet = none
-  @history.undo(edit @marks)
+  @history.undo(edit @numbered)
 }
 
 pub fn put_back() {
   @wet = none
-  @history.redo(edit @marks)
+  @history.redo(edit @numbered)
 }
 
 pub fn clear() {
   @wet = none
-  @history.change(edit @marks, it => it.clear())
+  @history.change(edit @numbered, it => it.clear())
 }
 
 // Unlike `clear`, this can't be undone.

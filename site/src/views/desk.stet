@@ -15,6 +15,7 @@ live instruction: Text = match lesson.review {
   none if lesson.is_too_quick =>
     "Too quick to read. {wording.ask_for_slower(lesson.hurried_lines.size)}"
   none => lesson.stage.instruction
+  some(_) if lesson.passed_as_copy_instead => wording.counted_as_copy
   some(_) if lesson.is_accepted => "Well written. The green dots measure your letter."
   some(_) => "Not yet. Each red number has a note."
 }
@@ -40,7 +41,9 @@ pub view Desk() {
       }
     </header>
     <tabs.Panel id="stages" class="page">
-      <p class="instruction" class.notice={lesson.is_too_quick}>{@instruction}</p>
+      <p class="instruction" class.notice={lesson.is_too_quick or lesson.passed_as_copy_instead}>
+        {@instruction}
+      </p>
       <Paper/>
     </tabs.Panel>
     <footer><EditButtons/><CheckButtons/></footer>
@@ -78,13 +81,13 @@ view CheckButtons() {
   // The second half of a double click would wipe the corrections before they were read.
   <button
     class="end"
-    class.primary={not lesson.is_accepted}
+    class.primary={not lesson.can_move_on}
     disabled={not lesson.can_check}
     on.click={if event.click_count < 2 { lesson.check_or_clear() }}
   >
     if lesson.review is none { "Check my letter" } else { "Write it again" }
   </button>
-  if lesson.is_accepted {
+  if lesson.can_move_on {
     (letter, stage) = portfolio.record.after(lesson.letter, lesson.stage)
     <button class="primary" on.click={lesson.open(letter, stage)}>
       "Next: {if letter == lesson.letter { stage.title } else { letter.title }}"

@@ -24,6 +24,10 @@ pub view Help(children: view(), on.close) {
       <b>"The nib's angle doesn't count. "</b>
       "It sets where the line is thick and thin. These models look best near 60°."
     </p>
+    <p>
+      <b>"From memory means afresh. "</b>
+      "If any of a letter's ink has been graded before, it counts as a Copy."
+    </p>
     children()
     <footer><button class="primary" on.click={on.close()}>"Back to the sheet"</button></footer>
   </dialog.Dialog>

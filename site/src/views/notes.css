@@ -7,7 +7,8 @@ li b { font-size: 0.75rem; letter-spacing: 0.06em; text-transform: uppercase }
 .advice b { color: var(--primary) }
 .aside { padding-top: 0.7rem; border-top: 1px solid var(--rule); color: var(--muted-foreground); font-size: 0.85rem }
 
-.too-quick { color: var(--blue) }
+.too-quick, .as-copy { color: var(--blue) }
+.as-copy { margin: 0.8rem 0 0 }
 
 .verdict { display: flex; justify-content: space-between; align-items: center; color: var(--primary) }
 .verdict span { font-size: 1.5rem }

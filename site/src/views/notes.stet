@@ -12,6 +12,7 @@ pub view Notes() {
     <div role="status">
       if lesson.review is some(review) {
         <Heading verdict={review.verdict()}/>
+        if lesson.passed_as_copy_instead { <p class="as-copy">{wording.counted_as_copy}</p> }
       } else if lesson.is_too_quick {
         <h2 class="too-quick">"Too quick to read"</h2>
       } else {

@@ -1,0 +1,26 @@
+// Remembers which marks have been graded, since a letter that's mended after its corrections wasn't
+// written from memory.
+import ./ink { Numbered }
+import ./progress { Stage }
+
+pub type Gradebook { numbers: Set<Int> = Set() }
+
+pub fn Gradebook.new() -> Gradebook { Gradebook {} }
+
+pub fn Gradebook.has_graded(self, mark: Numbered) -> Bool { @numbers.has(mark.number) }
+
+// Notes that the marks have been graded, and returns the stage that the try counts as.
+pub fn Gradebook.enter(edit self, marks: [Numbered], stage: Stage) -> Stage {
+  spec is_fresh = every mark in marks { not (old self).has_graded(mark) }
+  claim result == if stage == :recall and not is_fresh { :imitate } else { stage }
+
+  // Nothing is forgotten, and nothing else is taken to have been graded.
+  claim every number: Int {
+    @numbers.has(number)
+      == ((old @numbers).has(number) or any mark in marks { mark.number == number })
+  }
+
+  is_mended = marks.any(mark => @has_graded(mark))
+  for mark in marks { @numbers.add(mark.number) }
+  if stage == :recall and is_mended { :imitate } else { stage }
+}
