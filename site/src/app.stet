@@ -3,6 +3,7 @@ import site
 import widgets/dialog
 import widgets/shortcuts { Command }
 import widgets/tooltips
+import ./rules/gradebook { Gradebook }
 import ./rules/pace
 import ./rules/teacher
 import ./rules/writing
@@ -33,6 +34,18 @@ claim before portfolio.add(letter, sample) {
       }
   }
 }
+
+// A try is filed under the stage that the gradebook gave for that ink.
+claim before portfolio.add(_, sample) {
+  any Gradebook.enter(_, entered, _) returned counted_as {
+    sample.stage == counted_as and any writing.read(marks, _) returned written {
+      marks == entered.map(mark => mark.stroke) and sample.written == written
+    }
+  }
+}
+
+// A try that was too quick to read doesn't use up its ink.
+claim before Gradebook.enter(_, _, _) { teacher.judge returned _ }
 
 claim before portfolio.erase() { dialog.confirm returned true }
 

@@ -7,12 +7,19 @@ pub type Gradebook { numbers: Set<Int> = Set() }
 
 pub fn Gradebook.new() -> Gradebook { Gradebook {} }
 
-pub fn Gradebook.has_graded(self, mark: Numbered) -> Bool { @numbers.has(mark.number) }
+fn Gradebook.has_graded(self, mark: Numbered) -> Bool { @numbers.has(mark.number) }
 
 // Notes that the marks have been graded, and returns the stage that the try counts as.
 pub fn Gradebook.enter(edit self, marks: [Numbered], stage: Stage) -> Stage {
   spec is_fresh = every mark in marks { not (old self).has_graded(mark) }
   claim result == if stage == :recall and not is_fresh { :imitate } else { stage }
+
+  // Ink that has been graded never earns From memory, and this ink now has been.
+  claim if result == :recall {
+    every mark in marks { not (old @numbers).has(mark.number) }
+  }
+
+  claim every mark in marks { @numbers.has(mark.number) }
 
   // Nothing is forgotten, and nothing else is taken to have been graded.
   claim every number: Int {

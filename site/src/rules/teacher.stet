@@ -75,7 +75,7 @@ spec fn is_right(letter: Letter, written: Writing, dot_place: Point?, allowed: Q
 }
 
 pub proof fn wrong_dots_are_never_accepted(letter: Letter, marks: [Stroke], nib: NibWidth) {
-  require judge(letter, marks, nib).verdict() != :again
+  require judge(letter, marks, nib) returns found and found.verdict() != :again
   claim writing.read(marks, nib).dots.size == dotting(letter).count
   claim writing.all_in_dots(marks, nib).count(mark => writing.is_small(mark))
     == dotting(letter).count
@@ -102,5 +102,8 @@ pub proof fn large_and_small_writing_are_judged_alike(
     identical(first, second)
   }
 
+  claim pace.has_long_step(large, wide) == pace.has_long_step(small, narrow)
+
   writing.size_is_forgotten(large, small, wide, narrow, times)
+  pace.size_is_forgotten(large, small, wide, narrow, times)
 }

@@ -148,7 +148,7 @@ pub spec fn is_enlargement(large: [Stroke], small: [Stroke], times: Int) -> Bool
   large.size == small.size and every i in 0..small.size { is_enlarged(large[i], small[i], times) }
 }
 
-spec fn is_enlarged(large: Stroke, small: Stroke, times: Int) -> Bool {
+pub spec fn is_enlarged(large: Stroke, small: Stroke, times: Int) -> Bool {
   large.size == small.size and every i in 0..small.size {
     large[i].x == small[i].x * times and large[i].y == small[i].y * times
   }

@@ -53,13 +53,14 @@ pub fn check_or_clear() {
 }
 
 fn check() {
-  judged = teacher.judge(@letter, sheet.marks, pen.width) catch TooQuick(refusal) {
+  (marks, width) = (sheet.numbered.map(mark => mark.stroke), pen.width)
+  judged = teacher.judge(@letter, marks, width) catch TooQuick(refusal) {
     @checked = Checked { attempt: @attempt, reply: :too_quick(refusal.lines) }
     return
   }
 
   counted_as = @graded_marks.enter(sheet.numbered, @stage)
-  written = writing.read(sheet.marks, pen.width)
+  written = writing.read(marks, width)
   portfolio.add(@letter, Sample {
     written,
     angle: pen.angle,
