@@ -187,6 +187,15 @@ class PointerTests(unittest.TestCase):
         self.write_bowl(1, keeps_positions=False)
         self.assertEqual(self.hand_in(), ["3", "3½"])
 
+    def test_one_long_step_is_found_after_a_minute_of_slow_scribbling(self):
+        """A stylus is seen 240 times a second. The last step is 2 dots."""
+        circles = [(2 * math.cos(at / 40), 2 * math.sin(at / 40) - 2) for at in range(14400)]
+        frames = [circles[at : at + 1200] for at in range(0, len(circles), 1200)]
+        self.write_in_frames(circles[0], frames + [[(0, -2)]])
+        self.click("Check my letter")
+        self.tab.wait_for("!!document.querySelector('#sheet .hurried')")
+        self.assertEqual(self.texts(".notes h2"), ["Too quick to read"])
+
     def test_a_stylus_takes_over_from_a_resting_palm(self):
         self.touch("touchStart", (3, 2))
         self.tab.wait_for("!!document.querySelector('#sheet .wet')")
