@@ -96,7 +96,7 @@ fn candidates(measure: Measure) -> List<Ruler> {
   Bounds { left, right, top, bottom } = curves.bounds(measure.curve)
   quarters = measure.wanted
   [0.9, 1.3, 1.8, 2.3, 2.8, 3.3].flat_map(gap => {
-    if measure.gauge == :width {
+    if measure.gauge is :width | :length {
       [bottom + gap, top - gap].map(y => Ruler {
         from: Vector { x: right, y },
         to: Vector { x: left, y },

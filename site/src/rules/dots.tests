@@ -9,7 +9,7 @@ fn fault_above(count: Int, places: [(Int, Int)]) -> DotFault? {
 fn letters_with(count: Int, side: Side) -> Text {
   found =
     Letter.all.filter(letter => (dotting(letter).count, dotting(letter).side) == (count, side))
-  found.map(letter => letter.glyph).join("")
+  found.map(letter => letter.symbol).join("")
 }
 
 test "the letters have the dots that Arabic gives them" {

@@ -18,7 +18,7 @@ const ba_tooth = part(
   "M5.7 -2.2 C5.9 -1.75 6.05 -1.2 6 -0.7",
 )
 
-const long_dish = part(
+pub const long_dish = part(
   "dish",
   [:width],
   "Sweep left along the line, and turn up at the end.",
@@ -46,7 +46,7 @@ pub const jim = Shape { strokes: [[jim_brow, jim_bowl]], seat: "bowl" }
 const dal_back =
   part("back", [:height], "Slope down to the right.", "M1.4 -3 C2 -2.3 2.6 -1.4 2.5 -0.5")
 
-const dal_foot = part(
+pub const dal_foot = part(
   "foot",
   [:width],
   "Turn left, and settle on the line.",
@@ -72,7 +72,7 @@ const sin_teeth = part(
     + " C5 -0.3 4.7 0 4.2 0 C3.7 0 3.4 -0.45 3.15 -1",
 )
 
-const hanging_bowl = part(
+pub const hanging_bowl = part(
   "bowl",
   [:depth, :width],
   "Drop below the line, round the bowl, and rise to the line again.",
@@ -81,7 +81,7 @@ const hanging_bowl = part(
 
 pub const sin = Shape { strokes: [[sin_teeth, hanging_bowl]], seat: "row of teeth" }
 
-const sad_loop = part(
+pub const sad_loop = part(
   "loop",
   [:height, :width],
   "Climb to the right, curl back along the line, and lift into a tooth.",
@@ -91,7 +91,7 @@ const sad_loop = part(
 
 pub const sad = Shape { strokes: [[sad_loop, hanging_bowl]], seat: "loop" }
 
-const tah_loop = part(
+pub const tah_loop = part(
   "loop",
   [:height, :width],
   "Climb to the right, and curl back along the line, past your start.",
@@ -99,7 +99,7 @@ const tah_loop = part(
     + " C1 0 0.5 -0.05 0 -0.2",
 )
 
-const tah_stem = part(
+pub const tah_stem = part(
   "stem",
   [:height, :lean],
   "Lift the pen, and bring the stem down onto the loop.",
@@ -125,7 +125,7 @@ const ayn_bowl = part(
 
 pub const ayn = Shape { strokes: [[ayn_head, ayn_bowl]], seat: "bowl" }
 
-const fa_head = part(
+pub const fa_head = part(
   "head",
   [:height],
   "Start under the head, circle it clockwise, and come down the neck.",
@@ -143,7 +143,7 @@ const round_head = part(
     + " C3.7 -2 4 -0.9 4 0",
 )
 
-const qaf_bowl = part(
+pub const qaf_bowl = part(
   "bowl",
   [:depth, :width],
   "Carry on below the line, and round a wide bowl.",
@@ -152,21 +152,21 @@ const qaf_bowl = part(
 
 pub const qaf = Shape { strokes: [[round_head, qaf_bowl]], seat: "bowl" }
 
-const kaf_stem = part(
+pub const kaf_stem = part(
   "stem",
   [:height, :lean],
   "Pull down as for alif, stopping just short of the line.",
   "M4.75 -5.2 C4.9 -3.8 5.05 -2.1 5 -0.7",
 )
 
-const kaf_dish = part(
+pub const kaf_dish = part(
   "dish",
   [:width],
   "Sweep left along the line, and turn up at the end.",
   "M5 -0.7 C4.3 -0.2 3 0 1.9 0 C0.7 0 0 -0.25 0 -0.85 C0 -1.1 0.1 -1.35 0.2 -1.6",
 )
 
-const kaf_sign = part(
+pub const kaf_sign = part(
   "small kaf",
   [:height],
   "Lift the pen, and write a small zigzag over the dish, from the top.",
@@ -175,14 +175,14 @@ const kaf_sign = part(
 
 pub const kaf = Shape { strokes: [[kaf_stem, kaf_dish], [kaf_sign]], seat: "dish" }
 
-const lam_stem = part(
+pub const lam_stem = part(
   "stem",
   [:height, :lean],
   "Pull down to the line, as for alif.",
   "M3.25 -5 C3.35 -3.4 3.5 -1.5 3.5 0",
 )
 
-const lam_bowl = part(
+pub const lam_bowl = part(
   "bowl",
   [:depth, :width],
   "Carry on below the line, and round the bowl to the left.",
@@ -191,14 +191,14 @@ const lam_bowl = part(
 
 pub const lam = Shape { strokes: [[lam_stem, lam_bowl]], seat: "bowl" }
 
-const mim_head = part(
+pub const mim_head = part(
   "head",
   [:width],
   "Arch over to the right, and come back to the left along the line.",
   "M0.6 -0.8 C0.85 -1.45 1.2 -1.8 1.55 -1.8 C2.05 -1.8 2.4 -0.9 2.5 -0.1 C1.7 -0.4 0.2 -0.6 0 0.1",
 )
 
-const mim_tail = part(
+pub const mim_tail = part(
   "tail",
   [:height, :lean],
   "Let the tail fall straight down.",
@@ -226,7 +226,7 @@ const ha_loop = part(
 
 pub const ha = Shape { strokes: [[ha_loop]], seat: "loop" }
 
-const waw_tail = part(
+pub const waw_tail = part(
   "tail",
   [:height, :width],
   "Slide below the line, and away to the left.",

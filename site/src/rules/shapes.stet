@@ -1,12 +1,16 @@
 // What a model letter is made of, leaving aside its identifying dots.
 import ./curves { Bounds, Curve }
 
-// What a teacher measures on a part. A depth is the height of a bowl, and a lean is how far to the
-// left of its end a part starts.
-pub type Gauge = height | depth | width | lean
+// What a teacher measures on a part. A depth is the height of a bowl, a length is the width of a
+// join, and a lean is how far to the left of its end a part starts.
+pub type Gauge = height | depth | width | length | lean
+
+// The line that leads to the neighboring letter on one side. Writing runs from right to left, so a
+// right join begins a stroke, and a left one ends it.
+pub type Join = right | left
 
 // A stretch of a stroke that has a name of its own, such as a head or a bowl.
-pub data Part { name: Text, advice: Text, gauges: List<Gauge>, curve: Curve }
+pub data Part { name: Text, advice: Text, gauges: List<Gauge>, curve: Curve, join: Join? = none }
 
 // Each stroke is written without lifting the pen. The lowest point of the part named `seat` says
 // where the letter sits against the baseline.
@@ -14,6 +18,10 @@ pub data Shape { strokes: List<List<Part>>, seat: Text }
 
 pub fn part(name: Str, gauges: [Gauge], advice: Str, path: Str) -> Part {
   Part { name, advice, gauges, curve: curves.from_path(path) else panic("a path is malformed") }
+}
+
+pub fn join(side: Join, advice: Str, curve: Curve) -> Part {
+  Part { name: "{side.name} join", advice, gauges: [:length], curve, join: side }
 }
 
 pub fn Gauge.read(self, curve: Curve) -> F64 {
@@ -25,7 +33,7 @@ pub fn Gauge.read(self, curve: Curve) -> F64 {
     }
   }
 
-  claim if curves.is_ordinary(curve) and self == :width {
+  claim if curves.is_ordinary(curve) and self is :width | :length {
     any left in curve {
       any right in curve {
         result == right.x - left.x and every point in curve { left.x <= point.x <= right.x }
@@ -35,7 +43,7 @@ pub fn Gauge.read(self, curve: Curve) -> F64 {
 
   match self {
     :height | :depth => curves.bounds(curve).height()
-    :width => curves.bounds(curve).width()
+    :width | :length => curves.bounds(curve).width()
     :lean => curve[curve.size - 1].x - curve[0].x
   }
 }

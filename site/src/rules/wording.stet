@@ -54,6 +54,7 @@ fn describe_measure(measure: Measure) -> Text {
     :height => "tall"
     :depth => "deep"
     :width => "wide"
+    :length => "long"
     :lean => {
       side = if measure.found > measure.wanted { "right" } else { "left" }
       return "The {measure.part} leans: it ends {length(measure.error())} too far to the {side}."
