@@ -26,7 +26,7 @@ const config = site.Config { base: "./" }
 // and with the ink that earned it, which wasn't hurried.
 claim before portfolio.add(letter, sample) {
   any teacher.judge(judged, marks, nib) returned review {
-    judged == letter
+    judged.letter == letter
       and not pace.has_long_step(marks, nib)
       and sample.verdict == review.verdict()
       and any writing.read(kept, kept_nib) returned written {

@@ -1,4 +1,5 @@
 import test_tabs { css, open_tab, wait }
+import ./rules/forms { alone }
 import ./student { hand_in, ink_count, verdict, write, write_body }
 
 with test_tabs
@@ -6,7 +7,7 @@ with test_tabs
 test "a traced alif is excellent, and can be written again" {
   tab = open_tab("/")
   expect tab.is_disabled("Check my letter")
-  write_body(tab, :alif)
+  write_body(tab, alone(:alif))
   expect hand_in(tab) == [] and verdict(tab) == "Excellent"
   tab.click("Write it again")
   expect ink_count(tab) == (0, 0) and verdict(tab) is none
@@ -24,7 +25,7 @@ test "a ba is refused until its dot is below it" {
   tab = open_tab("/")
   tab.click("Bāʾ")
   expect tab.texts(css(".advice p")).last() == "Tap 1 dot below the dish."
-  write_body(tab, :ba)
+  write_body(tab, alone(:ba))
   expect hand_in(tab) == ["Bāʾ has 1 dot, and you made none."]
   write(tab, [(0.0, -2.0)])
   expect hand_in(tab) == ["The dot belongs below the dish, clear of its ink."]

@@ -1,7 +1,7 @@
 // Letters that are written too quickly for the page to know where the pen went.
 import test_tabs { BrowserTab, css, open_tab }
-import ./rules/alphabet { Letter }
 import ./rules/curves
+import ./rules/forms { alone }
 import ./rules/model
 import ./student { hand_in, ink_count, verdict, write, write_seen_at }
 
@@ -49,8 +49,8 @@ test "a step of 1.2 dots is read and one of 1.3 isn't, in large writing and in s
 
 // One of the strokes of the model's ṭāʾ, by `count` places along it.
 fn tah_stroke(which: Int, count: Int) -> List<(F64, F64)> {
-  places = curves.resampled(Letter.tah.shape.curves()[which], count)
-  places.map(place => (place.x + model.centering(:tah), place.y))
+  places = curves.resampled(alone(:tah).shape().curves()[which], count)
+  places.map(place => (place.x + model.centering(alone(:tah)), place.y))
 }
 
 test "from memory, a hurried stem is picked out, and can be written again at no cost" {

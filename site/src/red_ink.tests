@@ -1,5 +1,6 @@
 // Reads the teacher's red marks, and the sheet's guides, back from the screen.
 import test_tabs { BrowserTab, css, open_tab }
+import ./rules/forms { alone }
 import ./student { dot, hand_in, write, write_body }
 
 with test_tabs
@@ -61,7 +62,7 @@ test "a red arrow leads to the left along a dish, where the pen went back to the
 test "a misplaced dot is ringed, and its place is outlined" {
   tab = open_tab("/")
   tab.click("Bāʾ")
-  write_body(tab, :ba)
+  write_body(tab, alone(:ba))
   write(tab, [(1.0, -2.0)])
   _ = hand_in(tab)
   expect middles(tab, ".red .ring") == [(1.0, -2.0)]
@@ -80,7 +81,7 @@ test "each note's number is beside the fault that it's about" {
 
 test "an accepted letter is measured, with nothing in red" {
   tab = open_tab("/")
-  write_body(tab, :alif)
+  write_body(tab, alone(:alif))
   _ = hand_in(tab)
   expect tab.count(css(".confirmed .diamond")) == 5 and tab.count(css(".red, .red-model")) == 0
 }

@@ -1,5 +1,6 @@
 // Which tries count as From memory, and which as a Copy.
 import test_tabs { BrowserTab, css, open_tab }
+import ./rules/forms { alone }
 import ./student { hand_in, verdict, write, write_body, write_seen_at }
 
 with test_tabs
@@ -18,7 +19,7 @@ fn passed_stages(tab: BrowserTab) -> List<Text> {
 }
 
 fn hand_in_dotless_nun(tab: BrowserTab) {
-  write_body(tab, :nun)
+  write_body(tab, alone(:nun))
   expect hand_in(tab) == ["Nūn has 1 dot, and you made none."]
 }
 
@@ -66,7 +67,7 @@ test "a nun that's brought back by Undo is a Copy, and the same one written afre
   dot_the_nun(tab)
   expect_excellent_copy(tab)
   tab.click("Write it again")
-  write_body(tab, :nun)
+  write_body(tab, alone(:nun))
   dot_the_nun(tab)
   expect hand_in(tab) == [] and tally(tab) == "1 of 28 from memory"
   expect tab.texts(css(".desk footer > :is(.end, .primary)")) == ["Write it again", "Next: Hāʾ"]

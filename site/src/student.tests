@@ -1,8 +1,8 @@
 // What a student does with the page, for its tests. Places are in dots of the nib that the page
 // starts with, from the middle of the baseline.
 import test_tabs { BrowserTab, css }
-import ./rules/alphabet { Letter }
 import ./rules/curves
+import ./rules/forms { Glyph }
 import ./rules/hand
 import ./rules/model
 
@@ -30,10 +30,10 @@ pub fn ink_count(tab: BrowserTab) -> (Int, Int) {
 }
 
 // Writes a letter's strokes over the pale model, and leaves out its dots.
-pub fn write_body(tab: BrowserTab, letter: Letter) {
-  for stroke in letter.shape.strokes {
+pub fn write_body(tab: BrowserTab, glyph: Glyph) {
+  for stroke in glyph.shape().strokes {
     points = stroke.flat_map(part => curves.resampled(part.curve, 14))
-    write(tab, points.map(point => (point.x + model.centering(letter), point.y)))
+    write(tab, points.map(point => (point.x + model.centering(glyph), point.y)))
   }
 }
 

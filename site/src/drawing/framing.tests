@@ -1,8 +1,8 @@
-import ../rules/alphabet { Letter }
+import ../rules/forms
 import ../rules/model
 
 test "every model is pictured at one scale, on one baseline" {
-  frame = round(model.written(each(Letter.all)))
+  frame = round(model.written(each(forms.standing_alone)))
   expect (frame.right - frame.left, frame.top, frame.bottom) == (900, -600, 480)
 }
 

@@ -1,6 +1,6 @@
 // The teacher's pen writing a model letter, a moment at a time.
-import ../rules/alphabet { Letter }
 import ../rules/curves { Curve }
+import ../rules/forms { Glyph }
 import ../rules/model
 import ../rules/vector { Vector }
 import ../rules/writing { Writing }
@@ -14,8 +14,8 @@ const rest_seconds = 0.8
 pub data Frame { written: Writing, pen: Vector }
 
 // Returns none once the performance is over.
-pub fn frame(letter: Letter, seconds: F64) -> Frame? {
-  whole = model.written(letter)
+pub fn frame(glyph: Glyph, seconds: F64) -> Frame? {
+  whole = model.written(glyph)
   marks = whole.lines.map(curves.from_line) + whole.dots.map(dot => curves.from_line([dot]))
   var written = Writing {}, pen = marks[0][0] + Vector { x: 1.0, y: 1.0 }, left = seconds
   for i, mark in marks {

@@ -1,6 +1,6 @@
 // A model letter laid out as in a copybook, with its measures beside it.
-import ../rules/alphabet { Letter }
 import ../rules/curves
+import ../rules/forms { Glyph }
 import ../rules/measures
 import ../rules/model
 import ../rules/vector { Vector }
@@ -9,9 +9,9 @@ import ./rulers { Layout, Ruler }
 // It all fits round `center`, in a frame that's `size` dots high and a quarter as wide again.
 pub data Plate { rulers: List<Ruler>, center: Vector, size: F64 }
 
-pub fn lay_out(letter: Letter) -> Plate {
-  var layout = Layout(model.written(letter)), placed = List<Ruler>()
-  for part in letter.shape.parts() {
+pub fn lay_out(glyph: Glyph) -> Plate {
+  var layout = Layout(model.written(glyph)), placed = List<Ruler>()
+  for part in glyph.shape().parts() {
     for measure in measures.measure(part, part.curve) {
       if measure.gauge != :lean { placed.push(layout.place(measure)) }
     }

@@ -1,8 +1,8 @@
 // Works out what the teacher draws on the sheet for each fault.
-import ../rules/alphabet { Letter }
 import ../rules/body { Fault }
 import ../rules/curves { Curve }
 import ../rules/dots { dotting }
+import ../rules/forms { Glyph }
 import ../rules/measures { Gap, Measure }
 import ../rules/teacher { Review }
 import ../rules/vector { Vector }
@@ -23,10 +23,10 @@ pub data Mark {
 }
 
 // Returns each mark with the place for its number, in the same order as `wording.notes`.
-pub fn marks(letter: Letter, written: Writing, review: Review) -> List<(Mark, Vector)> {
+pub fn marks(glyph: Glyph, written: Writing, review: Review) -> List<(Mark, Vector)> {
   var layout = Layout(written), all = List<Mark>()
-  starts = letter.shape.curves().map(curve => curve[0] + Vector { x: review.body.model_x })
-  dot_mark = review.dot_fault.map(_ => mark_dots(letter, written, review))
+  starts = glyph.shape().curves().map(curve => curve[0] + Vector { x: review.body.model_x })
+  dot_mark = review.dot_fault.map(_ => mark_dots(glyph, written, review))
   if dot_mark is some(mark) { layout.reserve(mark.outlines) }
   for fault in review.body.faults { all.push(mark_fault(fault, starts, edit layout)) }
   if dot_mark is some(mark) { all.push(mark) }
@@ -81,8 +81,8 @@ fn mark_lean(measure: Measure) -> Mark {
   }
 }
 
-fn mark_dots(letter: Letter, written: Writing, review: Review) -> Mark {
-  wanted = dotting(letter)
+fn mark_dots(glyph: Glyph, written: Writing, review: Review) -> Mark {
+  wanted = dotting(glyph)
   on_model = vector.from_point(wanted.place) + Vector { x: review.body.model_x }
   place = review.body.dot_place else on_model.to_point()
   outlines = dots.arranged(wanted.count, place).map(vector.from_point)

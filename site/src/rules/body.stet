@@ -1,7 +1,7 @@
 // Finds the faults in a letter's body, which is all of it but the identifying dots.
-import ./alphabet { Letter }
 import ./curves { Curve }
 import ./dots
+import ./forms { Glyph }
 import ./ink { Point, Stroke }
 import ./matching { MatchedPart, MatchedStroke, Mismatch }
 import ./measures { Gap, Measure, Quarters }
@@ -37,47 +37,47 @@ pub data Body {
   dot_place: Point? = none,
 }
 
-pub fn examine(letter: Letter, lines: [Stroke]) -> Body {
+pub fn examine(glyph: Glyph, lines: [Stroke]) -> Body {
   spec is_sound = result.faults.is_empty()
-  claim is_sound == right_body.reads_as(letter, lines, 2)
-  claim (is_sound and result.is_fine) == right_body.reads_as(letter, lines, 1)
+  claim is_sound == right_body.reads_as(glyph, lines, 2)
+  claim (is_sound and result.is_fine) == right_body.reads_as(glyph, lines, 1)
   claim if is_sound {
     right_body.are_shown_within(result.measures, if result.is_fine { 1 } else { 2 })
   }
 
   claim if is_sound { result.dot_place is not none }
 
-  strokes = match_lines(letter, lines) catch mismatch {
+  strokes = match_lines(glyph, lines) catch mismatch {
     ink = lines.flat_map(curves.from_line)
     middle = if ink.is_empty() { 0.0 } else { curves.bounds(ink).center().x }
     return Body {
       faults: [:mismatch(mismatch)],
-      model_x: middle - letter.shape.bounds().center().x,
+      model_x: middle - glyph.shape().bounds().center().x,
     }
   }
 
-  examine_strokes(letter, strokes)
+  examine_strokes(glyph, strokes)
 }
 
 // Fails with a Mismatch if the lines can't be read as this letter.
-pub fn match_lines(letter: Letter, lines: [Stroke]) -> List<MatchedStroke> {
-  matching.match_shape(letter.shape, lines.map(curves.from_line))
+pub fn match_lines(glyph: Glyph, lines: [Stroke]) -> List<MatchedStroke> {
+  matching.match_shape(glyph.shape(), lines.map(curves.from_line))
 }
 
-fn examine_strokes(letter: Letter, strokes: [MatchedStroke]) -> Body {
-  claim result.faults.is_empty() == right_body.is_right(strokes, letter.shape.seat, 2)
-  claim result.is_fine == right_body.is_within(matching.parts_of(strokes), letter.shape.seat, 1)
+fn examine_strokes(glyph: Glyph, strokes: [MatchedStroke]) -> Body {
+  claim result.faults.is_empty() == right_body.is_right(strokes, glyph.shape().seat, 2)
+  claim result.is_fine == right_body.is_within(matching.parts_of(strokes), glyph.shape().seat, 1)
   claim if result.faults.is_empty() { right_body.are_shown_within(result.measures, 2) }
   claim if result.is_fine { right_body.are_shown_within(result.measures, 1) }
   claim result.dot_place is not none
 
   parts = matching.parts_of(strokes)
   Body {
-    faults: stroke_faults(strokes) + part_faults(parts, letter.shape.seat, tolerance),
+    faults: stroke_faults(strokes) + part_faults(parts, glyph.shape().seat, tolerance),
     measures: parts.flat_map(part => measures.measure(part.model, part.written)),
-    is_fine: part_faults(parts, letter.shape.seat, fine_tolerance).is_empty(),
+    is_fine: part_faults(parts, glyph.shape().seat, fine_tolerance).is_empty(),
     model_x: strokes[0].shift().x,
-    dot_place: dot_place(letter, parts),
+    dot_place: dot_place(glyph, parts),
   }
 }
 
@@ -134,8 +134,8 @@ fn shape_faults(part: MatchedPart, allowed: Quarters) -> List<Fault> {
 }
 
 // The dots follow the part that they belong to, wherever the student has put it.
-fn dot_place(letter: Letter, parts: [MatchedPart]) -> Point {
-  wanted = dots.dotting(letter)
+fn dot_place(glyph: Glyph, parts: [MatchedPart]) -> Point {
+  wanted = dots.dotting(glyph)
   owner = parts.first_where(part => part.model.name == wanted.part) else return wanted.place
   shift = owner.shift().to_point()
   Point { x: wanted.place.x + shift.x, y: wanted.place.y + shift.y }

@@ -1,11 +1,12 @@
 // Letters whose ink is in the right place, though the pen didn't always go the model's way.
 import ./alphabet { Letter }
 import ./curves { Curve }
+import ./forms { Glyph, alone }
 import ./hand { model }
 import ./teacher { Review }
 
-fn judged(letter: Letter, marks: [Curve]) -> Review {
-  teacher.judge(letter, hand.on_sheet(hand.unhurried(marks), 300), 300)
+fn judged(glyph: Glyph, marks: [Curve]) -> Review {
+  teacher.judge(glyph, hand.on_sheet(hand.unhurried(marks), 300), 300)
 }
 
 // The stretch of the first stroke between two distances from its start, in tenths of a dot.
@@ -28,11 +29,13 @@ fn gone_over(marks: [Curve], from: Int, to: Int) -> List<Curve> {
 }
 
 test "a sad whose loop is written counterclockwise is refused" {
-  expect judged(:sad, looped_backward(model(:sad), 0, 79)).body.faults is [:wrong_way("loop", _)]
+  expect judged(alone(:sad), looped_backward(model(alone(:sad)), 0, 79)).body.faults
+    is [:wrong_way("loop", _)]
 }
 
 test "a ba whose dish is scrubbed back over for three dots is refused" {
-  expect judged(:ba, gone_over(model(:ba), 25, 55)).body.faults is [:wrong_way("dish", _)]
+  expect judged(alone(:ba), gone_over(model(alone(:ba)), 25, 55)).body.faults
+    is [:wrong_way("dish", _)]
 }
 
 // The same letter from a hand that's true, small, large or unsteady.
@@ -56,15 +59,15 @@ fn loops(marks: [Curve]) -> List<(Int, Int)> {
   found
 }
 
-expect Letter.all.filter(letter => not loops(model(letter)).is_empty())
-  == [:sad, :dad, :tah, :zah, :fa, :qaf, :mim, :ha, :waw]
+expect forms.standing_alone.filter(glyph => not loops(model(glyph)).is_empty())
+  == [Letter.sad, :dad, :tah, :zah, :fa, :qaf, :mim, :ha, :waw].map(alone)
 
 test "no loop of any letter is accepted the wrong way round" {
   set_time_limit(120s)
-  letter = each(Letter.all)
-  for (from, to) in loops(model(letter)) {
-    for marks in in_each_hand(looped_backward(model(letter), from, to)) {
-      expect judged(letter, marks).verdict() == :again
+  glyph = each(forms.standing_alone)
+  for (from, to) in loops(model(glyph)) {
+    for marks in in_each_hand(looped_backward(model(glyph), from, to)) {
+      expect judged(glyph, marks).verdict() == :again
     }
   }
 }
@@ -83,20 +86,20 @@ fn doubles_back(path: Curve, from: Int, to: Int) -> Bool {
 
 test "the pen can't go back over three dots, or a dot and a half where the model goes one way" {
   set_time_limit(120s)
-  letter = each(Letter.all)
+  glyph = each(forms.standing_alone)
   length = each(15, 30)
-  path = tenths(model(letter))
+  path = tenths(model(glyph))
   for from in 0..path.size - length by 5 {
     if length == 15 and doubles_back(path, from, from + length) { continue }
-    expect judged(letter, gone_over(model(letter), from, from + length)).verdict() == :again
+    expect judged(glyph, gone_over(model(glyph), from, from + length)).verdict() == :again
   }
 }
 
 test "a pen that slips back by half a dot isn't faulted for it" {
   set_time_limit(120s)
-  letter = each(Letter.all)
-  for from in 0..tenths(model(letter)).size - 5 by 10 {
-    found = judged(letter, gone_over(model(letter), from, from + 5))
+  glyph = each(forms.standing_alone)
+  for from in 0..tenths(model(glyph)).size - 5 by 10 {
+    found = judged(glyph, gone_over(model(glyph), from, from + 5))
     expect not found.body.faults.any(fault => fault is :wrong_way(_, _))
   }
 }

@@ -1,6 +1,7 @@
 // The identifying dots, which are all that tells ب from ت and ث. Everything here is in hundredths
 // of a dot.
 import ./alphabet { Letter }
+import ./forms { Form, Glyph }
 import ./ink { Point, Stroke }
 import ./right_dots
 import ./writing { Writing, one_dot }
@@ -22,7 +23,20 @@ pub type DotFault =
   | wrong_pattern
   | wrong_place
 
-pub table dotting(letter: Letter) -> Dotting {
+pub fn dotting(glyph: Glyph) -> Dotting {
+  spec is_bowlless_jim = glyph.letter == :jim and glyph.form is :initial | :medial
+  claim result.count == dotting_alone(glyph.letter).count
+  claim result.side == if is_bowlless_jim { :below } else { dotting_alone(glyph.letter).side }
+
+  own = dotting_alone(glyph.letter)
+  (part, x, y) = joined_place(glyph.letter, glyph.form) else return own
+
+  // A jīm that's joined on its left has no bowl to hold its dot.
+  side = if own.side == :inside and forms.has_join(glyph.form, :left) { :below } else { own.side }
+  dotted(own.count, side, part, x, y)
+}
+
+table dotting_alone(letter: Letter) -> Dotting {
   :ba    => dotted(1, :below, "dish", 290, 140)
   :ta    => dotted(2, :above, "dish", 290, -220)
   :tha   => dotted(3, :above, "dish", 290, -240)
@@ -39,6 +53,29 @@ pub table dotting(letter: Letter) -> Dotting {
   :nun   => dotted(1, :above, "bowl", 160, -170)
   :ya    => dotted(2, :below, "bowl", 190, 340)
   else   => dotted(0, :above, "", 0, 0)
+}
+
+// A form that isn't here has its dots just where the letter has them when it's alone.
+table joined_place(letter: Letter, form: Form) -> (Str, Int, Int)? {
+  :ba or :ya  | :initial                      => ("tooth", 50, 140)
+  :ba or :ya  | :medial                       => ("tooth", 100, 140)
+  :ya         | :final                        => ("bowl", 200, 390)
+  :ta or :nun | :initial                      => ("tooth", 60, -330)
+  :ta or :nun | :medial                       => ("tooth", 100, -290)
+  :tha        | :initial                      => ("tooth", 60, -350)
+  :tha        | :medial                       => ("tooth", 100, -310)
+  :nun        | :final                        => ("bowl", 160, -150)
+  :jim        | :initial or :medial           => ("foot", 200, 130)
+  :jim        | :final                        => ("bowl", 250, 170)
+  :kha        | :initial or :medial or :final => ("brow", 190, -330)
+  :dhal       | :final                        => ("back", 160, -440)
+  :zay        | :final                        => ("curve", 240, -240)
+  :ghayn      | :initial                      => ("head", 160, -415)
+  :ghayn      | :medial or :final             => ("head", 210, -365)
+  :fa or :qaf | :initial                      => ("head", 500, -460)
+  :fa or :qaf | :medial                       => ("head", 510, -365)
+  :fa         | :final                        => ("head", 510, -365)
+  _           | _                             => none
 }
 
 fn dotted(count: Int, side: Side, part: Str, x: Int, y: Int) -> Dotting {

@@ -7,8 +7,9 @@ fn fault_above(count: Int, places: [(Int, Int)]) -> DotFault? {
 }
 
 fn letters_with(count: Int, side: Side) -> Text {
-  found =
-    Letter.all.filter(letter => (dotting(letter).count, dotting(letter).side) == (count, side))
+  found = Letter.all.filter(
+    letter => (dotting_alone(letter).count, dotting_alone(letter).side) == (count, side)
+  )
   found.map(letter => letter.symbol).join("")
 }
 
@@ -19,12 +20,12 @@ test "the letters have the dots that Arabic gives them" {
   expect letters_with(1, :below) == "ب"
   expect letters_with(2, :below) == "ي"
   expect letters_with(1, :inside) == "ج"
-  expect Letter.all.count(letter => dotting(letter).count == 0) == 13
+  expect Letter.all.count(letter => dotting_alone(letter).count == 0) == 13
 }
 
 test "the part that a letter's dots belong to is one of its own" {
-  letter = each(Letter.all.filter(dotted_letter => dotting(dotted_letter).count > 0))
-  expect letter.shape.parts().any(part => part.name == dotting(letter).part)
+  glyph = each(forms.all.filter(dotted_glyph => dotting(dotted_glyph).count > 0))
+  expect glyph.shape().parts().any(part => part.name == dotting(glyph).part)
 }
 
 test "a dot too few or too many is a fault" {

@@ -1,7 +1,7 @@
 // A student's hand, for tests: it writes the model, with whatever mistakes a test asks for.
-import ./alphabet { Letter }
 import ./curves { Curve }
 import ./dots
+import ./forms { Glyph }
 import ./ink { Point, Stroke }
 import ./vector { Vector }
 import ./writing { NibWidth }
@@ -10,13 +10,13 @@ pub fn through(points: [(F64, F64)]) -> Curve { points.map(((x, y)) => Vector { 
 
 pub fn taps(points: [(F64, F64)]) -> List<Curve> { points.map(point => through([point])) }
 
-pub fn model_dots(letter: Letter) -> List<Curve> {
-  dotting = dots.dotting(letter)
+pub fn model_dots(glyph: Glyph) -> List<Curve> {
+  dotting = dots.dotting(glyph)
   dots.arranged(dotting.count, dotting.place).map(dot => [vector.from_point(dot)])
 }
 
 // The letter's strokes and then its dots, measured in dots.
-pub fn model(letter: Letter) -> List<Curve> { letter.shape.curves() + model_dots(letter) }
+pub fn model(glyph: Glyph) -> List<Curve> { glyph.shape().curves() + model_dots(glyph) }
 
 pub fn bent(marks: [Curve], bend: fn(F64, F64) -> (F64, F64)) -> List<Curve> {
   marks.map(mark => through(mark.map(point => bend(point.x, point.y))))

@@ -1,3 +1,4 @@
+import ./forms { alone }
 import ./teacher { TooQuick }
 
 fn mark(points: [(Int, Int)]) -> Stroke { points.map(((x, y)) => Point { x, y }) }
@@ -21,6 +22,6 @@ test "a lift is no step, and a dot has none, even from corner to corner" {
 test "the teacher hands back just the hurried lines, in dots" {
   (slow, tap) = (mark([(0, 0), (0, 140), (0, 280)]), mark([(700, 0)]))
   marks = [tap, mark([(0, 0), (280, 0)]), slow, mark([(0, 0), (0, -420)])]
-  expect teacher.judge(:alif, marks, 100) fails TooQuick(refusal)
+  expect teacher.judge(alone(:alif), marks, 100) fails TooQuick(refusal)
     and refusal.lines == [mark([(0, 0), (200, 0)]), mark([(0, 0), (0, -300)])]
 }

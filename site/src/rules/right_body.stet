@@ -1,14 +1,14 @@
 // What it means for a letter's body to be within a tolerance, once its parts have been matched to
 // the model's. body.stet is proved to agree with it. Both use the same measuring: `Gauge.read`,
 // `quarters` and `baseline_gap` have claims of their own, and the rest of it is only tested.
-import ./alphabet { Letter }
 import ./body
+import ./forms { Glyph }
 import ./ink { Stroke }
 import ./matching { MatchedPart, MatchedStroke }
 import ./measures { Measure, Quarters, quarters }
 
-pub spec fn reads_as(letter: Letter, lines: [Stroke], allowed: Quarters) -> Bool {
-  body.match_lines(letter, lines) returns strokes and is_right(strokes, letter.shape.seat, allowed)
+pub spec fn reads_as(glyph: Glyph, lines: [Stroke], allowed: Quarters) -> Bool {
+  body.match_lines(glyph, lines) returns strokes and is_right(strokes, glyph.shape().seat, allowed)
 }
 
 pub spec fn is_right(strokes: [MatchedStroke], seat: Str, allowed: Quarters) -> Bool {

@@ -1,8 +1,8 @@
 // What it means for identifying dots to be right, and what follows from that. dots.stet is proved
 // to agree with it. It calls none of that file's checks, and spells out its own numbers, in
 // hundredths of a dot, so that one slip can't change both.
-import ./alphabet { Letter }
 import ./dots { Side, dotting }
+import ./forms { Glyph }
 import ./ink { Point, Stroke }
 import ./writing { Writing }
 
@@ -148,8 +148,8 @@ proof fn parabola_stays_up(spare: Int, along: Int, run: Int, part: Int, whole: I
 
 // Tapping twice on one spot can't pass for the two dots of ت, since a reader would see only one.
 // Each is drawn as a diamond with a side of 71, and any two are nine tenths of that apart.
-pub proof fn right_dots_can_be_counted(written: Writing, letter: Letter, place: Point) {
-  require are_right(written, dotting(letter).count, dotting(letter).side, place)
+pub proof fn right_dots_can_be_counted(written: Writing, glyph: Glyph, place: Point) {
+  require are_right(written, dotting(glyph).count, dotting(glyph).side, place)
   claim every i, a in written.dots {
     every j, b in written.dots {
       i == j or square(a.x - b.x) + square(a.y - b.y) >= square(65)
@@ -158,8 +158,8 @@ pub proof fn right_dots_can_be_counted(written: Writing, letter: Letter, place: 
 }
 
 // Only the dots' middle is held to its place, so one stray dot mustn't be able to balance another.
-pub proof fn no_right_dot_is_far_away(written: Writing, letter: Letter, place: Point) {
-  require are_right(written, dotting(letter).count, dotting(letter).side, place)
+pub proof fn no_right_dot_is_far_away(written: Writing, glyph: Glyph, place: Point) {
+  require are_right(written, dotting(glyph).count, dotting(glyph).side, place)
 
   spec reach = if written.dots.size == 1 { 100 } else { 250 }
   claim every dot in written.dots {

@@ -1,6 +1,6 @@
 // The same letter is written at different speeds, and sampled as a browser would sample it.
-import ./alphabet { Letter }
 import ./curves { Curve }
+import ./forms { Glyph, alone }
 import ./hand
 import ./measures { Quarters }
 import ./teacher { Review }
@@ -22,8 +22,8 @@ fn on_pixels(samples: Curve) -> Curve {
   hand.bent([samples], (x, y) => ((x * 25.0).round() / 25.0, (y * 25.0).round() / 25.0))[0]
 }
 
-fn judged(letter: Letter, marks: [Curve], pace: fn(Int) -> Int) -> Review {
-  teacher.judge(letter, hand.on_sheet(marks.map(mark => sampled(mark, pace)), 300), 300)
+fn judged(glyph: Glyph, marks: [Curve], pace: fn(Int) -> Int) -> Review {
+  teacher.judge(glyph, hand.on_sheet(marks.map(mark => sampled(mark, pace)), 300), 300)
 }
 
 fn expect_alike(review: Review, steady: Review) {
@@ -36,24 +36,24 @@ fn expect_alike(review: Review, steady: Review) {
 
 test "crawling, rushing and halting give the same verdict, on a good letter and a bad one" {
   set_time_limit(120s)
-  letter = each(Letter.all)
+  glyph = each(forms.standing_alone)
   zoom = each(1.0, 1.4)
-  marks = hand.bent(hand.model(letter), (x, y) => (x * zoom, y * zoom))
-  steady = judged(letter, marks, _ => 8)
+  marks = hand.bent(hand.model(glyph), (x, y) => (x * zoom, y * zoom))
+  steady = judged(glyph, marks, _ => 8)
   expect steady.verdict() == if zoom == 1.0 { :excellent } else { :again }
-  expect_alike(judged(letter, marks, _ => 1), steady)
-  expect_alike(judged(letter, marks, _ => 35), steady)
+  expect_alike(judged(glyph, marks, _ => 1), steady)
+  expect_alike(judged(glyph, marks, _ => 35), steady)
   expect_alike(
-    judged(letter, marks, sample => if sample % 20 < 12 { 0 } else { sample % 30 }),
+    judged(glyph, marks, sample => if sample % 20 < 12 { 0 } else { sample % 30 }),
     steady,
   )
 }
 
 // A pen that never slows, even for a corner. Where its samples fall depends on when the first one
 // came, so there are eight tries.
-fn rushed(letter: Letter, marks: [Curve], pace: Int) -> List<Review> {
+fn rushed(glyph: Glyph, marks: [Curve], pace: Int) -> List<Review> {
   List.filled_by(8, phase => {
-    judged(letter, marks, sample => if sample == 1 { pace * (phase + 1) / 8 } else { pace })
+    judged(glyph, marks, sample => if sample == 1 { pace * (phase + 1) / 8 } else { pace })
   })
 }
 
@@ -77,36 +77,36 @@ fn sampled_with_braking(curve: Curve, phase: F64) -> Curve {
   on_pixels(samples)
 }
 
-fn braked(letter: Letter, marks: [Curve]) -> List<Review> {
+fn braked(glyph: Glyph, marks: [Curve]) -> List<Review> {
   List.filled_by(8, phase => {
     samples = marks.map(mark => sampled_with_braking(mark, F64(phase) / 8.0))
-    teacher.judge(letter, hand.on_sheet(samples, 300), 300)
+    teacher.judge(glyph, hand.on_sheet(samples, 300), 300)
   })
 }
 
 test "every model is excellent with as few as one sample to a dot" {
   set_time_limit(120s)
-  letter = each(Letter.all)
-  marks = hand.model(letter)
-  slow = judged(letter, marks, _ => 8)
+  glyph = each(forms.standing_alone)
+  marks = hand.model(glyph)
+  slow = judged(glyph, marks, _ => 8)
   expect slow.verdict() == :excellent
-  tries = [50, 70, 85, 100].flat_map(pace => rushed(letter, marks, pace)) + braked(letter, marks)
+  tries = [50, 70, 85, 100].flat_map(pace => rushed(glyph, marks, pace)) + braked(glyph, marks)
   for quick in tries { expect_alike(quick, slow) }
 }
 
 // A pause leaves no trace, so nothing shows that the pen went out to the tooth's tip and back.
 test "a sin loses one grade if the samples on both sides of a corner fall on the same pixel" {
-  marks = hand.model(:sin)
+  marks = hand.model(alone(:sin))
   samples = sampled(marks[0], sample => if sample == 1 { 70 } else { 80 })
   expect List.filled_by(samples.size - 1, i => samples[i] == samples[i + 1]).has(true)
-  expect teacher.judge(:sin, hand.on_sheet([samples], 300), 300).verdict() == :accepted
+  expect teacher.judge(alone(:sin), hand.on_sheet([samples], 300), 300).verdict() == :accepted
 }
 
 test "a jim whose brow is a little short is accepted, though its corner falls between samples" {
-  marks = hand.bent(hand.model(:jim), (x, y) => (x * 0.96, y * 0.96))
-  slow = judged(:jim, marks, _ => 8)
+  marks = hand.bent(hand.model(alone(:jim)), (x, y) => (x * 0.96, y * 0.96))
+  slow = judged(alone(:jim), marks, _ => 8)
   expect slow.verdict() == :excellent and slow.body.measures[0].found == 15
-  for quick in rushed(:jim, marks, 100) {
+  for quick in rushed(alone(:jim), marks, 100) {
     expect quick.verdict() != :again and quick.body.measures[0].found >= 14
   }
 }
@@ -124,15 +124,15 @@ fn expect_close(tries: [Review], slow: Review, allowed: Quarters) {
 
 test "near the tolerance, speed never turns excellent into not yet, or the other way" {
   set_time_limit(120s)
-  letter = each(Letter.all)
+  glyph = each(forms.standing_alone)
   resized = [0.86, 0.9, 0.93, 0.96, 1.04, 1.07, 1.1, 1.14].map(zoom => {
-    hand.bent(hand.model(letter), (x, y) => (x * zoom, y * zoom))
+    hand.bent(hand.model(glyph), (x, y) => (x * zoom, y * zoom))
   })
 
-  for marks in resized + [0.0, 1.0].map(phase => hand.shaky(hand.model(letter), phase)) {
-    slow = judged(letter, marks, _ => 8)
-    expect_close(rushed(letter, marks, 70), slow, 1)
-    expect_close(rushed(letter, marks, 100) + braked(letter, marks), slow, 2)
+  for marks in resized + [0.0, 1.0].map(phase => hand.shaky(hand.model(glyph), phase)) {
+    slow = judged(glyph, marks, _ => 8)
+    expect_close(rushed(glyph, marks, 70), slow, 1)
+    expect_close(rushed(glyph, marks, 100) + braked(glyph, marks), slow, 2)
   }
 }
 
@@ -143,11 +143,11 @@ fn total_size(review: Review) -> Quarters {
 test "a quick alphabet measures the same as a slow one, to one part in fifty" {
   set_time_limit(120s)
   var slow = 0, steady = 0, braking = 0
-  for letter in Letter.all {
-    marks = hand.shaky(hand.model(letter), 2.0)
-    slow += rushed(letter, marks, 8).sum(total_size)
-    steady += rushed(letter, marks, 100).sum(total_size)
-    braking += braked(letter, marks).sum(total_size)
+  for glyph in forms.standing_alone {
+    marks = hand.shaky(hand.model(glyph), 2.0)
+    slow += rushed(glyph, marks, 8).sum(total_size)
+    steady += rushed(glyph, marks, 100).sum(total_size)
+    braking += braked(glyph, marks).sum(total_size)
   }
 
   expect (steady - slow).abs() * 50 <= slow and (braking - slow).abs() * 50 <= slow
@@ -159,7 +159,7 @@ test "a hha whose brow runs level into its corner is no wider than its ink, howe
   bowl = hand.through([(0.0, 1.7), (0.7, 3.1), (2.5, 3.5), (4.0, 3.3), (5.0, 2.9)])
   stroke: Curve = brow + turn + bowl
   pace = each(1, 4, 8, 30, 60)
-  found = judged(:hha, [stroke], _ => pace)
+  found = judged(alone(:hha), [stroke], _ => pace)
 
   // The ink is 4.2 dots wide, and measuring in steps of a tenth takes a little off its corner.
   expect 4.0 <= curves.bounds(found.body.measures[0].curve).width() <= 4.2
@@ -168,10 +168,10 @@ test "a hha whose brow runs level into its corner is no wider than its ink, howe
 
 test "a model is never refused just under the limit on a step, and never graded over it" {
   set_time_limit(120s)
-  letter = each(Letter.all)
-  marks = hand.model(letter)
-  for quick in rushed(letter, marks, 120) { expect quick.verdict() != :again }
+  glyph = each(forms.standing_alone)
+  marks = hand.model(glyph)
+  for quick in rushed(glyph, marks, 120) { expect quick.verdict() != :again }
   for pace in [135, 200] {
-    expect judged(letter, marks, _ => pace) fails teacher.TooQuick(_)
+    expect judged(glyph, marks, _ => pace) fails teacher.TooQuick(_)
   }
 }

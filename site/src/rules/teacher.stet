@@ -1,8 +1,8 @@
 // Judges a letter. Only this file can make a Review, so `judge` is the only way to a verdict.
 import json { Json }
-import ./alphabet { Letter }
 import ./body { Body, examine }
 import ./dots { DotFault, dotting }
+import ./forms { Glyph }
 import ./ink { Point, Stroke }
 import ./measures { Quarters }
 import ./pace
@@ -25,14 +25,14 @@ pub fn Review.verdict(self) -> Verdict {
   if @body.is_fine { :excellent } else { :accepted }
 }
 
-pub fn judge(letter: Letter, marks: [Stroke], nib: NibWidth) -> Review {
+pub fn judge(glyph: Glyph, marks: [Stroke], nib: NibWidth) -> Review {
   claim succeeds == not pace.has_long_step(marks, nib)
 
   // The tolerances are in quarters of a dot. A letter that meets them is never refused, either.
   spec written = writing.read(marks, nib)
   claim if succeeds {
-    (result.verdict() != :again) == is_right(letter, written, result.body.dot_place, 2)
-      and (result.verdict() == :excellent) == is_right(letter, written, result.body.dot_place, 1)
+    (result.verdict() != :again) == is_right(glyph, written, result.body.dot_place, 2)
+      and (result.verdict() == :excellent) == is_right(glyph, written, result.body.dot_place, 1)
   }
 
   claim if succeeds and result.verdict() != :again {
@@ -45,21 +45,21 @@ pub fn judge(letter: Letter, marks: [Stroke], nib: NibWidth) -> Review {
 
   lines = pace.hurried_lines(marks, nib)
   if not lines.is_empty() { fail TooQuick { lines } }
-  review(letter, writing.read(marks, nib))
+  review(glyph, writing.read(marks, nib))
 }
 
-fn review(letter: Letter, written: Writing) -> Review {
-  claim (result.verdict() != :again) == is_right(letter, written, result.body.dot_place, 2)
-  claim (result.verdict() == :excellent) == is_right(letter, written, result.body.dot_place, 1)
+fn review(glyph: Glyph, written: Writing) -> Review {
+  claim (result.verdict() != :again) == is_right(glyph, written, result.body.dot_place, 2)
+  claim (result.verdict() == :excellent) == is_right(glyph, written, result.body.dot_place, 1)
   claim if result.verdict() != :again { right_body.are_shown_within(result.body.measures, 2) }
   claim if result.verdict() == :excellent { right_body.are_shown_within(result.body.measures, 1) }
 
-  examined = examine(letter, written.lines)
-  Review { body: examined, dot_fault: dot_fault(letter, written, examined) }
+  examined = examine(glyph, written.lines)
+  Review { body: examined, dot_fault: dot_fault(glyph, written, examined) }
 }
 
-fn dot_fault(letter: Letter, written: Writing, examined: Body) -> DotFault? {
-  wanted = dotting(letter)
+fn dot_fault(glyph: Glyph, written: Writing, examined: Body) -> DotFault? {
+  wanted = dotting(glyph)
   if examined.dot_place is some(place) {
     return dots.find_fault(written, wanted.count, wanted.side, place)
   }
@@ -68,28 +68,28 @@ fn dot_fault(letter: Letter, written: Writing, examined: Body) -> DotFault? {
   if written.dots.size == wanted.count { none } else { dots.miscount(written, wanted.count) }
 }
 
-spec fn is_right(letter: Letter, written: Writing, dot_place: Point?, allowed: Quarters) -> Bool {
-  right_body.reads_as(letter, written.lines, allowed)
+spec fn is_right(glyph: Glyph, written: Writing, dot_place: Point?, allowed: Quarters) -> Bool {
+  right_body.reads_as(glyph, written.lines, allowed)
     and dot_place is some(place)
-    and right_dots.are_right(written, dotting(letter).count, dotting(letter).side, place)
+    and right_dots.are_right(written, dotting(glyph).count, dotting(glyph).side, place)
 }
 
-pub proof fn wrong_dots_are_never_accepted(letter: Letter, marks: [Stroke], nib: NibWidth) {
-  require judge(letter, marks, nib) returns found and found.verdict() != :again
-  claim writing.read(marks, nib).dots.size == dotting(letter).count
+pub proof fn wrong_dots_are_never_accepted(glyph: Glyph, marks: [Stroke], nib: NibWidth) {
+  require judge(glyph, marks, nib) returns found and found.verdict() != :again
+  claim writing.read(marks, nib).dots.size == dotting(glyph).count
   claim writing.all_in_dots(marks, nib).count(mark => writing.is_small(mark))
-    == dotting(letter).count
-  claim judge(letter, marks, nib).body.dot_place is some(place)
+    == dotting(glyph).count
+  claim judge(glyph, marks, nib).body.dot_place is some(place)
     and right_dots.are_right(
       writing.read(marks, nib),
-      dotting(letter).count,
-      dotting(letter).side,
+      dotting(glyph).count,
+      dotting(glyph).side,
       place,
     )
 }
 
 pub proof fn large_and_small_writing_are_judged_alike(
-  letter: Letter,
+  glyph: Glyph,
   large: [Stroke],
   small: [Stroke],
   wide: NibWidth,
@@ -97,8 +97,7 @@ pub proof fn large_and_small_writing_are_judged_alike(
   times: Int,
 ) {
   require writing.is_enlargement(large, small, times) and wide == narrow * times
-  claim if judge(letter, large, wide) returns first
-      and judge(letter, small, narrow) returns second {
+  claim if judge(glyph, large, wide) returns first and judge(glyph, small, narrow) returns second {
     identical(first, second)
   }
 

@@ -1,31 +1,32 @@
 import ./body { Fault }
 import ./curves { Curve }
+import ./forms { alone }
 import ./hand { bent, model, on_sheet, taps, through }
 import ./ink { Point }
 
-fn judged(letter: Letter, marks: [Curve]) -> Review {
-  judge(letter, on_sheet(hand.unhurried(marks), 300), 300)
+fn judged(glyph: Glyph, marks: [Curve]) -> Review {
+  judge(glyph, on_sheet(hand.unhurried(marks), 300), 300)
 }
 
-fn faults(letter: Letter, marks: [Curve]) -> List<Fault> { judged(letter, marks).body.faults }
+fn faults(glyph: Glyph, marks: [Curve]) -> List<Fault> { judged(glyph, marks).body.faults }
 
 test "every model is excellent, with a fine nib or a broad one" {
-  letter = each(Letter.all)
-  nib = each(160, 250, 360)
-  expect judge(letter, on_sheet(model(letter), nib), nib).verdict() == :excellent
+  glyph = each(forms.all)
+  nib = each(160, 250, 320, 360)
+  expect judge(glyph, on_sheet(model(glyph), nib), nib).verdict() == :excellent
 }
 
 // The ink is rounded to the sheet's units, so only a whole ratio gives an identical review.
 test "near the tolerance, every nib measures a letter alike to a quarter of a dot" {
   set_time_limit(120s)
-  letter = each(Letter.all)
+  glyph = each(forms.standing_alone)
   zoom = each(0.88, 0.93, 1.07, 1.12)
-  marks = bent(model(letter), (x, y) => (x * zoom, y * zoom))
-  usual = judged(letter, marks)
+  marks = bent(model(glyph), (x, y) => (x * zoom, y * zoom))
+  usual = judged(glyph, marks)
   for nib in 160..=360 by 20 {
-    found = judge(letter, on_sheet(marks, nib), nib)
+    found = judge(glyph, on_sheet(marks, nib), nib)
     expect (Int(found.verdict()) - Int(usual.verdict())).abs() <= 1
-    expect found.body.measures.size == letter.shape.parts().sum(part => part.gauges.size)
+    expect found.body.measures.size == glyph.shape().parts().sum(part => part.gauges.size)
     for i, measure in found.body.measures {
       expect (measure.found - usual.body.measures[i].found).abs() <= 1
     }
@@ -34,24 +35,25 @@ test "near the tolerance, every nib measures a letter alike to a quarter of a do
 
 test "no letter passes for another" {
   set_time_limit(120s)
-  letter = each(Letter.all)
-  expect Letter.all.filter(other => judged(letter, model(other)).verdict() != :again) == [letter]
+  glyph = each(forms.standing_alone)
+  expect forms.standing_alone.filter(other => judged(glyph, model(other)).verdict() != :again)
+    == [glyph]
 }
 
 test "a letter that suits one nib is refused with another" {
-  letter = each(Letter.all)
-  expect judge(letter, on_sheet(model(letter), 240), each(160, 360)).verdict() == :again
+  glyph = each(forms.standing_alone)
+  expect judge(glyph, on_sheet(model(glyph), 240), each(160, 360)).verdict() == :again
 }
 
 test "an unsteady hand is accepted, anywhere along the line" {
-  letter = each(Letter.all)
-  shaky = hand.shaky(model(letter), F64(each(0..4)))
-  expect faults(letter, shaky) == [] and judged(letter, shaky).verdict() != :again
+  glyph = each(forms.standing_alone)
+  shaky = hand.shaky(model(glyph), F64(each(0..4)))
+  expect faults(glyph, shaky) == [] and judged(glyph, shaky).verdict() != :again
 }
 
 test "a quarter of a dot out is excellent, half is accepted, and more is not" {
   verdicts = [4.3, 4.5, 4.75, 5.25, 5.5, 5.7].map(height => {
-    judged(:alif, [through([(0.0, -height), (0.25, 0.0)])]).verdict()
+    judged(alone(:alif), [through([(0.0, -height), (0.25, 0.0)])]).verdict()
   })
 
   expect verdicts == [:again, :accepted, :excellent, :excellent, :accepted, :again]
@@ -61,61 +63,61 @@ test "the seat and the curves have the same tolerances as the measures" {
   (out, verdict) =
     each((0.33, Verdict.excellent), (0.4, :accepted), (0.58, :accepted), (0.68, :again))
   shift = out * each(-1.0, 1.0)
-  expect judged(:ba, bent(model(:ba), (x, y) => (x, y + shift))).verdict() == verdict
+  expect judged(alone(:ba), bent(model(alone(:ba)), (x, y) => (x, y + shift))).verdict() == verdict
 
   // The model is laid over the middle of the bowed stem. So that's out by half of the bow, and by
   // 0.03 more, since the model's own bow is widest lower down.
-  bowed = bent(model(:alif), (x, y) => (x + 2.0 * out * (1.0 - (y / 2.5 + 1.0).pow(2.0)), y))
-  expect judged(:alif, bowed).verdict() == verdict
+  bowed = bent(model(alone(:alif)), (x, y) => (x + 2.0 * out * (1.0 - (y / 2.5 + 1.0).pow(2.0)), y))
+  expect judged(alone(:alif), bowed).verdict() == verdict
 }
 
 test "a letter that floats or sinks has that fault and no other" {
-  letter = each(Letter.all)
+  glyph = each(forms.standing_alone)
   drop = each(-1.0, 1.0)
-  found = judged(letter, bent(model(letter), (x, y) => (x, y + drop)))
+  found = judged(glyph, bent(model(glyph), (x, y) => (x, y + drop)))
   expect found.body.faults is [:off_baseline(gap)] and gap.error() == 4
   expect found.dot_fault is none
 }
 
 test "a letter that's written backward has that fault and no other" {
-  letter = each(Letter.all)
-  found = faults(letter, model(letter).map(mark => mark.reversed()))
-  expect found.size == letter.shape.strokes.size and found.all(fault => fault is :backward(_, _))
+  glyph = each(forms.standing_alone)
+  found = faults(glyph, model(glyph).map(mark => mark.reversed()))
+  expect found.size == glyph.shape().strokes.size and found.all(fault => fault is :backward(_, _))
 }
 
 test "the stem of a tah has to come second, and stand on the loop" {
-  expect faults(:tah, model(:tah).reversed()) is [:out_of_order("loop", _)]
-  apart = model(:tah)[..1] + bent(model(:tah)[1..], (x, y) => (x + 2.0, y))
-  expect faults(:tah, apart) is [:adrift("stem", gap)] and gap.error() == 8
-  expect faults(:tah, apart) is [:adrift(_, way_back)] and way_back.to.x < way_back.from.x
+  expect faults(alone(:tah), model(alone(:tah)).reversed()) is [:out_of_order("loop", _)]
+  apart = model(alone(:tah))[..1] + bent(model(alone(:tah))[1..], (x, y) => (x + 2.0, y))
+  expect faults(alone(:tah), apart) is [:adrift("stem", gap)] and gap.error() == 8
+  expect faults(alone(:tah), apart) is [:adrift(_, way_back)] and way_back.to.x < way_back.from.x
 }
 
 test "a pointed nun is refused, though it's the right size" {
   pointed = [through([(3.5, -1.5), (1.6, 1.5), (0.0, -0.9)])] + taps([(1.6, -1.7)])
-  expect faults(:nun, pointed) is [:misshapen("bowl", _)]
+  expect faults(alone(:nun), pointed) is [:misshapen("bowl", _)]
 }
 
 test "a sin with four teeth is refused" {
   teeth = through([(6.5, -1.5), (6.4, 0.0), (5.6, -1.0), (5.1, 0.0), (4.5, -1.0), (3.9, 0.0)])
-  stroke: Curve = teeth + Letter.sin.shape.parts()[1].curve
-  expect faults(:sin, [stroke]) is [:extra_turn("row of teeth", _)]
+  stroke: Curve = teeth + alone(:sin).shape().parts()[1].curve
+  expect faults(alone(:sin), [stroke]) is [:extra_turn("row of teeth", _)]
 }
 
 test "a dot more, a dot less or a dot moved is refused on every letter" {
-  letter = each(Letter.all)
-  expect judged(letter, model(letter) + taps([(2.0, -6.0)])).verdict() == :again
-  (lines, marks) = (letter.shape.curves(), hand.model_dots(letter))
+  glyph = each(forms.standing_alone)
+  expect judged(glyph, model(glyph) + taps([(2.0, -6.0)])).verdict() == :again
+  (lines, marks) = (glyph.shape().curves(), hand.model_dots(glyph))
   if marks.is_empty() { return }
-  expect judged(letter, lines + marks[1..]).verdict() == :again
+  expect judged(glyph, lines + marks[1..]).verdict() == :again
   for (across, down) in [(1.2, 0.0), (-1.2, 0.0), (0.0, 1.2), (0.0, -1.2)] {
-    expect judged(letter, lines + bent(marks, (x, y) => (x + across, y + down))).verdict() == :again
+    expect judged(glyph, lines + bent(marks, (x, y) => (x + across, y + down))).verdict() == :again
   }
 }
 
 test "the dot of a zah can't be on its stem, though each is within a dot of its place" {
-  lines = model(:zah)[..1] + bent(model(:zah)[1..2], (x, y) => (x + 1.0, y))
-  expect judged(:zah, lines + taps([(3.6, -3.4)])).verdict() == :excellent
-  expect judged(:zah, lines + taps([(2.85, -3.4)])).dot_fault == :wrong_side
+  lines = model(alone(:zah))[..1] + bent(model(alone(:zah))[1..2], (x, y) => (x + 1.0, y))
+  expect judged(alone(:zah), lines + taps([(3.6, -3.4)])).verdict() == :excellent
+  expect judged(alone(:zah), lines + taps([(2.85, -3.4)])).dot_fault == :wrong_side
 }
 
 test "ink from corner to corner of the sheet can be judged with the finest nib" {
@@ -126,29 +128,30 @@ test "ink from corner to corner of the sheet can be judged with the finest nib" 
 
 test "a dash is never overlooked, nor taken for two dots" {
   dash = through([(3.6, -3.0), (2.2, -3.0)])
-  letter = each(Letter.ta, Letter.hha)
-  expect faults(letter, letter.shape.curves() + [dash]) == [:mismatch(:stroke_count(2))]
+  glyph = each(alone(:ta), alone(:hha))
+  expect faults(glyph, glyph.shape().curves() + [dash]) == [:mismatch(:stroke_count(2))]
 }
 
 test "any scribble can be judged, and is refused only for a reason" (
-  letter: Letter,
+  glyph: Glyph,
   scribbles: List<List<(i8, i8)>>,
 ) {
   drawn = scribbles.filter(points => not points.is_empty())
   marks = drawn.map(points => through(points.map(((x, y)) => (F64(x) / 4.0, F64(y) / 4.0))))
-  found = judged(letter, marks)
+  found = judged(glyph, marks)
   expect (found.verdict() == :again) == (found.dot_fault is not none or found.body.faults.size > 0)
 }
 
 test "a dot's place follows its own part, and not the start of the letter" {
   // The dish now runs from 0 to 9, so its middle has moved a dot and a half.
-  long = bent(model(:ba), (x, y) => (x * 1.5, y))
-  expect judged(:ba, long).body.dot_place is some(place) and (place.x - (290 + 150)).abs() <= 3
+  long = bent(model(alone(:ba)), (x, y) => (x * 1.5, y))
+  expect judged(alone(:ba), long).body.dot_place is some(place)
+    and (place.x - (290 + 150)).abs() <= 3
 }
 
 test "the red model lies over the whole of a letter that's broken in two" {
-  [tooth, dish] = Letter.ba.shape.parts() else panic("a ba has two parts")
+  [tooth, dish] = alone(:ba).shape().parts() else panic("a ba has two parts")
   broken: List<Curve> = [tooth.curve, dish.curve[4..]]
-  found = judged(:ba, broken).body
+  found = judged(alone(:ba), broken).body
   expect found.faults == [:mismatch(:stroke_count(2))] and found.model_x.abs() < 0.05
 }

@@ -1,18 +1,18 @@
 // What the teacher says.
-import ./alphabet { Letter }
 import ./body { Fault }
 import ./dots { DotFault, dotting }
+import ./forms { Glyph }
 import ./measures { Gap, Measure, Quarters }
 import ./teacher { Review }
 
 pub data Note { topic: Text, text: Text }
 
 // The body's faults come first, and then the dots'.
-pub fn notes(letter: Letter, review: Review) -> List<Note> {
+pub fn notes(glyph: Glyph, review: Review) -> List<Note> {
   var all =
-    review.body.faults.map(fault => Note { topic: topic(fault), text: describe(letter, fault) })
+    review.body.faults.map(fault => Note { topic: topic(fault), text: describe(glyph, fault) })
   if review.dot_fault is some(fault) {
-    all.push(Note { topic: "Identifying dots", text: describe_dots(letter, fault) })
+    all.push(Note { topic: "Identifying dots", text: describe_dots(glyph, fault) })
   }
 
   all
@@ -28,11 +28,11 @@ fn topic(fault: Fault) -> Text {
   }
 }
 
-fn describe(letter: Letter, fault: Fault) -> Text {
+fn describe(glyph: Glyph, fault: Fault) -> Text {
   match fault {
-    :mismatch(:stroke_count(found)) => "{letter.title} takes {counted(letter.shape.strokes.size, "stroke")}, and you made {number(found)}."
+    :mismatch(:stroke_count(found)) => "{glyph.title()} takes {counted(glyph.shape().strokes.size, "stroke")}, and you made {number(found)}."
     :mismatch(:unrecognized) =>
-      "I can't read this as {letter.title}. Compare it with the red model."
+      "I can't read this as {glyph.title()}. Compare it with the red model."
     :out_of_order(part, _) => "Write the {part} first."
     :backward(part, _) => "This stroke runs backward. Start the {part} at the red dot."
     :wrong_way(part, _) => "The pen goes the wrong way in the {part}. Follow the red arrow."
@@ -64,13 +64,13 @@ fn describe_measure(measure: Measure) -> Text {
   "The {measure.part} is {length(measure.found)} {adjective}. Make it {figure(measure.wanted)}."
 }
 
-fn describe_dots(letter: Letter, fault: DotFault) -> Text {
-  wanted = dotting(letter)
+fn describe_dots(glyph: Glyph, fault: DotFault) -> Text {
+  wanted = dotting(glyph)
   belongs = if wanted.count == 1 { "The dot belongs" } else { "The dots belong" }
   match fault {
     :wrong_number(found) =>
-      "{letter.title} has {counted(wanted.count, "dot")}, and you made {number(found)}."
-    :short_piece(found) => describe_dots(letter, :wrong_number(found))
+      "{glyph.title()} has {counted(wanted.count, "dot")}, and you made {number(found)}."
+    :short_piece(found) => describe_dots(glyph, :wrong_number(found))
       + " A piece of a stroke that's as small as a dot counts as one, so keep the pen down there."
     :wrong_side => "{belongs} {wanted.side.name} the {wanted.part}, clear of its ink."
     :wrong_pattern => "{belongs}{pattern(wanted.count)}, close but not overlapping."
@@ -89,8 +89,8 @@ pub fn ask_for_slower(line_count: Int) -> Text {
   "Undo the {line_count} lines in blue, and write them again more slowly."
 }
 
-pub fn dot_advice(letter: Letter) -> Text? {
-  wanted = dotting(letter)
+pub fn dot_advice(glyph: Glyph) -> Text? {
+  wanted = dotting(glyph)
   if wanted.count == 0 { return none }
   "Tap {counted(wanted.count, "dot")}{pattern(wanted.count)} {wanted.side.name} the {wanted.part}."
 }

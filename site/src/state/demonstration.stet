@@ -8,7 +8,7 @@ var seconds = 0.0
 pub live is_offered = lesson.stage != :recall
 
 pub live frame: Frame? = if play.running and sheet.wet is none {
-  performance.frame(lesson.letter, @seconds)
+  performance.frame(lesson.glyph, @seconds)
 } else {
   none
 }
@@ -18,7 +18,7 @@ pub action play() {
 
   @seconds = 0.0
   start = await Window.next_frame()
-  while performance.frame(lesson.letter, @seconds) is not none {
+  while performance.frame(lesson.glyph, @seconds) is not none {
     now = await Window.next_frame()
     @seconds = (now - start) / 1000.0
   }
@@ -26,7 +26,7 @@ pub action play() {
 
 // The teacher gives way as soon as the student does anything.
 task give_way {
-  restart on lesson.letter,
+  restart on lesson.glyph,
     lesson.stage,
     lesson.review is none,
     lesson.is_too_quick,

@@ -1,6 +1,7 @@
 // Which letter is being practiced, at which stage, and what the teacher made of it.
 import ../rules/album { Sample }
 import ../rules/alphabet { Letter }
+import ../rules/forms
 import ../rules/gradebook { Gradebook }
 import ../rules/ink { Numbered, Stroke }
 import ../rules/progress { Stage }
@@ -16,6 +17,8 @@ data Checked { attempt: Attempt, reply: Reply }
 
 pub var letter = portfolio.record.first_unlearned()
 pub var stage = portfolio.record.stage_for(@letter)
+
+pub live glyph = forms.alone(@letter)
 
 var checked: Checked? = none
 var graded_marks = Gradebook()
@@ -54,7 +57,7 @@ pub fn check_or_clear() {
 
 fn check() {
   (marks, width) = (sheet.numbered.map(mark => mark.stroke), pen.width)
-  judged = teacher.judge(@letter, marks, width) catch TooQuick(refusal) {
+  judged = teacher.judge(@glyph, marks, width) catch TooQuick(refusal) {
     @checked = Checked { attempt: @attempt, reply: :too_quick(refusal.lines) }
     return
   }

@@ -1,14 +1,14 @@
 // What the teacher draws over a checked letter, in dots.
 import ../drawing/nib
 import ../drawing/red_ink { Mark }
-import ../rules/alphabet { Letter }
+import ../rules/forms { Glyph }
 import ../rules/teacher { Review }
 import ../rules/vector { Vector }
 import ../rules/writing { Writing }
 import ../state/pen
 import ./strokes { DotRuler }
 
-pub view Corrections(letter: Letter, written: Writing, review: Review) {
+pub view Corrections(glyph: Glyph, written: Writing, review: Review) {
   if review.verdict() != :again {
     for i, ruler in red_ink.confirmations(written, review) key i {
       <DotRuler class="confirmed" ruler={ruler}/>
@@ -16,10 +16,10 @@ pub view Corrections(letter: Letter, written: Writing, review: Review) {
   }
   if not review.body.faults.is_empty() {
     <g class="red-model" transform="translate({review.body.model_x})">
-      for i, curve in letter.shape.curves() key i { <path d={nib.polyline(curve)}/> }
+      for i, curve in glyph.shape().curves() key i { <path d={nib.polyline(curve)}/> }
     </g>
   }
-  for i, (mark, label) in red_ink.marks(letter, written, review) key i {
+  for i, (mark, label) in red_ink.marks(glyph, written, review) key i {
     <RedMark mark={mark} number={i + 1} label={label}/>
   }
 }

@@ -3,7 +3,7 @@ import ../drawing/arrows
 import ../drawing/nib
 import ../drawing/performance { Frame }
 import ../drawing/rulers { Ruler }
-import ../rules/alphabet { Letter }
+import ../rules/forms { Glyph }
 import ../rules/model
 import ../rules/vector { Vector }
 import ../rules/writing
@@ -27,15 +27,15 @@ pub view Guides(strokes_made: Int) {
     for level in -6..=5 { <path class="ruling" d="M-40 {level} h80"/> }
   }
   if lesson.stage == :trace and not lesson.shows_red_ink {
-    <g transform="translate({model.centering(lesson.letter)})">
-      <Ink class="pale" written={model.written(lesson.letter)} angle={pen.angle}/>
-      <Starts letter={lesson.letter} strokes_made={strokes_made}/>
+    <g transform="translate({model.centering(lesson.glyph)})">
+      <Ink class="pale" written={model.written(lesson.glyph)} angle={pen.angle}/>
+      <Starts glyph={lesson.glyph} strokes_made={strokes_made}/>
     </g>
   }
 }
 
-view Starts(letter: Letter, strokes_made: Int) {
-  for i, curve in letter.shape.curves() key i {
+view Starts(glyph: Glyph, strokes_made: Int) {
+  for i, curve in glyph.shape().curves() key i {
     if i < strokes_made { continue }
     <path class="path" d={nib.polyline(curve)}/>
     <path class="arrow" d={arrows.setting_off(curve)}/>
@@ -47,7 +47,7 @@ view Starts(letter: Letter, strokes_made: Int) {
 }
 
 pub view Demonstration(frame: Frame) {
-  <g transform="translate({model.centering(lesson.letter)})">
+  <g transform="translate({model.centering(lesson.glyph)})">
     <Ink class="demonstration" written={frame.written} angle={pen.angle}/>
     <Reed at={frame.pen} angle={pen.angle}/>
   </g>

@@ -1,4 +1,5 @@
 import ../rules/alphabet { Letter }
+import ../rules/forms
 import ../rules/model
 import ../rules/progress { Stage }
 import ../state/lesson
@@ -22,7 +23,7 @@ view Tile(letter: Letter) {
     <Miniature
       class="letter"
       class.covered={letter == lesson.letter and not lesson.shows_model}
-      written={model.written(letter)}
+      written={model.written(forms.alone(letter))}
       angle={55}
     />
     <span class="pips">

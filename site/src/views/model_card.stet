@@ -1,6 +1,6 @@
 import icons { Icon }
 import ../drawing/plate
-import ../rules/alphabet { Letter }
+import ../rules/forms { Glyph }
 import ../rules/model
 import ../state/lesson
 import ../state/pen
@@ -8,9 +8,9 @@ import ./strokes { DotRuler, Ink }
 
 pub view ModelCard() {
   <section class="panel model" aria-label="The model">
-    <h2>{lesson.letter.title} " " <span lang="ar">{lesson.letter.arabic_title}</span></h2>
+    <h2>{lesson.glyph.title()} " " <span lang="ar">{lesson.letter.arabic_title}</span></h2>
     if lesson.shows_model {
-      <ModelPlate letter={lesson.letter}/>
+      <ModelPlate glyph={lesson.glyph}/>
     } else {
       <p class="plate covered">
         <Icon name={icons.eye_off}/>"Covered until you've checked your letter"
@@ -19,8 +19,8 @@ pub view ModelCard() {
   </section>
 }
 
-view ModelPlate(letter: Letter) {
-  live laid = plate.lay_out(letter)
+view ModelPlate(glyph: Glyph) {
+  live laid = plate.lay_out(glyph)
   live width = @laid.size * 1.25
   live height = @laid.size
 
@@ -28,10 +28,10 @@ view ModelPlate(letter: Letter) {
     class="plate"
     viewBox="{@laid.center.x - @width / 2.0} {@laid.center.y - @height / 2.0} {@width} {@height}"
     role="img"
-    aria-label="The model of {letter.title}, measured in dots"
+    aria-label="The model of {glyph.title()}, measured in dots"
   >
     <path class="baseline" d="M-30 0 h60"/>
-    <Ink written={model.written(letter)} angle={pen.angle}/>
+    <Ink written={model.written(glyph)} angle={pen.angle}/>
     for i, ruler in @laid.rulers key i { <DotRuler class="measure" ruler={ruler}/> }
   </svg>
 }

@@ -2,6 +2,7 @@ import icons { Icon }
 import widgets/dialog
 import ../rules/album { Sample }
 import ../rules/alphabet { Letter }
+import ../rules/forms
 import ../rules/model
 import ../state/lesson
 import ../state/portfolio
@@ -59,7 +60,7 @@ view Cell(letter: Letter, sample: Sample?) {
     <b>{letter.title}</b>
     <small>{own.stage.title}</small>
   } else {
-    <Miniature class="waiting" written={model.written(letter)} angle={60}/>
+    <Miniature class="waiting" written={model.written(forms.alone(letter))} angle={60}/>
     <span class="muted">{letter.title}</span>
   }
 }

@@ -16,7 +16,7 @@ pub view Notes() {
       } else if lesson.is_too_quick {
         <h2 class="too-quick">"Too quick to read"</h2>
       } else {
-        <h2>"How to write {lesson.letter.title}"</h2>
+        <h2>"How to write {lesson.glyph.title()}"</h2>
       }
     </div>
     if lesson.review is some(review) {
@@ -39,10 +39,10 @@ pub view Notes() {
 
 view Advice() {
   <ul class="advice">
-    for part in lesson.letter.shape.parts() key part.name {
+    for part in lesson.glyph.shape().parts() key part.name {
       <li><b>"The {part.name}"</b><p>{part.advice}</p></li>
     }
-    if wording.dot_advice(lesson.letter) is some(advice) {
+    if wording.dot_advice(lesson.glyph) is some(advice) {
       <li><b>"To finish"</b><p>{advice}</p></li>
     }
   </ul>
@@ -71,7 +71,7 @@ view Corrections(review: Review) {
       "Every measure is within half a dot. For excellent, keep the measures, the curves and the baseline within a quarter."
     </p>
     :again => <ol class="corrections">
-      for i, note in wording.notes(lesson.letter, review) key i {
+      for i, note in wording.notes(lesson.glyph, review) key i {
         <li><b>{note.topic}</b><p>{note.text}</p></li>
       }
     </ol>

@@ -97,6 +97,6 @@ view Work(dry: Writing) {
     />
   }
   if lesson.shows_red_ink and lesson.review is some(review) {
-    <Corrections letter={lesson.letter} written={dry} review={review}/>
+    <Corrections glyph={lesson.glyph} written={dry} review={review}/>
   }
 }
