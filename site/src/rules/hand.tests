@@ -3,6 +3,7 @@ import ./curves { Curve }
 import ./dots
 import ./forms { Glyph }
 import ./ink { Point, Stroke }
+import ./shapes { Join }
 import ./vector { Vector }
 import ./writing { NibWidth }
 
@@ -17,6 +18,18 @@ pub fn model_dots(glyph: Glyph) -> List<Curve> {
 
 // The letter's strokes and then its dots, measured in dots.
 pub fn model(glyph: Glyph) -> List<Curve> { glyph.shape().curves() + model_dots(glyph) }
+
+// The model with another join on one side, which goes from the letter through each of `places`.
+// Those say how far out from the letter the pen is, and how far below the baseline.
+pub fn with_join(glyph: Glyph, side: Join, places: [(F64, F64)]) -> List<Curve> {
+  rest = shapes.whole_curve(glyph.shape().strokes[0].filter(part => part.join != side))
+  stroke: Curve = match side {
+    :right => through(places.reversed().map(((out, y)) => (rest[0].x + out, y))) + rest
+    :left => rest + through(places.map(((out, y)) => (rest[rest.size - 1].x - out, y)))
+  }
+
+  [in_steps(stroke, 0.2)] + model(glyph)[1..]
+}
 
 pub fn bent(marks: [Curve], bend: fn(F64, F64) -> (F64, F64)) -> List<Curve> {
   marks.map(mark => through(mark.map(point => bend(point.x, point.y))))

@@ -1,10 +1,11 @@
 // Works out which stretch of the student's ink is which part of the model. It's lenient on
 // purpose: a bowl that's twice too wide has to be found before it can be measured.
 import ./curves { Curve }
+import ./joins
 import ./retracing
 import ./shapes { Part, Shape }
 import ./vector { Vector }
-import ./warping
+import ./warping { Warp }
 
 // Curves are compared at even steps of this many dots, however closely the pen was sampled.
 const step = 0.1
@@ -76,9 +77,11 @@ pub fn parts_of(strokes: [MatchedStroke]) -> List<MatchedPart> {
 
 pub fn MatchedStroke.written(self) -> Curve { @parts.flat_map(part => part.written) }
 
-// How far the student's stroke or part lies from the model's.
+// How far the student's stroke or part lies from the model's. A join of the wrong length doesn't
+// move the letter, so a stroke's joins are left out.
 pub fn MatchedStroke.shift(self) -> Vector {
-  shift_between(@parts.flat_map(part => part.model.curve), @written())
+  letter = @parts.filter(part => part.model.join is none)
+  shift_between(letter.flat_map(part => part.model.curve), letter.flat_map(part => part.written))
 }
 
 pub fn MatchedPart.shift(self) -> Vector { shift_between(@model.curve, @written) }
@@ -110,22 +113,40 @@ fn path_along(lines: [Curve]) -> Curve { lines.flat_map(line => retracing.retrac
 fn match_stroke(parts: [Part], lines: [Curve], turn: Int, is_backward: Bool) -> MatchedStroke {
   claim covers(result, parts)
 
-  pieces = parts.map(part => curves.resampled(part.curve, sample_count(part.curve)))
-  model: Curve = pieces.flat_map(piece => piece)
-  written = curves.resampled(path_along(lines), model.size)
-  overlaid = fitted(written, model)
-  warp = warping.warp(model, overlaid)
+  model: Curve = parts.filter(part => part.join is none).flat_map(part => samples(part))
+  written = curves.resampled(path_along(lines), parts.sum(part => sample_count(part.curve)))
+  readings = joins.letter_spans(parts, written).map(((first, last)) => {
+    overlaid = fitted(written[first..=last], model)
+    Reading { first, overlaid, warp: warping.warp(model, overlaid) }
+  })
 
+  best = readings.min_by(reading => reading.warp.cost) else panic("there's no reading")
   var matched = List<MatchedPart>(), samples_done = 0, start = 0
-  for i, part in parts {
-    samples_done += pieces[i].size
-    end = warp.partners[samples_done - 1]
+  for part in parts {
+    if part.join is none { samples_done += sample_count(part.curve) }
+    end = match part.join {
+      some(:right) => best.first
+      some(:left) => written.size - 1
+      none => best.first + best.warp.partners[samples_done - 1]
+    }
+
     matched.push(MatchedPart { model: part, written: written[start..=end] })
     start = end
   }
 
-  strays = count_strays(lines, warp.agreements(model, overlaid))
-  MatchedStroke { parts: matched, turn, is_backward, cost: warp.cost, strays }
+  strays = count_strays(lines, best.agreements(model, written))
+  MatchedStroke { parts: matched, turn, is_backward, cost: best.warp.cost, strays }
+}
+
+// The letter without its joins, laid over the model's. It starts at point `first` of the stroke.
+data Reading { first: Int, overlaid: Curve, warp: Warp }
+
+// How nearly each point of the stroke heads the model's way, which in a join is to the left.
+fn Reading.agreements(self, model: Curve, written: Curve) -> List<F64> {
+  in_letter = @warp.agreements(model, @overlaid)
+  List.filled_by(written.size, i => {
+    if 0 <= i - @first < in_letter.size { in_letter[i - @first] } else { -curves.heading(written, i).x }
+  })
 }
 
 // `agreements` are taken at even steps along all the lines. However badly those follow the model,
@@ -145,6 +166,7 @@ fn count_strays(lines: [Curve], agreements: [F64]) -> Size {
   min(strays, lines.size - 1)
 }
 
+fn samples(part: Part) -> Curve { curves.resampled(part.curve, sample_count(part.curve)) }
 fn sample_count(curve: Curve) -> Int { (curves.length(curve) / step).to_int_clamped(2) }
 
 // Moves and stretches the student's stroke to lie over the model's.

@@ -3,7 +3,7 @@ import ./naskh
 import ./hand { through }
 
 test "each model is cut into its own parts, wherever it's written" {
-  shape = each(forms.standing_alone).shape()
+  shape = each(forms.all).shape()
   shift = Vector { x: -7.0, y: 2.0 }
   for turn, stroke in match_shape(shape, shape.curves().map(curve => curves.moved(curve, shift))) {
     expect stroke.turn == turn and not stroke.is_backward
@@ -14,7 +14,7 @@ test "each model is cut into its own parts, wherever it's written" {
 }
 
 test "a stroke that's written backward is still found" {
-  shape = each(forms.standing_alone).shape()
+  shape = each(forms.all).shape()
   backward: List<Curve> = shape.curves().map(curve => curve.reversed())
   expect match_shape(shape, backward).all(stroke => stroke.is_backward)
 }

@@ -1,0 +1,79 @@
+// Finds where a stroke's joins meet the letter. Nothing marks that place on a straight line, so
+// laying the model over the ink would pass a join's error on to the letter, and would find a join
+// where there's none. A join is taken to be what runs along the line beyond the letter's edge.
+import ./curves { Curve }
+import ./shapes { Join, Part }
+import ./vector { Vector }
+
+// Ink that climbs or falls at more than about 45° has left the line. This is that angle's sine.
+const steepest_run = 0.7
+
+// So has ink that goes back by more dots than a pen may slip.
+const longest_slip = 1.0
+
+// A run that's shorter than this may be only the end of a join that curls up or down.
+const shortest_sure_run = 1.5
+
+// What's more dots than this above or below a run isn't the edge that it leaves from.
+const edge_reach = 2.0
+
+// The first and last points of the letter itself, in ink that's sampled at even steps. Where that's
+// in doubt, there's a pair for each way to read it. A join that's missing is left with no length.
+pub fn letter_spans(parts: [Part], written: Curve) -> List<(Int, Int)> {
+  last = written.size - 1
+  ends = roots(parts, written, :left).map(root => last - root)
+  roots(parts, written, :right).flat_map(start => ends.map(end => (start, max(start, end))))
+}
+
+// Where the join on one side may meet the letter, counting points from its free end.
+fn roots(parts: [Part], written: Curve, side: Join) -> List<Int> {
+  join = parts.first_where(part => part.join == side) else return [0]
+  model = inward(curves.resampled(shapes.whole_curve(parts), written.size), side)
+  margin = edge(model, run_end(model, 0)) - curves.bounds(inward(join.curve, side)).right
+
+  ink = inward(written, side)
+  run_ends(ink).map(end => {
+    root_x = edge(ink, end) - margin
+    nearest = List.filled_by(end + 1, i => i).min_by(i => (ink[i].x - root_x).abs())
+    nearest else panic("a run is empty")
+  })
+}
+
+// Turns a stroke so that it starts at the join's free end, and x grows toward the letter.
+fn inward(stroke: Curve, side: Join) -> Curve {
+  match side {
+    :right => stroke.map(point => Vector { x: -point.x, y: point.y })
+    :left => stroke.reversed()
+  }
+}
+
+fn run_ends(ink: Curve) -> List<Int> {
+  first = run_end(ink, 0)
+  if ink[first].x - ink[0].x >= shortest_sure_run { return [first] }
+  for i in first + 1..ink.size {
+    if not is_steep(ink, i) and curves.heading(ink, i).x > 0.0 { return [first, run_end(ink, i)] }
+  }
+
+  [first]
+}
+
+// The furthest point that the ink reaches before it leaves the line.
+fn run_end(ink: Curve, from: Int) -> Int {
+  var furthest = from
+  for i in from..ink.size {
+    if ink[i].x > ink[furthest].x { furthest = i }
+    if is_steep(ink, i) or ink[furthest].x - ink[i].x > longest_slip { break }
+  }
+
+  furthest
+}
+
+fn is_steep(ink: Curve, at: Int) -> Bool {
+  stretch = ink[max(at - 3, 0)..=min(at + 3, ink.size - 1)]
+  (stretch[stretch.size - 1].y - stretch[0].y).abs() > steepest_run * curves.length(stretch)
+}
+
+// How near the letter comes to the free end. A loop or a brow reaches back over the run.
+fn edge(ink: Curve, end: Int) -> F64 {
+  curves.bounds(ink[end..].filter(point => (point.y - ink[end].y).abs() <= edge_reach)).left
+}
