@@ -57,6 +57,7 @@ fn mark_fault(fault: Fault, starts: [Vector], edit layout: Layout) -> Mark {
     :proportion(measure) if measure.gauge == :lean => mark_lean(measure)
     :proportion(measure) => ruled(layout.place(measure))
     :off_baseline(gap) | :misshapen(_, gap) | :adrift(_, gap) => ruled(rulers.spanning(gap))
+    :missing_join(_, gap) | :join_off_baseline(_, gap) => ruled(rulers.spanning(gap))
     :extra_turn(_, curve) | :missing_turn(_, curve) => Mark {
       anchor: curve[curve.size / 2],
       pen_line: nib.polyline(curve),

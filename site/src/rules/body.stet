@@ -6,6 +6,7 @@ import ./ink { Point, Stroke }
 import ./matching { MatchedPart, MatchedStroke, Mismatch }
 import ./measures { Gap, Measure, Quarters }
 import ./right_body
+import ./shapes { Gauge, Join }
 import ./vector { Vector }
 
 // A letter may be out by half a dot, and an excellent one by a quarter.
@@ -15,6 +16,9 @@ const fine_tolerance: Quarters = 1
 // A second stroke is placed by eye after lifting the pen, so it's allowed as much as a dot is.
 const drift_tolerance: Quarters = 4
 
+// Ink that goes no further than this beyond the letter is only the end of its stroke.
+const longest_stub: Quarters = 2
+
 pub type Fault =
   | mismatch(Mismatch)
   | out_of_order(first_part: Text, start: Vector)
@@ -22,6 +26,8 @@ pub type Fault =
   | wrong_way(part: Text, stretch: Curve)
   | proportion(Measure)
   | off_baseline(Gap)
+  | missing_join(side: Join, place: Gap)
+  | join_off_baseline(side: Join, gap: Gap)
   | misshapen(part: Text, gap: Gap)
   | extra_turn(part: Text, curve: Curve)
   | missing_turn(part: Text, model: Curve)
@@ -104,10 +110,25 @@ fn stroke_faults(strokes: [MatchedStroke]) -> List<Fault> {
 fn part_faults(parts: [MatchedPart], seat: Str, allowed: Quarters) -> List<Fault> {
   claim result.is_empty() == right_body.is_within(parts, seat, allowed)
 
-  var faults = parts.flat_map(part => shape_faults(part, allowed))
+  var faults = parts.flat_map(part => own_faults(part, allowed))
   seated = parts.first_where(part => part.model.name == seat) else panic("a shape has no seat")
   gap = measures.baseline_gap(seated)
   if gap.error() > allowed { faults.push(:off_baseline(gap)) }
+  faults
+}
+
+// Nothing more is said of a join that's missing.
+fn own_faults(part: MatchedPart, allowed: Quarters) -> List<Fault> {
+  claim result.is_empty() == right_body.is_part_within(part, allowed)
+
+  side = part.model.join else return shape_faults(part, allowed)
+  if measures.quarters(Gauge.length.read(part.written)) <= longest_stub {
+    return [:missing_join(side, measures.join_place(part, side))]
+  }
+
+  var faults = shape_faults(part, allowed)
+  gap = measures.join_gap(part.written, side)
+  if gap.error() > allowed { faults.push(:join_off_baseline(side, gap)) }
   faults
 }
 

@@ -44,9 +44,21 @@ pub fn Glyph.title(self) -> Text {
   if @form == :alone { @letter.title } else { "{@form.title} {@letter.title}" }
 }
 
-pub fn Glyph.shape(self) -> Shape { shape_of(@letter, @form) }
+pub fn Glyph.shape(self) -> Shape {
+  claim every side: Join {
+    if has_join(@form, side) {
+      result.strokes.size > 0 and any part in result.strokes[0] { part.join == side }
+    }
+  }
 
-table shape_of(letter: Letter, form: Form) -> Shape {
+  var shape = without_joins(@letter, @form)
+  edit stroke = shape.strokes[0]
+  if has_join(@form, :right) { stroke.insert(0, shapes.join(:right, stroke)) }
+  if has_join(@form, :left) { stroke.push(shapes.join(:left, stroke)) }
+  shape
+}
+
+table without_joins(letter: Letter, form: Form) -> Shape {
   _                                 | :alone   => letter.shape
   :alif                             | _        => naskh_joined.final_alif
   :ba or :ta or :tha or :nun or :ya | :initial => naskh_joined.initial_ba

@@ -1,17 +1,26 @@
-import ./body
 import ./forms { Glyph }
 import ./hand
 import ./measures { Measure }
-import ./writing
+import ./teacher { Review, Verdict }
+import ./wording
 
-fn measured(glyph: Glyph, marks: [Curve]) -> List<Measure> {
-  body.examine(glyph, writing.read(hand.on_sheet(hand.unhurried(marks), 300), 300).lines).measures
+fn judged(glyph: Glyph, marks: [Curve]) -> Review {
+  teacher.judge(glyph, hand.on_sheet(hand.unhurried(marks), 300), 300)
 }
+
+fn measured(glyph: Glyph, marks: [Curve]) -> List<Measure> { judged(glyph, marks).body.measures }
+
+fn said(glyph: Glyph, marks: [Curve]) -> List<Text> {
+  wording.notes(glyph, judged(glyph, marks)).map(note => note.text)
+}
+
+const every_join: List<(Glyph, Join)> = forms.joined.flat_map(glyph => {
+  Join.all.filter(side => forms.has_join(glyph.form, side)).map(side => (glyph, side))
+})
 
 test "a join of any length is measured to a quarter of a dot, and the letter is no different" {
   set_time_limit(120s)
-  glyph = each(forms.joined)
-  side = each(Join.all.filter(either => forms.has_join(glyph.form, either)))
+  (glyph, side) = each(every_join)
   for quarters in [0, 2, 4, 6, 8, 10, 12, 16] {
     found = measured(glyph, hand.with_join(glyph, side, [(F64(quarters) / 4.0, 0.0)]))
     expect found.count(measure => measure.part == "{side.name} join") == 1
@@ -24,12 +33,87 @@ test "a join of any length is measured to a quarter of a dot, and the letter is 
 
 test "a join that climbs, falls or curls at its end is still found" {
   set_time_limit(120s)
-  glyph = each(forms.joined)
-  side = each(Join.all.filter(either => forms.has_join(glyph.form, either)))
+  (glyph, side) = each(every_join)
   for y in [-2.0, -1.0, -0.5, 0.5, 1.0, 2.0] {
     for bend in [0.0, 1.2, 2.0] {
       found = measured(glyph, hand.with_join(glyph, side, [(bend, 0.0), (2.0, y)]))
       expect not found.is_empty() and found.all(measure => measure.error() <= 1)
     }
   }
+}
+
+test "a join that's left out, or is only a stub, has that fault and no other" {
+  set_time_limit(120s)
+  (glyph, side) = each(every_join)
+  for length in [0.0, 0.3] {
+    expect judged(glyph, hand.with_join(glyph, side, [(length, 0.0)])).body.faults
+        is [:missing_join(named, _)]
+      and named == side
+  }
+}
+
+test "an unsteady hand that leaves out a join is told so, in large writing and in small" {
+  set_time_limit(120s)
+  (glyph, side) = each(every_join)
+  for (phase, zoom) in [(0.0, 1.0), (1.0, 0.92), (2.0, 1.08), (3.0, 1.0)] {
+    marks = hand.bent(hand.with_join(glyph, side, [(0.0, 0.0)]), (x, y) => (x * zoom, y * zoom))
+    expect said(glyph, hand.shaky(marks, phase)).has("The {side.name} join is missing.")
+  }
+}
+
+test "a free end may be a quarter of a dot off the baseline for excellent, and half for accepted" {
+  set_time_limit(120s)
+  (glyph, side) = each(every_join)
+  for (out, verdict) in [
+    (0.33, Verdict.excellent),
+    (0.42, :accepted),
+    (0.58, :accepted),
+    (0.68, :again),
+  ] {
+    for y in [-out, out] {
+      expect judged(glyph, hand.with_join(glyph, side, [(2.0, y)])).verdict() == verdict
+    }
+  }
+}
+
+test "the allowances for the seat and for a join don't add up" {
+  set_time_limit(120s)
+  (glyph, side) = each(every_join)
+  for (drop, way) in [(-0.5, "high"), (0.5, "low")] {
+    level = hand.bent(hand.model(glyph), (x, y) => (x, y + drop))
+    expect judged(glyph, level).verdict() == :accepted
+    further = hand.bent(hand.with_join(glyph, side, [(2.0, drop)]), (x, y) => (x, y + drop))
+    expect said(glyph, further) == ["The {side.name} join ends 1 dot too {way}."]
+  }
+}
+
+test "a join that comes back to the baseline doesn't excuse a letter that floats" {
+  glyph = Glyph { letter: :ba, form: :initial }
+  floating = hand.bent(hand.with_join(glyph, :left, [(2.0, 0.75)]), (x, y) => (x, y - 0.75))
+  expect said(glyph, floating) == ["The letter sits ¾ of a dot too high."]
+}
+
+test "a join's length is corrected like any other measure" {
+  glyph = Glyph { letter: :sin, form: :medial }
+  expect said(glyph, hand.with_join(glyph, :left, [(3.5, 0.0)]))
+    == ["The left join is 3½ dots long. Make it 2."]
+  expect said(glyph, hand.with_join(glyph, :right, [(1.0, 0.0)]))
+    == ["The right join is 1 dot long. Make it 2."]
+}
+
+// This looks at the ink itself, and so doesn't depend on which of it is taken for a join.
+test "whatever is accepted has ink that ends near the baseline, well beyond the letter" (
+  which: u8,
+  bend: (i8, i8),
+  end: (i8, i8),
+  drop: i8,
+) {
+  (glyph, side) = every_join[Int(which) % every_join.size]
+  places = [
+    (1.0 + F64(bend.0) / 128.0, F64(bend.1) / 256.0),
+    (2.0 + F64(end.0) / 64.0, F64(end.1) / 128.0),
+  ]
+  marks = hand.bent(hand.with_join(glyph, side, places), (x, y) => (x, y + F64(drop) / 200.0))
+  is_near = (places[1].1 + F64(drop) / 200.0).abs() < 0.64 and max(places[0].0, places[1].0) > 1.25
+  expect is_near or judged(glyph, marks).verdict() == :again
 }

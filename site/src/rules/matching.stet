@@ -145,7 +145,11 @@ data Reading { first: Int, overlaid: Curve, warp: Warp }
 fn Reading.agreements(self, model: Curve, written: Curve) -> List<F64> {
   in_letter = @warp.agreements(model, @overlaid)
   List.filled_by(written.size, i => {
-    if 0 <= i - @first < in_letter.size { in_letter[i - @first] } else { -curves.heading(written, i).x }
+    if 0 <= i - @first < in_letter.size {
+      in_letter[i - @first]
+    } else {
+      -curves.heading(written, i).x
+    }
   })
 }
 
@@ -170,7 +174,7 @@ fn samples(part: Part) -> Curve { curves.resampled(part.curve, sample_count(part
 fn sample_count(curve: Curve) -> Int { (curves.length(curve) / step).to_int_clamped(2) }
 
 // Moves and stretches the student's stroke to lie over the model's.
-fn fitted(written: Curve, model: Curve) -> Curve {
+fn fitted(written: [Vector], model: Curve) -> Curve {
   (from, to) = (curves.bounds(written), curves.bounds(model))
   zoom = (to.width() + to.height()) / max(from.width() + from.height(), step)
 

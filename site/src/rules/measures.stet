@@ -1,7 +1,7 @@
 // Measures a matched letter against its model, to the nearest quarter of a dot.
 import ./curves { Curve }
 import ./matching { MatchedPart, MatchedStroke }
-import ./shapes { Gauge, Part }
+import ./shapes { Gauge, Join, Part }
 import ./vector { Vector }
 
 // A length in quarters of a dot. Letters are judged by these rounded figures, so that the verdict
@@ -59,6 +59,22 @@ spec fn is_lowest(level: F64, curve: Curve) -> Bool {
   (every point in curve { point.y <= level }) and any point in curve { point.y == level }
 }
 
+// From a join's free end, straight up or down to the baseline itself, wherever the letter sits.
+pub fn join_gap(written: Curve, side: Join) -> Gap {
+  end = match side {
+    :right => written[0]
+    :left => written[written.size - 1]
+  }
+
+  Gap { from: end, to: Vector { x: end.x } }
+}
+
+// From the letter to where the free end of a join that's missing would be.
+pub fn join_place(part: MatchedPart, side: Join) -> Gap {
+  (from, length) = (join_gap(part.written, side).from, Gauge.length.read(part.model.curve))
+  Gap { from, to: Vector { x: if side == :right { from.x + length } else { from.x - length } } }
+}
+
 // From a stroke to where it belongs, given where the student put the first.
 pub fn drift(stroke: MatchedStroke, first: MatchedStroke) -> Gap {
   from = curves.bounds(stroke.written()).center()
@@ -113,10 +129,11 @@ fn goes_against(model: Curve, place: Vector, heading: Vector) -> Bool {
 }
 
 // A fourth tooth on a sīn is never far from the model's ink, so it has to be counted. Only large
-// swings count against the student, while even small ones count for the model.
+// swings count against the student, while even small ones count for the model. A level part such
+// as a join may slope one way, since that's no turn.
 pub fn has_extra_turn(part: MatchedPart) -> Bool {
   swings(part.written.map(point => point.y), 0.7)
-    > swings(part.model.curve.map(point => point.y), 0.1)
+    > max(swings(part.model.curve.map(point => point.y), 0.1), 1)
 }
 
 // Nor is a straight line through the middle of the teeth, or of a kaf's zigzag. This time only the

@@ -1,26 +1,8 @@
 // The stroke models of the joined forms, drawn as in naskh.stet, whose parts they share where they
-// can. Each lists the parts of the letter itself, and `initial`, `medial` and `final` add its
-// joins.
-import ./curves
+// can. These are the letters themselves. `Glyph.shape` adds the joins to the ends of the first
+// stroke, so an end that takes one is on the baseline.
 import ./naskh
-import ./shapes { Part, Shape, join, part }
-import ./vector { Vector }
-
-const join_span = Vector { x: 2.0 }
-
-fn initial(parts: [Part]) -> List<Part> {
-  root = shapes.whole_curve(parts).last() else panic("a stroke has no parts")
-  line = curves.resampled([root, root - join_span], 11)
-  parts + [join(:left, "Carry on along the line, toward the next letter.", line)]
-}
-
-fn final(parts: [Part]) -> List<Part> {
-  root = parts[0].curve[0]
-  line = curves.resampled([root + join_span, root], 11)
-  [join(:right, "Start on the line, and come in from the right.", line)] + parts
-}
-
-fn medial(parts: [Part]) -> List<Part> { initial(final(parts)) }
+import ./shapes { Shape, part }
 
 const rising_stem = part(
   "stem",
@@ -29,7 +11,7 @@ const rising_stem = part(
   "M1 0 C0.4 0 0.25 -0.5 0.2 -1.2 C0.15 -2.4 0.1 -3.8 0 -5",
 )
 
-pub const final_alif = Shape { strokes: [final([rising_stem])], seat: "stem" }
+pub const final_alif = Shape { strokes: [[rising_stem]], seat: "stem" }
 
 // Tāʾ and thāʾ share these with bāʾ, and so do initial and medial nūn and yāʾ.
 const first_tooth = part(
@@ -53,9 +35,9 @@ const last_tooth = part(
   "M7 0 C6.4 0 6.1 -0.8 5.9 -2 C6 -1.5 6.05 -1.1 6 -0.7",
 )
 
-pub const initial_ba = Shape { strokes: [initial([first_tooth])], seat: "tooth" }
-pub const medial_ba = Shape { strokes: [medial([middle_tooth])], seat: "tooth" }
-pub const final_ba = Shape { strokes: [final([last_tooth, naskh.long_dish])], seat: "dish" }
+pub const initial_ba = Shape { strokes: [[first_tooth]], seat: "tooth" }
+pub const medial_ba = Shape { strokes: [[middle_tooth]], seat: "tooth" }
+pub const final_ba = Shape { strokes: [[last_tooth, naskh.long_dish]], seat: "dish" }
 
 const low_brow = part(
   "brow",
@@ -81,9 +63,9 @@ const low_jim_bowl = part(
   "M4.2 -0.9 C2.2 -0.6 0 0.4 0 2.1 C0 3.35 1.2 3.85 2.5 3.85 C3.5 3.85 4.3 3.65 5 3.25",
 )
 
-pub const initial_jim = Shape { strokes: [initial([low_brow, jim_foot])], seat: "foot" }
-pub const medial_jim = Shape { strokes: [medial([brow_climb, low_brow, jim_foot])], seat: "foot" }
-pub const final_jim = Shape { strokes: [final([brow_climb, low_brow, low_jim_bowl])], seat: "bowl" }
+pub const initial_jim = Shape { strokes: [[low_brow, jim_foot]], seat: "foot" }
+pub const medial_jim = Shape { strokes: [[brow_climb, low_brow, jim_foot]], seat: "foot" }
+pub const final_jim = Shape { strokes: [[brow_climb, low_brow, low_jim_bowl]], seat: "bowl" }
 
 const dal_back = part(
   "back",
@@ -92,7 +74,7 @@ const dal_back = part(
   "M3.7 0 C2.8 0 2.3 -1.5 1.75 -3 C2.1 -2.1 2.55 -1.3 2.5 -0.5",
 )
 
-pub const final_dal = Shape { strokes: [final([dal_back, naskh.dal_foot])], seat: "foot" }
+pub const final_dal = Shape { strokes: [[dal_back, naskh.dal_foot]], seat: "foot" }
 
 const ra_tooth = part("tooth", [], "Rise to a low point.", "M4 0 C3.3 0 2.95 -0.5 2.65 -1")
 
@@ -103,7 +85,7 @@ const ra_curve = part(
   "M2.65 -1 C2.85 -0.65 3 -0.3 3 0.1 C3 1 2.1 2 1.3 2 C0.9 2 0.4 1.9 0 1.75",
 )
 
-pub const final_ra = Shape { strokes: [final([ra_tooth, ra_curve])], seat: "curve" }
+pub const final_ra = Shape { strokes: [[ra_tooth, ra_curve]], seat: "curve" }
 
 // Pieces of a path. The cups lead from the tip of sīn's first tooth to that of its third.
 const up_to_first_tooth = "M7.4 0 C6.85 0 6.6 -0.5 6.55 -1.25"
@@ -136,13 +118,10 @@ const final_teeth = part(
   up_to_first_tooth + two_cups,
 )
 
-pub const initial_sin = Shape { strokes: [initial([initial_teeth])], seat: "row of teeth" }
-pub const medial_sin = Shape { strokes: [medial([medial_teeth])], seat: "row of teeth" }
+pub const initial_sin = Shape { strokes: [[initial_teeth]], seat: "row of teeth" }
+pub const medial_sin = Shape { strokes: [[medial_teeth]], seat: "row of teeth" }
 
-pub const final_sin = Shape {
-  strokes: [final([final_teeth, naskh.hanging_bowl])],
-  seat: "row of teeth",
-}
+pub const final_sin = Shape { strokes: [[final_teeth, naskh.hanging_bowl]], seat: "row of teeth" }
 
 const base_advice = "Carry on to the left, under where the loop will be."
 const sad_base = part("base", [], base_advice, "M7.15 0 C6 0 4.9 0 3.9 -0.1")
@@ -150,15 +129,12 @@ const sad_base = part("base", [], base_advice, "M7.15 0 C6 0 4.9 0 3.9 -0.1")
 const sad_tooth =
   part("tooth", [], "Come down from the tooth to the line.", "M3.15 -1 C3.05 -0.3 2.6 0 1.8 0")
 
-pub const initial_sad = Shape { strokes: [initial([naskh.sad_loop, sad_tooth])], seat: "loop" }
+pub const initial_sad = Shape { strokes: [[naskh.sad_loop, sad_tooth]], seat: "loop" }
 
-pub const medial_sad = Shape {
-  strokes: [medial([sad_base, naskh.sad_loop, sad_tooth])],
-  seat: "loop",
-}
+pub const medial_sad = Shape { strokes: [[sad_base, naskh.sad_loop, sad_tooth]], seat: "loop" }
 
 pub const final_sad = Shape {
-  strokes: [final([sad_base, naskh.sad_loop, naskh.hanging_bowl])],
+  strokes: [[sad_base, naskh.sad_loop, naskh.hanging_bowl]],
   seat: "loop",
 }
 
@@ -172,15 +148,12 @@ const tah_loop = part(
     + " C1 0 0.6 0 0.25 0",
 )
 
-pub const initial_tah = Shape { strokes: [initial([tah_loop]), [naskh.tah_stem]], seat: "loop" }
+pub const initial_tah = Shape { strokes: [[tah_loop], [naskh.tah_stem]], seat: "loop" }
 
-pub const medial_tah = Shape {
-  strokes: [medial([tah_base, tah_loop]), [naskh.tah_stem]],
-  seat: "loop",
-}
+pub const medial_tah = Shape { strokes: [[tah_base, tah_loop], [naskh.tah_stem]], seat: "loop" }
 
 pub const final_tah = Shape {
-  strokes: [final([tah_base, naskh.tah_loop]), [naskh.tah_stem]],
+  strokes: [[tah_base, naskh.tah_loop], [naskh.tah_stem]],
   seat: "loop",
 }
 
@@ -216,9 +189,9 @@ const low_ayn_bowl = part(
   "M3.5 -1.9 C2.5 -0.6 0.25 0.3 0.25 2 C0.25 3.1 1.35 3.6 2.55 3.6 C3.45 3.6 4.15 3.4 4.75 3",
 )
 
-pub const initial_ayn = Shape { strokes: [initial([open_head, ayn_foot])], seat: "foot" }
-pub const medial_ayn = Shape { strokes: [medial([closed_head, ayn_descent])], seat: "foot" }
-pub const final_ayn = Shape { strokes: [final([closed_head, low_ayn_bowl])], seat: "bowl" }
+pub const initial_ayn = Shape { strokes: [[open_head, ayn_foot]], seat: "foot" }
+pub const medial_ayn = Shape { strokes: [[closed_head, ayn_descent]], seat: "foot" }
+pub const final_ayn = Shape { strokes: [[closed_head, low_ayn_bowl]], seat: "bowl" }
 
 // Qāf shares initial and medial fāʾ.
 const fa_foot =
@@ -241,9 +214,9 @@ const fa_dish = part(
   "M6 -1.25 C6 -0.2 4 0 2.1 0 C0.8 0 0 -0.3 0 -1 C0 -1.3 0.1 -1.6 0.25 -1.9",
 )
 
-pub const initial_fa = Shape { strokes: [initial([naskh.fa_head, fa_foot])], seat: "foot" }
-pub const medial_fa = Shape { strokes: [medial([seated_head, fa_descent])], seat: "foot" }
-pub const final_fa = Shape { strokes: [final([seated_head, fa_dish])], seat: "dish" }
+pub const initial_fa = Shape { strokes: [[naskh.fa_head, fa_foot]], seat: "foot" }
+pub const medial_fa = Shape { strokes: [[seated_head, fa_descent]], seat: "foot" }
+pub const final_fa = Shape { strokes: [[seated_head, fa_dish]], seat: "dish" }
 
 const round_head = part(
   "head",
@@ -252,8 +225,8 @@ const round_head = part(
   "M4 0 C3.7 0 3.3 0 3 0 C2.55 0 2.3 -0.25 2.3 -0.65 C2.3 -1.3 2.7 -2 3.15 -2 C3.7 -2 4 -0.9 4 0",
 )
 
-pub const final_qaf = Shape { strokes: [final([round_head, naskh.qaf_bowl])], seat: "bowl" }
-pub const final_waw = Shape { strokes: [final([round_head, naskh.waw_tail])], seat: "head" }
+pub const final_qaf = Shape { strokes: [[round_head, naskh.qaf_bowl]], seat: "bowl" }
+pub const final_waw = Shape { strokes: [[round_head, naskh.waw_tail]], seat: "head" }
 
 const kaf_climb = part(
   "climb",
@@ -281,11 +254,11 @@ const upstroke_advice = "Turn upward, and climb to the top of the stem."
 const kaf_upstroke =
   part("climb", [], upstroke_advice, "M6 0 C5.3 0 5.1 -0.6 5.05 -1.4 C5 -2.6 4.9 -3.9 4.75 -5.2")
 
-pub const initial_kaf = Shape { strokes: [initial([kaf_back]), [kaf_bar]], seat: "back" }
-pub const medial_kaf = Shape { strokes: [medial([kaf_climb, kaf_back]), [kaf_bar]], seat: "back" }
+pub const initial_kaf = Shape { strokes: [[kaf_back], [kaf_bar]], seat: "back" }
+pub const medial_kaf = Shape { strokes: [[kaf_climb, kaf_back], [kaf_bar]], seat: "back" }
 
 pub const final_kaf = Shape {
-  strokes: [final([kaf_upstroke, naskh.kaf_stem, naskh.kaf_dish]), [naskh.kaf_sign]],
+  strokes: [[kaf_upstroke, naskh.kaf_stem, naskh.kaf_dish], [naskh.kaf_sign]],
   seat: "dish",
 }
 
@@ -303,11 +276,11 @@ const lam_stem = part(
   "M3.25 -5 C3.35 -3.7 3.45 -2.4 3.45 -1.3 C3.45 -0.4 3 0 2.25 0",
 )
 
-pub const initial_lam = Shape { strokes: [initial([lam_stem])], seat: "stem" }
-pub const medial_lam = Shape { strokes: [medial([lam_upstroke, lam_stem])], seat: "stem" }
+pub const initial_lam = Shape { strokes: [[lam_stem]], seat: "stem" }
+pub const medial_lam = Shape { strokes: [[lam_upstroke, lam_stem]], seat: "stem" }
 
 pub const final_lam = Shape {
-  strokes: [final([lam_upstroke, naskh.lam_stem, naskh.lam_bowl])],
+  strokes: [[lam_upstroke, naskh.lam_stem, naskh.lam_bowl]],
   seat: "bowl",
 }
 
@@ -334,13 +307,10 @@ const mim_base = part(
   "M2.5 0 C1.5 0 0.45 -0.1 0.6 -0.8",
 )
 
-pub const initial_mim = Shape { strokes: [initial([first_knot])], seat: "head" }
-pub const medial_mim = Shape { strokes: [medial([middle_knot])], seat: "head" }
+pub const initial_mim = Shape { strokes: [[first_knot]], seat: "head" }
+pub const medial_mim = Shape { strokes: [[middle_knot]], seat: "head" }
 
-pub const final_mim = Shape {
-  strokes: [final([mim_base, naskh.mim_head, naskh.mim_tail])],
-  seat: "head",
-}
+pub const final_mim = Shape { strokes: [[mim_base, naskh.mim_head, naskh.mim_tail]], seat: "head" }
 
 const nun_tooth = part("tooth", [], "Rise to a point.", "M4.5 0 C3.8 0 3.45 -0.6 3.2 -1.25")
 
@@ -352,7 +322,7 @@ const nun_bowl = part(
     + " C0 0.15 0.1 -0.25 0.3 -0.65",
 )
 
-pub const final_nun = Shape { strokes: [final([nun_tooth, nun_bowl])], seat: "bowl" }
+pub const final_nun = Shape { strokes: [[nun_tooth, nun_bowl]], seat: "bowl" }
 
 const ha_back = part(
   "back",
@@ -398,9 +368,9 @@ const ha_loop = part(
   "M2 -3 C1.1 -2.6 0 -1.9 0 -1.3 C0 -0.85 0.5 -0.75 1 -0.75 C1.5 -0.75 1.95 -0.9 2.25 -1.1",
 )
 
-pub const initial_ha = Shape { strokes: [initial([ha_back, ha_eye])], seat: "back" }
-pub const medial_ha = Shape { strokes: [medial([upper_loop, lower_loop])], seat: "lower loop" }
-pub const final_ha = Shape { strokes: [final([ha_stem, ha_loop])], seat: "stem" }
+pub const initial_ha = Shape { strokes: [[ha_back, ha_eye]], seat: "back" }
+pub const medial_ha = Shape { strokes: [[upper_loop, lower_loop]], seat: "lower loop" }
+pub const final_ha = Shape { strokes: [[ha_stem, ha_loop]], seat: "stem" }
 
 const ya_neck = part(
   "neck",
@@ -416,4 +386,4 @@ const ya_bowl = part(
   "M4.25 1.5 C4.25 2.1 2.9 2.6 1.7 2.6 C0.5 2.6 0 2.1 0 1.4 C0 0.9 0.1 0.4 0.4 -0.15",
 )
 
-pub const final_ya = Shape { strokes: [final([ya_neck, ya_bowl])], seat: "bowl" }
+pub const final_ya = Shape { strokes: [[ya_neck, ya_bowl]], seat: "bowl" }

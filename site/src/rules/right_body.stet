@@ -5,7 +5,9 @@ import ./body
 import ./forms { Glyph }
 import ./ink { Stroke }
 import ./matching { MatchedPart, MatchedStroke }
-import ./measures { Measure, Quarters, quarters }
+import ./measures { Gap, Measure, Quarters, quarters }
+import ./shapes { Gauge, Join }
+import ./vector { Vector }
 
 pub spec fn reads_as(glyph: Glyph, lines: [Stroke], allowed: Quarters) -> Bool {
   body.match_lines(glyph, lines) returns strokes and is_right(strokes, glyph.shape().seat, allowed)
@@ -18,11 +20,26 @@ pub spec fn is_right(strokes: [MatchedStroke], seat: Str, allowed: Quarters) -> 
 }
 
 pub spec fn is_within(parts: [MatchedPart], seat: Str, allowed: Quarters) -> Bool {
-  (every part in parts {
-    is_sized_within(part, allowed) and is_curved_within(part, allowed)
-  })
+  (every part in parts { is_part_within(part, allowed) })
     and parts.first_where(part => part.model.name == seat) is some(seated)
     and measures.baseline_gap(seated).error() <= allowed
+}
+
+pub spec fn is_part_within(part: MatchedPart, allowed: Quarters) -> Bool {
+  is_sized_within(part, allowed)
+    and is_curved_within(part, allowed)
+    and if part.model.join is some(side) { is_joined_within(part, side, allowed) }
+}
+
+// The join is there, and its free end is near the baseline, which is y = 0 whatever the seat.
+pub spec fn is_joined_within(part: MatchedPart, side: Join, allowed: Quarters) -> Bool {
+  end = free_end(part, side)
+  quarters(Gauge.length.read(part.written)) > 2
+    and Gap { from: end, to: Vector { x: end.x, y: 0.0 } }.error() <= allowed
+}
+
+pub spec fn free_end(part: MatchedPart, side: Join) -> Vector {
+  part.written[if side == :left { part.written.size - 1 } else { 0 }]
 }
 
 pub spec fn is_sized_within(part: MatchedPart, allowed: Quarters) -> Bool {

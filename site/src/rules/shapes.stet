@@ -1,5 +1,6 @@
 // What a model letter is made of, leaving aside its identifying dots.
 import ./curves { Bounds, Curve }
+import ./vector { Vector }
 
 // What a teacher measures on a part. A depth is the height of a bowl, a length is the width of a
 // join, and a lean is how far to the left of its end a part starts.
@@ -20,7 +21,17 @@ pub fn part(name: Str, gauges: [Gauge], advice: Str, path: Str) -> Part {
   Part { name, advice, gauges, curve: curves.from_path(path) else panic("a path is malformed") }
 }
 
-pub fn join(side: Join, advice: Str, curve: Curve) -> Part {
+// The join on one side of a stroke's parts, which is two dots long.
+pub fn join(side: Join, stroke: [Part]) -> Part {
+  claim result.join == side
+
+  (letter, span) = (whole_curve(stroke), Vector { x: 2.0 })
+  (start, advice) = match side {
+    :right => (letter[0] + span, "Start on the line, and come in from the right.")
+    :left => (letter[letter.size - 1], "Carry on along the line, toward the next letter.")
+  }
+
+  curve = curves.resampled([start, start - span], 11)
   Part { name: "{side.name} join", advice, gauges: [:length], curve, join: side }
 }
 

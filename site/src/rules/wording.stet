@@ -24,6 +24,7 @@ fn topic(fault: Fault) -> Text {
     :backward(_, _) | :wrong_way(_, _) => "Direction"
     :proportion(measure) => if measure.gauge == :lean { "Direction" } else { "Proportion" }
     :off_baseline(_) => "Baseline"
+    :missing_join(_, _) | :join_off_baseline(_, _) => "Join"
     :misshapen(_, _) | :extra_turn(_, _) | :missing_turn(_, _) | :adrift(_, _) => "Shape"
   }
 }
@@ -38,6 +39,9 @@ fn describe(glyph: Glyph, fault: Fault) -> Text {
     :wrong_way(part, _) => "The pen goes the wrong way in the {part}. Follow the red arrow."
     :proportion(measure) => describe_measure(measure)
     :off_baseline(gap) => "The letter sits {length(gap.error())} too {high_or_low(gap)}."
+    :missing_join(side, _) => "The {side.name} join is missing."
+    :join_off_baseline(side, gap) =>
+      "The {side.name} join ends {length(gap.error())} too {high_or_low(gap)}."
     :misshapen(part, gap) => "The {part} strays {length(gap.error())} from the model's curve."
     :extra_turn(part, _) => "The {part} goes up and down more often than the model's."
     :missing_turn(part, _) => "The {part} is missing a turn. Follow the red line."
