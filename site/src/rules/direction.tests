@@ -4,6 +4,7 @@ import ./curves { Curve }
 import ./forms { Glyph, alone }
 import ./hand { model }
 import ./teacher { Review }
+import ./vector { Vector }
 
 fn judged(glyph: Glyph, marks: [Curve]) -> Review {
   teacher.judge(glyph, hand.on_sheet(hand.unhurried(marks), 300), 300)
@@ -44,6 +45,17 @@ fn in_each_hand(marks: [Curve]) -> List<List<Curve>> {
     + [0.0, 1.0, 2.0, 3.0].map(phase => hand.shaky(marks, phase))
 }
 
+// In square dots. A pen that comes back the way that it went encloses next to nothing.
+fn area_inside(path: [Vector]) -> F64 {
+  var twice = 0.0
+  for i, point in path {
+    next = path[(i + 1) % path.size]
+    twice += point.x * next.y - next.x * point.y
+  }
+
+  twice.abs() / 2.0
+}
+
 // Each pair of places at which the first stroke's ink meets, round more than a hairpin turn.
 fn loops(marks: [Curve]) -> List<(Int, Int)> {
   path = tenths(marks)
@@ -52,19 +64,23 @@ fn loops(marks: [Curve]) -> List<(Int, Int)> {
     for to in from..path.size by 3 {
       if path[from].distance(path[to]) > 0.55 { continue }
       box = curves.bounds(path[from..=to])
-      if min(box.width(), box.height()) > 1.3 { found.push((from, to)) }
+      if min(box.width(), box.height()) > 1.3 and area_inside(path[from..=to]) > 1.0 {
+        found.push((from, to))
+      }
     }
   }
 
   found
 }
 
+expect forms.joined.count(glyph => not loops(model(glyph)).is_empty()) == 29
+
 expect forms.standing_alone.filter(glyph => not loops(model(glyph)).is_empty())
   == [Letter.sad, :dad, :tah, :zah, :fa, :qaf, :mim, :ha, :waw].map(alone)
 
 test "no loop of any letter is accepted the wrong way round" {
   set_time_limit(120s)
-  glyph = each(forms.standing_alone)
+  glyph = each(forms.all)
   for (from, to) in loops(model(glyph)) {
     for marks in in_each_hand(looped_backward(model(glyph), from, to)) {
       expect judged(glyph, marks).verdict() == :again
@@ -86,7 +102,7 @@ fn doubles_back(path: Curve, from: Int, to: Int) -> Bool {
 
 test "the pen can't go back over three dots, or a dot and a half where the model goes one way" {
   set_time_limit(120s)
-  glyph = each(forms.standing_alone)
+  glyph = each(forms.all)
   length = each(15, 30)
   path = tenths(model(glyph))
   for from in 0..path.size - length by 5 {
@@ -97,7 +113,7 @@ test "the pen can't go back over three dots, or a dot and a half where the model
 
 test "a pen that slips back by half a dot isn't faulted for it" {
   set_time_limit(120s)
-  glyph = each(forms.standing_alone)
+  glyph = each(forms.all)
   for from in 0..tenths(model(glyph)).size - 5 by 10 {
     found = judged(glyph, gone_over(model(glyph), from, from + 5))
     expect not found.body.faults.any(fault => fault is :wrong_way(_, _))

@@ -57,19 +57,19 @@ table dotting_alone(letter: Letter) -> Dotting {
 
 // A form that isn't here has its dots just where the letter has them when it's alone.
 table joined_place(letter: Letter, form: Form) -> (Str, Int, Int)? {
-  :ba or :ya  | :initial                      => ("tooth", 50, 140)
+  :ba or :ya  | :initial                      => ("tooth", 70, 140)
   :ba or :ya  | :medial                       => ("tooth", 100, 140)
   :ya         | :final                        => ("bowl", 200, 390)
-  :ta or :nun | :initial                      => ("tooth", 60, -330)
+  :ta or :nun | :initial                      => ("tooth", 70, -330)
   :ta or :nun | :medial                       => ("tooth", 100, -290)
-  :tha        | :initial                      => ("tooth", 60, -350)
+  :tha        | :initial                      => ("tooth", 70, -350)
   :tha        | :medial                       => ("tooth", 100, -310)
   :nun        | :final                        => ("bowl", 160, -150)
   :jim        | :initial or :medial           => ("foot", 200, 130)
   :jim        | :final                        => ("bowl", 250, 170)
   :kha        | :initial or :medial or :final => ("brow", 190, -330)
   :dhal       | :final                        => ("back", 160, -440)
-  :zay        | :final                        => ("curve", 240, -240)
+  :zay        | :final                        => ("curve", 240, -265)
   :ghayn      | :initial                      => ("head", 160, -415)
   :ghayn      | :medial or :final             => ("head", 210, -365)
   :fa or :qaf | :initial                      => ("head", 500, -460)

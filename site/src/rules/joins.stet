@@ -14,8 +14,10 @@ const longest_slip = 1.0
 // A run that's shorter than this may be only the end of a join that curls up or down.
 const shortest_sure_run = 1.5
 
-// What's more dots than this above or below a run isn't the edge that it leaves from.
-const edge_reach = 2.0
+// The model's edge is looked for within this many dots above or below its run, which leaves out the
+// tail of a bowl. The student's may be a little further off than the model's turns out to be.
+const edge_reach = 3.0
+const edge_slack = 0.75
 
 // The first and last points of the letter itself, in ink that's sampled at even steps. Where that's
 // in doubt, there's a pair for each way to read it. A join that's missing is left with no length.
@@ -29,11 +31,14 @@ pub fn letter_spans(parts: [Part], written: Curve) -> List<(Int, Int)> {
 fn roots(parts: [Part], written: Curve, side: Join) -> List<Int> {
   join = parts.first_where(part => part.join == side) else return [0]
   model = inward(curves.resampled(shapes.whole_curve(parts), written.size), side)
-  margin = edge(model, run_end(model, 0)) - curves.bounds(inward(join.curve, side)).right
+  beyond_run = model[run_end(model, 0)..]
+  model_edge = edge(beyond_run, edge_reach)
+  margin = model_edge.x - curves.bounds(inward(join.curve, side)).right
+  reach = (model_edge.y - beyond_run[0].y).abs() + edge_slack
 
   ink = inward(written, side)
   run_ends(ink).map(end => {
-    root_x = edge(ink, end) - margin
+    root_x = edge(ink[end..], reach).x - margin
     nearest = List.filled_by(end + 1, i => i).min_by(i => (ink[i].x - root_x).abs())
     nearest else panic("a run is empty")
   })
@@ -73,7 +78,8 @@ fn is_steep(ink: Curve, at: Int) -> Bool {
   (stretch[stretch.size - 1].y - stretch[0].y).abs() > steepest_run * curves.length(stretch)
 }
 
-// How near the letter comes to the free end. A loop or a brow reaches back over the run.
-fn edge(ink: Curve, end: Int) -> F64 {
-  curves.bounds(ink[end..].filter(point => (point.y - ink[end].y).abs() <= edge_reach)).left
+// Where the letter comes nearest to the free end, since a loop or a brow reaches back over the run.
+fn edge(beyond_run: [Vector], reach: F64) -> Vector {
+  level = beyond_run.filter(point => (point.y - beyond_run[0].y).abs() <= reach)
+  level.min_by(point => point.x) else panic("a run has no end")
 }

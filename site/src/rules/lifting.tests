@@ -21,7 +21,7 @@ fn is_dot_sized(piece: Curve) -> Bool {
 
 test "the pen may be lifted anywhere, unless it leaves a piece as small as a dot" {
   set_time_limit(120s)
-  glyph = each(forms.standing_alone)
+  glyph = each(forms.all)
   stroke = each(0..glyph.shape().strokes.size)
   for twentieth in 1..20 {
     marks = lifted_at(twentieth, model(glyph), stroke)
@@ -37,7 +37,7 @@ test "the pen may be lifted anywhere, unless it leaves a piece as small as a dot
 
 test "an unsteady hand may lift the pen too, and put it back a little off" {
   set_time_limit(120s)
-  glyph = each(forms.standing_alone)
+  glyph = each(forms.all)
   (phase, across, down) = each((0.0, 0.2, 0.0), (1.0, 0.0, 0.2), (2.0, -0.2, 0.0), (3.0, 0.0, -0.2))
   for twentieth in 1..20 by 2 {
     var marks = lifted_at(twentieth, hand.shaky(model(glyph), phase), 0)
@@ -49,7 +49,7 @@ test "an unsteady hand may lift the pen too, and put it back a little off" {
 
 test "a short piece can't stand in for a dot that's missing" {
   set_time_limit(120s)
-  glyph = each(forms.standing_alone.filter(dotted => dots.dotting(dotted).count > 0))
+  glyph = each(forms.all.filter(dotted => dots.dotting(dotted).count > 0))
   missing_one = glyph.shape().curves() + hand.model_dots(glyph)[1..]
   for twentieth in 1..20 {
     expect judged(glyph, lifted_at(twentieth, missing_one, 0)).verdict() == :again
@@ -57,7 +57,7 @@ test "a short piece can't stand in for a dot that's missing" {
 }
 
 test "a tap on either end of a stroke is an extra dot" {
-  glyph = each(forms.standing_alone)
+  glyph = each(forms.all)
   stroke = model(glyph)[0]
   tap: Curve = [stroke[each(0, stroke.size - 1)]]
   expect judged(glyph, model(glyph) + [tap]).verdict() == :again
@@ -90,7 +90,7 @@ fn dashes_after(stroke: Curve) -> List<Curve> {
 
 test "a dash across or back along either end of a stroke is never accepted" {
   set_time_limit(120s)
-  glyph = each(forms.standing_alone)
+  glyph = each(forms.all)
   stroke = each(0..glyph.shape().strokes.size)
   marks = model(glyph)
   for dash in dashes_after(marks[stroke]) {
@@ -110,7 +110,7 @@ test "a dash across the place where the pen was lifted is counted" {
 }
 
 test "the pen may be lifted after each part, even where the next one turns back" {
-  glyph = each(forms.standing_alone)
+  glyph = each(forms.all)
   pieces: List<Curve> = glyph.shape().parts().map(part => part.curve)
   expect judged(glyph, pieces + hand.model_dots(glyph)).verdict() == :excellent
 }

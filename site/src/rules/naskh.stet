@@ -191,14 +191,14 @@ pub const lam_bowl = part(
 
 pub const lam = Shape { strokes: [[lam_stem, lam_bowl]], seat: "bowl" }
 
-pub const mim_head = part(
+const mim_head = part(
   "head",
   [:width],
   "Arch over to the right, and come back to the left along the line.",
   "M0.6 -0.8 C0.85 -1.45 1.2 -1.8 1.55 -1.8 C2.05 -1.8 2.4 -0.9 2.5 -0.1 C1.7 -0.4 0.2 -0.6 0 0.1",
 )
 
-pub const mim_tail = part(
+const mim_tail = part(
   "tail",
   [:height, :lean],
   "Let the tail fall straight down.",

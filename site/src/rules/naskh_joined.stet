@@ -18,7 +18,7 @@ const first_tooth = part(
   "tooth",
   [:height],
   "Pull down a short way, and turn left onto the line.",
-  "M1.2 -2 C1.4 -1.55 1.55 -1.1 1.5 -0.6 C1.1 -0.2 0.6 0 0 0",
+  "M1.35 -2 C1.6 -1.55 1.8 -1.1 1.75 -0.6 C1.3 -0.2 0.7 0 0 0",
 )
 
 const middle_tooth = part(
@@ -32,7 +32,7 @@ const last_tooth = part(
   "tooth",
   [:height],
   "Rise to a point, and come back down a little.",
-  "M7 0 C6.4 0 6.1 -0.8 5.9 -2 C6 -1.5 6.05 -1.1 6 -0.7",
+  "M6.85 0 C6.2 0 6.1 -0.8 5.9 -2 C6 -1.5 6.05 -1.1 6 -0.7",
 )
 
 pub const initial_ba = Shape { strokes: [[first_tooth]], seat: "tooth" }
@@ -50,7 +50,7 @@ const brow_climb = part(
   "climb",
   [],
   "Climb to the left, along where the brow will be.",
-  "M5.3 0 C4.8 0 4.5 -0.5 4 -0.85 C3.2 -1.1 2.4 -1.5 1.6 -1.85 C1 -2.1 0.5 -2.05 0.2 -1.6",
+  "M5.5 0 C4.9 0 4.5 -0.45 3.9 -0.75 C3.2 -1.1 2.4 -1.4 1.6 -1.7 C1 -1.92 0.6 -1.85 0.2 -1.6",
 )
 
 const jim_foot =
@@ -71,51 +71,48 @@ const dal_back = part(
   "back",
   [:height],
   "Climb to the left, and come back down the same way.",
-  "M3.7 0 C2.8 0 2.3 -1.5 1.75 -3 C2.1 -2.1 2.55 -1.3 2.5 -0.5",
+  "M3.5 0 C2.6 0 2.6 -1.3 1.9 -3 C2.15 -2.1 2.55 -1.3 2.5 -0.5",
 )
 
 pub const final_dal = Shape { strokes: [[dal_back, naskh.dal_foot]], seat: "foot" }
 
-const ra_tooth = part("tooth", [], "Rise to a low point.", "M4 0 C3.3 0 2.95 -0.5 2.65 -1")
+const ra_tooth = part("tooth", [], "Rise to a low point.", "M3.9 0 C3.2 0 2.95 -0.6 2.65 -1.25")
 
 const ra_curve = part(
   "curve",
   [:height, :width],
   "Slide down through the line, and away to the left.",
-  "M2.65 -1 C2.85 -0.65 3 -0.3 3 0.1 C3 1 2.1 2 1.3 2 C0.9 2 0.4 1.9 0 1.75",
+  "M2.65 -1.25 C2.85 -0.8 3 -0.3 3 0.1 C3 1 2.1 2 1.3 2 C0.9 2 0.4 1.9 0 1.75",
 )
 
 pub const final_ra = Shape { strokes: [[ra_tooth, ra_curve]], seat: "curve" }
 
-// Pieces of a path. The cups lead from the tip of sīn's first tooth to that of its third.
-const up_to_first_tooth = "M7.4 0 C6.85 0 6.6 -0.5 6.55 -1.25"
-
-const two_cups = " C6.5 -0.4 6.25 0 5.75 0 C5.25 0 5 -0.4 4.95 -1.15 C4.85 -0.4 4.6 0 4.1 0"
-  + " C3.6 0 3.3 -0.4 3.15 -1"
-
-const down_from_last_tooth = " C3.05 -0.3 2.75 0 2.15 0"
+// Pieces of the paths of sīn's teeth, which meet at the bottoms of its cups.
+const joined_first_tooth = "M7.4 0 C6.8 0 6.65 -0.6 6.6 -1.5 C6.5 -0.5 6.3 0 5.75 0"
+const second_tooth = " C5.2 0 5 -0.5 4.95 -1.4 C4.85 -0.5 4.65 0 4.1 0"
+const joined_third_tooth = " C3.5 0 3.3 -0.5 3.15 -1.4 C3.1 -0.4 2.85 0 2.15 0"
 
 const initial_teeth = part(
   "row of teeth",
   [:width],
   "From the right, make two small cups, and come down from the third tooth.",
-  "M6.4 -1.5 C6.55 -1.15 6.65 -0.9 6.65 -0.65 C6.65 -0.2 6.3 0 5.8 0 C5.3 0 5 -0.4 4.95 -1.15"
-    + " C4.85 -0.4 4.6 0 4.1 0 C3.6 0 3.3 -0.4 3.15 -1"
-    + down_from_last_tooth,
+  "M6.4 -1.7 C6.55 -1.3 6.65 -0.95 6.65 -0.65 C6.65 -0.2 6.3 0 5.75 0"
+    + second_tooth
+    + joined_third_tooth,
 )
 
 const medial_teeth = part(
   "row of teeth",
   [:width],
   "Make three teeth, with a small cup between each and the next.",
-  up_to_first_tooth + two_cups + down_from_last_tooth,
+  joined_first_tooth + second_tooth + joined_third_tooth,
 )
 
 const final_teeth = part(
   "row of teeth",
   [:width],
   "Rise to the first tooth, and make two small cups on the line.",
-  up_to_first_tooth + two_cups,
+  joined_first_tooth + second_tooth + " C3.65 0 3.4 -0.45 3.15 -1",
 )
 
 pub const initial_sin = Shape { strokes: [[initial_teeth]], seat: "row of teeth" }
@@ -127,11 +124,19 @@ const base_advice = "Carry on to the left, under where the loop will be."
 const sad_base = part("base", [], base_advice, "M7.15 0 C6 0 4.9 0 3.9 -0.1")
 
 const sad_tooth =
-  part("tooth", [], "Come down from the tooth to the line.", "M3.15 -1 C3.05 -0.3 2.6 0 1.8 0")
+  part("tooth", [], "Come down from the tooth to the line.", "M3.15 -1.4 C3.1 -0.4 2.8 0 1.9 0")
 
-pub const initial_sad = Shape { strokes: [[naskh.sad_loop, sad_tooth]], seat: "loop" }
+const sad_loop = part(
+  "loop",
+  [:height, :width],
+  "Climb to the right, curl back along the line, and lift into a tooth.",
+  "M3.9 -0.1 C4.7 -1.2 5.5 -2 6.2 -2 C6.8 -2 7.15 -1.55 7.15 -1.1 C7.15 -0.3 5.6 0 4.4 0"
+    + " C3.6 0 3.3 -0.5 3.15 -1.4",
+)
 
-pub const medial_sad = Shape { strokes: [[sad_base, naskh.sad_loop, sad_tooth]], seat: "loop" }
+pub const initial_sad = Shape { strokes: [[sad_loop, sad_tooth]], seat: "loop" }
+
+pub const medial_sad = Shape { strokes: [[sad_base, sad_loop, sad_tooth]], seat: "loop" }
 
 pub const final_sad = Shape {
   strokes: [[sad_base, naskh.sad_loop, naskh.hanging_bowl]],
@@ -232,7 +237,7 @@ const kaf_climb = part(
   "climb",
   [],
   "Climb to the left, along where the back will be.",
-  "M4 0 C3.3 0 3 -0.6 2.6 -1.2 C2.1 -1.95 1.3 -2.6 0.5 -3",
+  "M3.8 0 C3.1 0 3.1 -0.7 2.7 -1.35 C2.25 -2.05 1.4 -2.75 0.5 -3",
 )
 
 const kaf_back = part(
@@ -252,7 +257,7 @@ const kaf_bar = part(
 const upstroke_advice = "Turn upward, and climb to the top of the stem."
 
 const kaf_upstroke =
-  part("climb", [], upstroke_advice, "M6 0 C5.3 0 5.1 -0.6 5.05 -1.4 C5 -2.6 4.9 -3.9 4.75 -5.2")
+  part("climb", [], upstroke_advice, "M6 0 C5.3 0 5.1 -0.6 5.05 -1.4 C5.05 -2.6 5.1 -4.3 4.75 -5.2")
 
 pub const initial_kaf = Shape { strokes: [[kaf_back], [kaf_bar]], seat: "back" }
 pub const medial_kaf = Shape { strokes: [[kaf_climb, kaf_back], [kaf_bar]], seat: "back" }
@@ -262,12 +267,8 @@ pub const final_kaf = Shape {
   seat: "dish",
 }
 
-const lam_upstroke = part(
-  "climb",
-  [],
-  upstroke_advice,
-  "M4.5 0 C3.8 0 3.55 -0.6 3.5 -1.4 C3.45 -2.6 3.35 -3.8 3.25 -5",
-)
+const lam_upstroke =
+  part("climb", [], upstroke_advice, "M4.5 0 C3.8 0 3.55 -0.6 3.5 -1.4 C3.5 -2.6 3.6 -4.1 3.25 -5")
 
 const lam_stem = part(
   "stem",
@@ -300,17 +301,25 @@ const middle_knot = part(
     + " C1.75 -1.25 2.05 -0.85 2.05 -0.35 C2.05 0.15 1.7 0.5 1.25 0.5 C0.75 0.5 0.45 0 0 0",
 )
 
-const mim_base = part(
-  "base",
-  [],
-  "Carry on to the left, under where the head will be.",
-  "M2.5 0 C1.5 0 0.45 -0.1 0.6 -0.8",
+const last_knot = part(
+  "head",
+  [:height, :width],
+  "Go once round a small knot, clockwise, and carry on a little to the left.",
+  "M2.5 0 C1.6 0 0.8 -0.1 0.8 -0.7 C0.8 -1.2 1.2 -1.6 1.65 -1.6 C2.15 -1.6 2.5 -1.1 2.5 -0.6"
+    + " C2.5 0.1 1.8 0.15 1.2 0.1 C0.7 0.05 0.1 -0.1 0 0.4",
+)
+
+const mim_tail = part(
+  "tail",
+  [:height, :lean],
+  "Let the tail fall straight down.",
+  "M0 0.4 C-0.05 1.4 0.4 2.8 0.5 4.15",
 )
 
 pub const initial_mim = Shape { strokes: [[first_knot]], seat: "head" }
 pub const medial_mim = Shape { strokes: [[middle_knot]], seat: "head" }
 
-pub const final_mim = Shape { strokes: [[mim_base, naskh.mim_head, naskh.mim_tail]], seat: "head" }
+pub const final_mim = Shape { strokes: [[last_knot, mim_tail]], seat: "head" }
 
 const nun_tooth = part("tooth", [], "Rise to a point.", "M4.5 0 C3.8 0 3.45 -0.6 3.2 -1.25")
 

@@ -26,12 +26,13 @@ pub fn join(side: Join, stroke: [Part]) -> Part {
   claim result.join == side
 
   (letter, span) = (whole_curve(stroke), Vector { x: 2.0 })
-  (start, advice) = match side {
-    :right => (letter[0] + span, "Start on the line, and come in from the right.")
-    :left => (letter[letter.size - 1], "Carry on along the line, toward the next letter.")
+  (first, last) = (letter[0], letter[letter.size - 1])
+  (from, to, advice) = match side {
+    :right => (first + span, first, "Start on the line, and come in from the right.")
+    :left => (last, last - span, "Carry on along the line, toward the next letter.")
   }
 
-  curve = curves.resampled([start, start - span], 11)
+  curve = curves.resampled([from, to], 11)
   Part { name: "{side.name} join", advice, gauges: [:length], curve, join: side }
 }
 

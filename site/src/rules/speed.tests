@@ -36,7 +36,7 @@ fn expect_alike(review: Review, steady: Review) {
 
 test "crawling, rushing and halting give the same verdict, on a good letter and a bad one" {
   set_time_limit(120s)
-  glyph = each(forms.standing_alone)
+  glyph = each(forms.all)
   zoom = each(1.0, 1.4)
   marks = hand.bent(hand.model(glyph), (x, y) => (x * zoom, y * zoom))
   steady = judged(glyph, marks, _ => 8)
@@ -86,7 +86,7 @@ fn braked(glyph: Glyph, marks: [Curve]) -> List<Review> {
 
 test "every model is excellent with as few as one sample to a dot" {
   set_time_limit(120s)
-  glyph = each(forms.standing_alone)
+  glyph = each(forms.all)
   marks = hand.model(glyph)
   slow = judged(glyph, marks, _ => 8)
   expect slow.verdict() == :excellent
@@ -124,7 +124,7 @@ fn expect_close(tries: [Review], slow: Review, allowed: Quarters) {
 
 test "near the tolerance, speed never turns excellent into not yet, or the other way" {
   set_time_limit(120s)
-  glyph = each(forms.standing_alone)
+  glyph = each(forms.all)
   resized = [0.86, 0.9, 0.93, 0.96, 1.04, 1.07, 1.1, 1.14].map(zoom => {
     hand.bent(hand.model(glyph), (x, y) => (x * zoom, y * zoom))
   })
@@ -143,7 +143,7 @@ fn total_size(review: Review) -> Quarters {
 test "a quick alphabet measures the same as a slow one, to one part in fifty" {
   set_time_limit(120s)
   var slow = 0, steady = 0, braking = 0
-  for glyph in forms.standing_alone {
+  for glyph in forms.all {
     marks = hand.shaky(hand.model(glyph), 2.0)
     slow += rushed(glyph, marks, 8).sum(total_size)
     steady += rushed(glyph, marks, 100).sum(total_size)
@@ -168,7 +168,7 @@ test "a hha whose brow runs level into its corner is no wider than its ink, howe
 
 test "a model is never refused just under the limit on a step, and never graded over it" {
   set_time_limit(120s)
-  glyph = each(forms.standing_alone)
+  glyph = each(forms.all)
   marks = hand.model(glyph)
   for quick in rushed(glyph, marks, 120) { expect quick.verdict() != :again }
   for pace in [135, 200] {

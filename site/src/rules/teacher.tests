@@ -19,7 +19,7 @@ test "every model is excellent, with a fine nib or a broad one" {
 // The ink is rounded to the sheet's units, so only a whole ratio gives an identical review.
 test "near the tolerance, every nib measures a letter alike to a quarter of a dot" {
   set_time_limit(120s)
-  glyph = each(forms.standing_alone)
+  glyph = each(forms.all)
   zoom = each(0.88, 0.93, 1.07, 1.12)
   marks = bent(model(glyph), (x, y) => (x * zoom, y * zoom))
   usual = judged(glyph, marks)
@@ -33,20 +33,19 @@ test "near the tolerance, every nib measures a letter alike to a quarter of a do
   }
 }
 
-test "no letter passes for another" {
+test "no model passes for another letter or another form" {
   set_time_limit(120s)
-  glyph = each(forms.standing_alone)
-  expect forms.standing_alone.filter(other => judged(glyph, model(other)).verdict() != :again)
-    == [glyph]
+  glyph = each(forms.all)
+  expect forms.all.filter(other => judged(glyph, model(other)).verdict() != :again) == [glyph]
 }
 
 test "a letter that suits one nib is refused with another" {
-  glyph = each(forms.standing_alone)
+  glyph = each(forms.all)
   expect judge(glyph, on_sheet(model(glyph), 240), each(160, 360)).verdict() == :again
 }
 
 test "an unsteady hand is accepted, anywhere along the line" {
-  glyph = each(forms.standing_alone)
+  glyph = each(forms.all)
   shaky = hand.shaky(model(glyph), F64(each(0..4)))
   expect faults(glyph, shaky) == [] and judged(glyph, shaky).verdict() != :again
 }
@@ -71,16 +70,19 @@ test "the seat and the curves have the same tolerances as the measures" {
   expect judged(alone(:alif), bowed).verdict() == verdict
 }
 
-test "a letter that floats or sinks has that fault and no other" {
-  glyph = each(forms.standing_alone)
+test "a letter that floats or sinks has that fault and no other, but for its joins' ends" {
+  glyph = each(forms.all)
   drop = each(-1.0, 1.0)
   found = judged(glyph, bent(model(glyph), (x, y) => (x, y + drop)))
-  expect found.body.faults is [:off_baseline(gap)] and gap.error() == 4
+  joins =
+    found.body.faults.filter(fault => fault is :join_off_baseline(_, end) and end.error() == 4)
+  expect joins.size == glyph.shape().parts().count(part => part.join is not none)
+  expect found.body.faults[joins.size..] is [:off_baseline(gap)] and gap.error() == 4
   expect found.dot_fault is none
 }
 
 test "a letter that's written backward has that fault and no other" {
-  glyph = each(forms.standing_alone)
+  glyph = each(forms.all)
   found = faults(glyph, model(glyph).map(mark => mark.reversed()))
   expect found.size == glyph.shape().strokes.size and found.all(fault => fault is :backward(_, _))
 }
@@ -104,7 +106,7 @@ test "a sin with four teeth is refused" {
 }
 
 test "a dot more, a dot less or a dot moved is refused on every letter" {
-  glyph = each(forms.standing_alone)
+  glyph = each(forms.all)
   expect judged(glyph, model(glyph) + taps([(2.0, -6.0)])).verdict() == :again
   (lines, marks) = (glyph.shape().curves(), hand.model_dots(glyph))
   if marks.is_empty() { return }
