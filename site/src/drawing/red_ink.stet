@@ -27,6 +27,10 @@ pub fn marks(glyph: Glyph, written: Writing, review: Review) -> List<(Mark, Vect
   var layout = Layout(written), all = List<Mark>()
   starts = glyph.shape().curves().map(curve => curve[0] + Vector { x: review.body.model_x })
   dot_mark = review.dot_fault.map(_ => mark_dots(glyph, written, review))
+  if review.other_form is not none {
+    all.push(Mark { anchor: vector.from_point(written.lines[0][0]) })
+  }
+
   if dot_mark is some(mark) { layout.reserve(mark.outlines) }
   for fault in review.body.faults { all.push(mark_fault(fault, starts, edit layout)) }
   if dot_mark is some(mark) { all.push(mark) }

@@ -32,6 +32,8 @@ pub Glyph is Json
 pub fn alone(letter: Letter) -> Glyph { Glyph { letter, form: :alone } }
 
 pub fn of(letter: Letter) -> List<Glyph> {
+  claim every glyph: Glyph { result.has(glyph) == (glyph.letter == letter) }
+
   Form.all.filter(form => has_form(letter, form)).map(form => Glyph { letter, form })
 }
 

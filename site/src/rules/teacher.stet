@@ -2,7 +2,7 @@
 import json { Json }
 import ./body { Body, examine }
 import ./dots { DotFault, dotting }
-import ./forms { Glyph }
+import ./forms { Form, Glyph }
 import ./ink { Point, Stroke }
 import ./measures { Quarters }
 import ./pace
@@ -10,7 +10,12 @@ import ./right_body
 import ./right_dots
 import ./writing { NibWidth, Writing }
 
-pub type Review { pub readonly body: Body, pub readonly dot_fault: DotFault? }
+// `other_form` is one that refused ink would have passed as.
+pub type Review {
+  pub readonly body: Body,
+  pub readonly dot_fault: DotFault?,
+  pub readonly other_form: Form? = none,
+}
 
 // The lines that have to be written again more slowly, measured in dots. This isn't a grade.
 pub data TooQuick { lines: List<Stroke> }
@@ -43,16 +48,38 @@ pub fn judge(glyph: Glyph, marks: [Stroke], nib: NibWidth) -> Review {
     right_body.are_shown_within(result.body.measures, 1)
   }
 
+  // Another form is named just when the ink is refused, and would pass as one of this letter's.
+  claim if succeeds and result.other_form is some(form) {
+    result.verdict() == :again and any other: Glyph {
+      (other.letter, other.form) == (glyph.letter, form)
+        and other != glyph
+        and passes(other, written)
+    }
+  }
+
+  claim if succeeds and result.verdict() == :again and result.other_form is none {
+    every other: Glyph {
+      if other.letter == glyph.letter { not passes(other, written) }
+    }
+  }
+
   lines = pace.hurried_lines(marks, nib)
   if not lines.is_empty() { fail TooQuick { lines } }
-  review(glyph, writing.read(marks, nib))
+  in_dots = writing.read(marks, nib)
+  found = review(glyph, in_dots)
+  if found.verdict() != :again { return found }
+  meant = forms.of(glyph.letter).first_where(other => other != glyph and passes(other, in_dots))
+  Review { ..found, other_form: meant?.form }
 }
+
+fn passes(glyph: Glyph, written: Writing) -> Bool { review(glyph, written).verdict() != :again }
 
 fn review(glyph: Glyph, written: Writing) -> Review {
   claim (result.verdict() != :again) == is_right(glyph, written, result.body.dot_place, 2)
   claim (result.verdict() == :excellent) == is_right(glyph, written, result.body.dot_place, 1)
   claim if result.verdict() != :again { right_body.are_shown_within(result.body.measures, 2) }
   claim if result.verdict() == :excellent { right_body.are_shown_within(result.body.measures, 1) }
+  claim result.other_form is none
 
   examined = examine(glyph, written.lines)
   Review { body: examined, dot_fault: dot_fault(glyph, written, examined) }

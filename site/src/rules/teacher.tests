@@ -36,7 +36,23 @@ test "near the tolerance, every nib measures a letter alike to a quarter of a do
 test "no model passes for another letter or another form" {
   set_time_limit(120s)
   glyph = each(forms.all)
-  expect forms.all.filter(other => judged(glyph, model(other)).verdict() != :again) == [glyph]
+  written = writing.read(on_sheet(model(glyph), 300), 300)
+  expect forms.all.filter(other => passes(other, written)) == [glyph]
+}
+
+test "a model that's handed in for another of its letter's forms is refused, and named" {
+  glyph = each(forms.all)
+  for other in forms.of(glyph.letter).filter(sibling => sibling != glyph) {
+    found = judged(other, model(glyph))
+    expect found.verdict() == :again and found.other_form == glyph.form
+  }
+}
+
+test "no form is named for ink that passes, or that would pass as none" {
+  (chosen, other) = (Glyph { letter: :nun, form: :medial }, Glyph { letter: :nun, form: :final })
+  for marks in [model(chosen), other.shape().curves(), model(Glyph { letter: :ba, form: :final })] {
+    expect judged(chosen, marks).other_form is none
+  }
 }
 
 test "a letter that suits one nib is refused with another" {

@@ -1,21 +1,30 @@
 // What the teacher says.
 import ./body { Fault }
 import ./dots { DotFault, dotting }
-import ./forms { Glyph }
+import ./forms { Form, Glyph }
 import ./measures { Gap, Measure, Quarters }
 import ./teacher { Review }
 
 pub data Note { topic: Text, text: Text }
 
-// The body's faults come first, and then the dots'.
+// A form that was written by mistake comes first, then the body's faults, and then the dots'.
 pub fn notes(glyph: Glyph, review: Review) -> List<Note> {
   var all =
     review.body.faults.map(fault => Note { topic: topic(fault), text: describe(glyph, fault) })
+  if review.other_form is some(form) {
+    all.insert(0, Note { topic: "Form", text: describe_other_form(glyph, form) })
+  }
+
   if review.dot_fault is some(fault) {
     all.push(Note { topic: "Identifying dots", text: describe_dots(glyph, fault) })
   }
 
   all
+}
+
+fn describe_other_form(glyph: Glyph, form: Form) -> Text {
+  name = if form == :alone { form.title } else { form.name }
+  "This is the {name} form of {glyph.letter.title}, which isn't the one that you chose."
 }
 
 fn topic(fault: Fault) -> Text {

@@ -57,3 +57,13 @@ test "a piece of a stroke that was taken for a dot is explained" {
   expect said(alone(:shin), hand.lifted(model(alone(:sin)), 0, 0.05))
     == ["Identifying dots: Shīn has 3 dots, and you made 1."]
 }
+
+test "the first note names a form that was written by mistake" {
+  (medial, initial) = (Glyph { letter: :ba, form: :medial }, Glyph { letter: :ba, form: :initial })
+  expect said(initial, model(medial))[0]
+    == "Form: This is the medial form of Bāʾ, which isn't the one that you chose."
+  expect said(Glyph { letter: :waw, form: :final }, model(alone(:waw))) == [
+    "Form: This is the Alone form of Wāw, which isn't the one that you chose.",
+    "Join: The right join is missing.",
+  ]
+}
