@@ -117,3 +117,14 @@ test "whatever is accepted has ink that ends near the baseline, well beyond the 
   is_near = (places[1].1 + F64(drop) / 200.0).abs() < 0.64 and max(places[0].0, places[1].0) > 1.25
   expect is_near or judged(glyph, marks).verdict() == :again
 }
+
+test "a join is missing too if the pen stops a little short of where it would begin" {
+  set_time_limit(120s)
+  (glyph, side) = each(every_join)
+  stroke = hand.with_join(glyph, side, [(0.0, 0.0)])[0]
+  tenths = curves.resampled(stroke, (curves.length(stroke) * 10.0).to_int_clamped(2))
+  for short in [3, 6, 9] {
+    cut: Curve = if side == :right { tenths[short..] } else { tenths[..tenths.size - short] }
+    expect said(glyph, [cut] + hand.model(glyph)[1..]).has("The {side.name} join is missing.")
+  }
+}
