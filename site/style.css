@@ -28,7 +28,7 @@ body { min-height: 100dvh; background: radial-gradient(ellipse at 50% 0, #22504b
 .masthead button { border-color: #ffffff30; background: #ffffff12; color: inherit }
 .masthead button:hover { background: #ffffff2a }
 .masthead button:focus-visible { outline-color: var(--gold) }
-.tally { margin: 0 0.5rem; font-size: 0.875rem; opacity: 0.85 }
+.tally, .joined-tally { margin: 0 0.5rem; font-size: 0.875rem; opacity: 0.85; white-space: nowrap }
 
 main { display: grid; grid-template-columns: 18rem minmax(0, 1fr) 19.5rem; gap: 1rem; align-items: start }
 .lesson-side { display: grid; gap: 0.8rem }
@@ -46,8 +46,12 @@ main { display: grid; grid-template-columns: 18rem minmax(0, 1fr) 19.5rem; gap: 
   .pen-case { grid-area: pen }
 }
 
+@media (width < 56rem) {
+  .masthead h1 span { display: none }
+}
+
 @media (width < 44rem) {
   .studio { gap: 0.6rem; padding: 0.6rem }
-  .masthead h1 span, .tally { display: none }
+  .tally, .joined-tally { display: none }
   main { grid-template: "model" "sheet" "notes" "pen" / minmax(0, 1fr); gap: 0.6rem }
 }

@@ -3,6 +3,7 @@ import site
 import widgets/dialog
 import widgets/shortcuts { Command }
 import widgets/tooltips
+import ./rules/forms
 import ./rules/gradebook { Gradebook }
 import ./rules/pace
 import ./rules/teacher
@@ -22,11 +23,11 @@ import ./views/pen_case { PenCase }
 
 const config = site.Config { base: "./" }
 
-// Whichever control does it, a grade is only ever recorded as the teacher gave it, for that letter,
-// and with the ink that earned it, which wasn't hurried.
-claim before portfolio.add(letter, sample) {
+// Whichever control does it, a grade is only ever recorded as the teacher gave it, for that letter
+// and form, and with the ink that earned it, which wasn't hurried.
+claim before portfolio.add(glyph, sample) {
   any teacher.judge(judged, marks, nib) returned review {
-    judged.letter == letter
+    judged == glyph
       and not pace.has_long_step(marks, nib)
       and sample.verdict == review.verdict()
       and any writing.read(kept, kept_nib) returned written {
@@ -89,7 +90,10 @@ view Page() {
   <div class="studio light" on.keydown={press(event)}>
     <header class="masthead">
       <h1>"Reed Pen " <span lang="ar">"مشق الحروف"</span></h1>
-      <p class="tally">"{portfolio.record.learned_count()} of 28 from memory"</p>
+      <p class="tally">
+        "{portfolio.record.learned_count(forms.standing_alone)} of 28 from memory"
+      </p>
+      <p class="joined-tally">"{portfolio.record.learned_count(forms.joined)} of 72 joined"</p>
       <button on.click={@shows_alphabet = true}><Icon name={icons.book_open}/>"My alphabet"</button>
       <button
         class="icon"

@@ -46,6 +46,12 @@ pub fn Glyph.title(self) -> Text {
   if @form == :alone { @letter.title } else { "{@form.title} {@letter.title}" }
 }
 
+// The same form of the next letter that has it. The alphabet goes round from yāʾ to alif.
+pub fn Glyph.next(self) -> Glyph {
+  alike = all.filter(other => other.form == @form)
+  alike.first_where(other => Int(other.letter) > Int(@letter)) else alike[0]
+}
+
 pub fn Glyph.shape(self) -> Shape {
   claim every side: Join {
     if has_join(@form, side) {

@@ -1,7 +1,6 @@
-// Which letter is being practiced, at which stage, and what the teacher made of it.
+// Which form of which letter is being practiced, at which stage, and what the teacher made of it.
 import ../rules/album { Sample }
-import ../rules/alphabet { Letter }
-import ../rules/forms
+import ../rules/forms { Glyph }
 import ../rules/gradebook { Gradebook }
 import ../rules/ink { Numbered, Stroke }
 import ../rules/progress { Stage }
@@ -11,19 +10,17 @@ import ./pen
 import ./portfolio
 import ./sheet
 
-data Attempt { letter: Letter, marks: List<Numbered>, width: pen.Width }
+data Attempt { glyph: Glyph, marks: List<Numbered>, width: pen.Width }
 type Reply = graded(review: Review, counted_as: Stage) | too_quick(lines: List<Stroke>)
 data Checked { attempt: Attempt, reply: Reply }
 
-pub var letter = portfolio.record.first_unlearned()
-pub var stage = portfolio.record.stage_for(@letter)
-
-pub live glyph = forms.alone(@letter)
+pub var glyph = portfolio.record.first_unlearned()
+pub var stage = portfolio.record.stage_for(@glyph)
 
 var checked: Checked? = none
 var graded_marks = Gradebook()
 
-live attempt = Attempt { letter: @letter, marks: sheet.numbered, width: pen.width }
+live attempt = Attempt { glyph: @glyph, marks: sheet.numbered, width: pen.width }
 
 // A reply shows only while the ink and the nib are those that it was about.
 live reply: Reply? = if @checked is some(checked) and checked.attempt == @attempt {
@@ -64,7 +61,7 @@ fn check() {
 
   counted_as = @graded_marks.enter(sheet.numbered, @stage)
   written = writing.read(marks, width)
-  portfolio.add(@letter, Sample {
+  portfolio.add(@glyph, Sample {
     written,
     angle: pen.angle,
     stage: counted_as,
@@ -75,12 +72,12 @@ fn check() {
 }
 
 // A new exercise gets a new sheet, so that a tracing can't be handed in as unaided work.
-pub fn open(next_letter: Letter, next_stage: Stage) {
-  if (next_letter, next_stage) == (@letter, @stage) { return }
-  (@letter, @stage, @checked) = (next_letter, next_stage, none)
+pub fn open(next_glyph: Glyph, next_stage: Stage) {
+  if (next_glyph, next_stage) == (@glyph, @stage) { return }
+  (@glyph, @stage, @checked) = (next_glyph, next_stage, none)
   sheet.start_over()
 }
 
-pub fn choose(chosen: Letter) {
-  if chosen != @letter { open(chosen, portfolio.record.stage_for(chosen)) }
+pub fn choose(chosen: Glyph) {
+  if chosen != @glyph { open(chosen, portfolio.record.stage_for(chosen)) }
 }

@@ -1,18 +1,18 @@
 // What the student has achieved, which the browser remembers.
 import storage
 import ../rules/album { Album, Sample }
-import ../rules/alphabet { Letter }
+import ../rules/forms { Glyph }
 import ../rules/progress { Progress }
 
 live saved_progress = storage.slot("progress", Progress())
 live saved_album = storage.slot("album", Album())
 
 pub live record = @saved_progress.value
-pub live samples = @saved_album.value.samples
+pub live best_tries = @saved_album.value
 
-pub fn add(letter: Letter, sample: Sample) {
-  @saved_progress.change(it => it.note(letter, sample.stage, sample.verdict))
-  @saved_album.change(it => it.offer(letter, sample))
+pub fn add(glyph: Glyph, sample: Sample) {
+  @saved_progress.change(it => it.note(glyph, sample.stage, sample.verdict))
+  @saved_album.change(it => it.offer(glyph, sample))
 }
 
 pub fn erase() {

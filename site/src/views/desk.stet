@@ -28,10 +28,10 @@ pub view Desk() {
         aria-label="Stage"
         items={Stage.all}
         selected={lesson.stage}
-        on.select={lesson.open(lesson.letter, value)}
+        on.select={lesson.open(lesson.glyph, value)}
       >
         view label(stage) {
-          <Pip letter={lesson.letter} stage={stage}/> {stage.title}
+          <Pip glyph={lesson.glyph} stage={stage}/> {stage.title}
         }
       </tabs.Tabs>
       if demonstration.is_offered {
@@ -88,9 +88,9 @@ view CheckButtons() {
     if lesson.review is none { "Check my letter" } else { "Write it again" }
   </button>
   if lesson.can_move_on {
-    (letter, stage) = portfolio.record.after(lesson.letter, lesson.stage)
-    <button class="primary" on.click={lesson.open(letter, stage)}>
-      "Next: {if letter == lesson.letter { stage.title } else { letter.title }}"
+    (glyph, stage) = portfolio.record.after(lesson.glyph, lesson.stage)
+    <button class="primary" on.click={lesson.open(glyph, stage)}>
+      "Next: {if glyph == lesson.glyph { stage.title } else { glyph.title() }}"
     </button>
   }
 }

@@ -1,5 +1,5 @@
 import ../rules/alphabet { Letter }
-import ../rules/forms
+import ../rules/forms { Glyph }
 import ../rules/model
 import ../rules/progress { Stage }
 import ../state/lesson
@@ -8,31 +8,31 @@ import ./strokes { Miniature }
 
 pub view Letters() {
   <nav aria-label="Letters" dir="rtl">
-    for letter in Letter.all { <Tile letter={letter}/> }
+    for letter in Letter.all { <Tile glyph={forms.alone(letter)}/> }
   </nav>
 }
 
-view Tile(letter: Letter) {
+view Tile(glyph: Glyph) {
   <button
     class="plain"
-    aria-label={letter.title}
-    aria-pressed={letter == lesson.letter}
-    data-tip="{letter.title}: {portfolio.record.stages_passed(letter)} of 3 stages passed"
-    on.click={lesson.choose(letter)}
+    aria-label={glyph.letter.title}
+    aria-pressed={glyph == lesson.glyph}
+    data-tip="{glyph.title()}: {portfolio.record.stages_passed(glyph)} of 3 stages passed"
+    on.click={lesson.choose(glyph)}
   >
     <Miniature
       class="letter"
-      class.covered={letter == lesson.letter and not lesson.shows_model}
-      written={model.written(forms.alone(letter))}
+      class.covered={glyph == lesson.glyph and not lesson.shows_model}
+      written={model.written(glyph)}
       angle={55}
     />
     <span class="pips">
-      for stage in Stage.all { <Pip letter={letter} stage={stage}/> }
+      for stage in Stage.all { <Pip glyph={glyph} stage={stage}/> }
     </span>
   </button>
 }
 
 // A small diamond that's filled once the exercise is passed, in gold if it was excellent.
-pub view Pip(letter: Letter, stage: Stage) {
-  <span class="pip {portfolio.record.best(letter, stage).name}"></span>
+pub view Pip(glyph: Glyph, stage: Stage) {
+  <span class="pip {portfolio.record.best(glyph, stage).name}"></span>
 }

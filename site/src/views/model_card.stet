@@ -8,7 +8,9 @@ import ./strokes { DotRuler, Ink }
 
 pub view ModelCard() {
   <section class="panel model" aria-label="The model">
-    <h2>{lesson.glyph.title()} " " <span lang="ar">{lesson.letter.arabic_title}</span></h2>
+    <h2>
+      {lesson.glyph.letter.title} " " <span lang="ar">{lesson.glyph.letter.arabic_title}</span>
+    </h2>
     if lesson.shows_model {
       <ModelPlate glyph={lesson.glyph}/>
     } else {

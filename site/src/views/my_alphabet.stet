@@ -26,7 +26,7 @@ pub view MyAlphabet(on.close) {
       <hgroup>
         <h2 id="album-title">"The alphabet in your hand"</h2>
         <p>
-          "{portfolio.samples.size} of 28 letters. Your best accepted try at each is kept here."
+          "{portfolio.best_tries.count(forms.standing_alone)} of 28 letters. Your best accepted try at each is kept here."
         </p>
       </hgroup>
       <button class="ghost icon" aria-label="Close" on.click={on.close()}>
@@ -39,11 +39,11 @@ pub view MyAlphabet(on.close) {
           class="plain cell"
           dir="ltr"
           on.click={
-            lesson.choose(letter)
+            lesson.choose(forms.alone(letter))
             on.close()
           }
         >
-          <Cell letter={letter} sample={portfolio.samples.get(letter)}/>
+          <Cell letter={letter} sample={portfolio.best_tries.sample(forms.alone(letter))}/>
         </button>
       }
     </div>
