@@ -9,7 +9,7 @@ fn hand_in_alif(tab: BrowserTab, height: F64) {
 }
 
 fn exercise(tab: BrowserTab) -> List<Text> {
-  tab.texts(css(".model h2, [role=tab][aria-selected=true]"))
+  tab.texts(css(".model h2, .desk [role=tab][aria-selected=true]"))
 }
 
 // How many exercises are marked as accepted, and how many as excellent.

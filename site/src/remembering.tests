@@ -15,7 +15,7 @@ fn from_memory(letter: Str) -> BrowserTab {
 fn tally(tab: BrowserTab) -> Text { tab.texts(css(".tally"))[0] }
 
 fn passed_stages(tab: BrowserTab) -> List<Text> {
-  tab.texts(css("[role=tab]:has(.pip.accepted, .pip.excellent)"))
+  tab.texts(css(".desk [role=tab]:has(.pip.accepted, .pip.excellent)"))
 }
 
 fn hand_in_dotless_nun(tab: BrowserTab) {

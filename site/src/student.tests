@@ -1,10 +1,11 @@
 // What a student does with the page, for its tests. Places are in dots of the nib that the page
 // starts with, from the middle of the baseline.
 import test_tabs { BrowserTab, css }
-import ./rules/curves
+import ./rules/curves { Curve }
 import ./rules/forms { Glyph }
 import ./rules/hand
 import ./rules/model
+import ./rules/vector { Vector }
 
 // The nib is 3.2 mm wide, and a dot is 1.4 times that.
 pub const dot = 448.0
@@ -44,3 +45,24 @@ pub fn hand_in(tab: BrowserTab) -> List<Text> {
   tab.click("Check my letter")
   tab.texts(css(".corrections p"))
 }
+
+// Writes marks that are placed as the model's are, over the pale model.
+pub fn write_over(tab: BrowserTab, glyph: Glyph, marks: [Curve]) {
+  for mark in marks {
+    count = (curves.length(mark) * 3.0).to_int_clamped(2)
+    places = curves.moved(curves.resampled(mark, count), Vector { x: model.centering(glyph) })
+    write_seen_at(tab, places.map(place => (place.x, place.y)))
+  }
+}
+
+pub fn choose(tab: BrowserTab, glyph: Glyph) {
+  tab.click(glyph.letter.title)
+  tab.click(glyph.form.title)
+}
+
+// The letter, the form and the stage that are open.
+pub fn open_exercise(tab: BrowserTab) -> List<Text> {
+  [tab.name_of(css("nav [aria-pressed=true]"))] + tab.texts(css("[role=tab][aria-selected=true]"))
+}
+
+pub fn tallies(tab: BrowserTab) -> List<Text> { tab.texts(css(".tally, .joined-tally")) }

@@ -46,6 +46,11 @@ pub fn Glyph.title(self) -> Text {
   if @form == :alone { @letter.title } else { "{@form.title} {@letter.title}" }
 }
 
+// The same form of another letter, or Alone if that letter lacks it.
+pub fn Glyph.for_letter(self, letter: Letter) -> Glyph {
+  if has_form(letter, @form) { Glyph { letter, form: @form } } else { alone(letter) }
+}
+
 // The same form of the next letter that has it. The alphabet goes round from yāʾ to alif.
 pub fn Glyph.next(self) -> Glyph {
   alike = all.filter(other => other.form == @form)

@@ -78,6 +78,9 @@ pub fn open(next_glyph: Glyph, next_stage: Stage) {
   sheet.start_over()
 }
 
+// One form gives the others away, so they're covered together.
+pub fn is_covered(shown: Glyph) -> Bool { shown.letter == @glyph.letter and not @shows_model }
+
 pub fn choose(chosen: Glyph) {
   if chosen != @glyph { open(chosen, portfolio.record.stage_for(chosen)) }
 }

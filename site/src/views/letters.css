@@ -4,7 +4,8 @@ button { display: grid; justify-items: center; gap: 0; padding: 2px 1px 5px; bor
 button:hover { background: #ffffff2a }
 button:focus-visible { outline: 2px solid var(--gold); outline-offset: 1px }
 button[aria-pressed="true"] { background: var(--paper); color: var(--ink) }
-.letter { width: 100%; height: auto }
+/* A few joined forms are wider than the usual frame, and mustn't change the row's height. */
+.letter { width: 100%; height: auto; aspect-ratio: 900 / 1080 }
 .covered { visibility: hidden }
 
 .pips { display: flex; gap: 4px; font-size: 0.75rem }

@@ -8,7 +8,7 @@ import ./strokes { Miniature }
 
 pub view Letters() {
   <nav aria-label="Letters" dir="rtl">
-    for letter in Letter.all { <Tile glyph={forms.alone(letter)}/> }
+    for letter in Letter.all { <Tile glyph={lesson.glyph.for_letter(letter)}/> }
   </nav>
 }
 
@@ -20,16 +20,24 @@ view Tile(glyph: Glyph) {
     data-tip="{glyph.title()}: {portfolio.record.stages_passed(glyph)} of 3 stages passed"
     on.click={lesson.choose(glyph)}
   >
-    <Miniature
-      class="letter"
-      class.covered={glyph == lesson.glyph and not lesson.shows_model}
-      written={model.written(glyph)}
-      angle={55}
-    />
-    <span class="pips">
-      for stage in Stage.all { <Pip glyph={glyph} stage={stage}/> }
-    </span>
+    <Thumbnail glyph={glyph}/>
+    <Pips glyph={glyph}/>
   </button>
+}
+
+pub view Thumbnail(glyph: Glyph) {
+  <Miniature
+    class="letter"
+    class.covered={lesson.is_covered(glyph)}
+    written={model.written(glyph)}
+    angle={55}
+  />
+}
+
+pub view Pips(glyph: Glyph) {
+  <span class="pips">
+    for stage in Stage.all { <Pip glyph={glyph} stage={stage}/> }
+  </span>
 }
 
 // A small diamond that's filled once the exercise is passed, in gold if it was excellent.

@@ -1,23 +1,32 @@
 import icons { Icon }
+import widgets/tabs
 import ../drawing/plate
 import ../rules/forms { Glyph }
 import ../rules/model
 import ../state/lesson
 import ../state/pen
+import ./form_tabs { FormTabs }
 import ./strokes { DotRuler, Ink }
 
 pub view ModelCard() {
+  live letter = lesson.glyph.letter
+
   <section class="panel model" aria-label="The model">
+    // A letter's Arabic name is spelled with the letter, so it's covered too.
     <h2>
-      {lesson.glyph.letter.title} " " <span lang="ar">{lesson.glyph.letter.arabic_title}</span>
+      {@letter.title} " "
+      <span lang="ar" class.hidden={not lesson.shows_model}>{@letter.arabic_title}</span>
     </h2>
-    if lesson.shows_model {
-      <ModelPlate glyph={lesson.glyph}/>
-    } else {
-      <p class="plate covered">
-        <Icon name={icons.eye_off}/>"Covered until you've checked your letter"
-      </p>
-    }
+    <FormTabs/>
+    <tabs.Panel id="forms" class="shown-form">
+      if lesson.shows_model {
+        <ModelPlate glyph={lesson.glyph}/>
+      } else {
+        <p class="plate covered">
+          <Icon name={icons.eye_off}/>"Covered until you've checked your letter"
+        </p>
+      }
+    </tabs.Panel>
   </section>
 }
 
