@@ -1,20 +1,9 @@
 // Reads the teacher's red marks, and the sheet's guides, back from the screen.
-import test_tabs { BrowserTab, css, open_tab }
+import test_tabs { css, open_tab }
 import ./rules/forms { alone }
-import ./student { dot, hand_in, write, write_body }
+import ./student { hand_in, middles, write, write_body }
 
 with test_tabs
-
-// The middle of each match, to a tenth of a dot. The sheet is 6400 high, with its baseline at 3500.
-fn middles(tab: BrowserTab, selector: Str) -> List<(F64, F64)> {
-  sheet = tab.bounding_box(css("#sheet"))
-  scale = 6400.0 / sheet.height
-  tab.bounding_boxes(css(selector)).map(box => {
-    x = (box.x + box.width / 2.0 - sheet.x - sheet.width / 2.0) * scale
-    y = (box.y + box.height / 2.0 - sheet.y) * scale - 3500.0
-    ((x / dot).round_to(1), (y / dot).round_to(1))
-  })
-}
 
 test "five red dots stand beside an alif of seven, whose height is bracketed" {
   tab = open_tab("/")

@@ -66,3 +66,14 @@ pub fn open_exercise(tab: BrowserTab) -> List<Text> {
 }
 
 pub fn tallies(tab: BrowserTab) -> List<Text> { tab.texts(css(".tally, .joined-tally")) }
+
+// The middle of each match, to a tenth of a dot. The sheet is 6400 high, with its baseline at 3500.
+pub fn middles(tab: BrowserTab, selector: Str) -> List<(F64, F64)> {
+  sheet = tab.bounding_box(css("#sheet"))
+  scale = 6400.0 / sheet.height
+  tab.bounding_boxes(css(selector)).map(box => {
+    x = (box.x + box.width / 2.0 - sheet.x - sheet.width / 2.0) * scale
+    y = (box.y + box.height / 2.0 - sheet.y) * scale - 3500.0
+    ((x / dot).round_to(1), (y / dot).round_to(1))
+  })
+}
