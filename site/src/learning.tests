@@ -80,10 +80,11 @@ test "my alphabet keeps the student's own accepted letter, and not a refused one
   hand_in_alif(tab, 3.0)
   tab.reload()
   tab.click("My alphabet")
-  expect tab.texts(css(".cell:has(.own)")) == ["Alif Trace"]
-  expect tab.texts(css(".album hgroup p"))[0].starts_with("1 of 28 letters.")
+  expect student.kept(tab) == ["Alif", "Alone Trace"]
+  expect tab.texts(css(".album hgroup p"))[0]
+    .starts_with("1 of 28 letters and 0 of 72 joined forms.")
   expect tab.attribute(css(".own .line"), "d")?.starts_with("M0.18 -5.81") == true
-  tab.click(css(".cell", text: "Nūn"))
+  tab.click(css("[aria-label='The forms of Nūn'] .cell", text: "Alone"))
   expect exercise(tab) == ["Nūn نون", "Trace"] and tab.count(css(".album")) == 0
 }
 

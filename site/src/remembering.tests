@@ -47,7 +47,7 @@ test "a nun that's given its dot after the correction counts as a Copy" {
   tab.click("Nūn")
   expect passed_stages(tab) == ["Copy"]
   tab.click("My alphabet")
-  expect tab.texts(css(".cell:has(.own)")) == ["Nūn Copy"]
+  expect student.kept(tab) == ["Nūn", "Alone Copy"]
 }
 
 test "a refused alif that passes with another nib counts as a Copy" {
@@ -154,7 +154,7 @@ test "a letter that was remembered stays so when its ink is graded again" {
   act(tab, "top bottom check again undo check")
   expect passed_stages(tab) == ["Copy", "From memory"] and tally(tab) == "1 of 28 from memory"
   tab.click("My alphabet")
-  expect tab.texts(css(".cell:has(.own)")) == ["Alif From memory"]
+  expect student.kept(tab) == ["Alif", "Alone From memory"]
 }
 
 test "old ink that's refused again isn't said to have counted" {

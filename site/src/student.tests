@@ -77,3 +77,8 @@ pub fn middles(tab: BrowserTab, selector: Str) -> List<(F64, F64)> {
     ((x / dot).round_to(1), (y / dot).round_to(1))
   })
 }
+
+// The letters that have the student's own tries in My alphabet, each followed by those tries.
+pub fn kept(tab: BrowserTab) -> List<Text> {
+  tab.texts(css(".letter-forms:has(.own) h3, .cell:has(.own)"))
+}

@@ -4,7 +4,8 @@ import ../rules/writing { Writing }
 
 pub data Frame { left: Int, right: Int, top: Int, bottom: Int }
 
-// Every model fits this, so their pictures have one scale and one baseline.
+// Every model fits this, but for the widest joined forms, so their pictures have one scale and one
+// baseline.
 const usual = Frame { left: -450, right: 450, top: -600, bottom: 480 }
 const margin = 55
 
