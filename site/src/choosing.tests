@@ -147,3 +147,10 @@ test "a joined form needs fresh ink and a slow pen, and another form gets a new 
   _ = hand_in(tab)
   expect tab.texts(css(".notes h2")) == ["Too quick to read"]
 }
+
+test "the help explains forms and joins" {
+  tab = open_tab("/")
+  tab.click("Help")
+  expect tab.has_text(css(".help"), "a Medial one, joined on both sides")
+  expect tab.has_text(css(".help"), "within half a dot of the baseline")
+}

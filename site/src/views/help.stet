@@ -17,6 +17,14 @@ pub view Help(children: view(), on.close) {
       "Tap once for each. A letter with too many, too few or misplaced dots is never accepted."
     </p>
     <p>
+      <b>"A letter changes its form in a word. "</b>
+      "Besides Alone, it has an Initial form, joined on its left, a Medial one, joined on both sides, and a Final one, joined on its right. Alif, dāl, dhāl, rāʾ, zāy and wāw have only Alone and Final. Choose a form on the model's card. Each has its own three stages."
+    </p>
+    <p>
+      <b>"A join ends on the baseline. "</b>
+      "It's the line that leads to the neighboring letter, and it's two dots long. Its free end must be within half a dot of the baseline, or a quarter for Excellent, even if the letter sits a little high or low."
+    </p>
+    <p>
       <b>"Take your time. "</b>
       "The page follows your pen in small steps. If any step is more than 1¼ dots, even along a straight stem, the line is too quick to read. It's picked out in blue for you to write again, and nothing is graded."
     </p>
