@@ -1,12 +1,14 @@
 #!/usr/bin/env python3
 """Writes on the built page in ways that Stet's test tabs can't: with several positions in one
-pointer event, with a stylus, and with an Arabic keyboard. `stet test --scripts` runs it, with the
-site's folder in SITE."""
+pointer event, with a stylus, and with an Arabic keyboard. It also traces all 100 forms, and prints
+them. `stet test --scripts` runs it, with the site's folder in SITE."""
+import base64
 import functools
 import http.server
 import json
 import math
 import os
+import re
 import shutil
 import signal
 import subprocess
@@ -14,6 +16,7 @@ import tempfile
 import threading
 import time
 import unittest
+import zlib
 
 # The sheet is 6400 units high, with its baseline at 3500, and the first nib's dot is 448.
 HEIGHT, BASELINE, DOT = 6400, 3500, 448
@@ -88,6 +91,13 @@ def find_chromium():
     return found[0]
 
 
+def reds_in_streams(pdf):
+    """The pure reds that each of a PDF's streams fills with. Each page is drawn by one stream."""
+    for stream in re.findall(rb"FlateDecode[^>]*>> stream\n(.*?)\nendstream", pdf, re.DOTALL):
+        reds = re.findall(rb"\s(\.\d+) 0 0 rg", zlib.decompress(stream))
+        yield {round(float(red) * 255) for red in reds}
+
+
 class PointerTests(unittest.TestCase):
     def setUp(self):
         handler = functools.partial(QuietHandler, directory=os.environ["SITE"])
@@ -107,14 +117,15 @@ class PointerTests(unittest.TestCase):
               ?.dispatchEvent(new PointerEvent('pointermove', {bubbles: true, pointerType: 'mouse'}));
             !!document.querySelector('#sheet .reed')""")
 
-    def pixel(self, place):
-        """Takes a place in dots from the middle of the baseline."""
+    def pixels(self, places):
+        """Takes places in dots from the middle of the baseline."""
         box = self.tab.evaluate("document.querySelector('#sheet').getBoundingClientRect().toJSON()")
         scale = box["height"] / HEIGHT
-        return {
-            "x": box["x"] + box["width"] / 2 + place[0] * DOT * scale,
-            "y": box["y"] + (BASELINE + place[1] * DOT) * scale,
-        }
+        middle = box["x"] + box["width"] / 2
+        return [
+            {"x": middle + x * DOT * scale, "y": box["y"] + (BASELINE + y * DOT) * scale}
+            for x, y in places
+        ]
 
     def point(self, kind, place, device="mouse"):
         self.tab.call(
@@ -124,12 +135,11 @@ class PointerTests(unittest.TestCase):
             buttons=0 if kind == "mouseReleased" else 1,
             clickCount=1,
             pointerType=device,
-            **self.pixel(place),
+            **self.pixels([place])[0],
         )
 
     def touch(self, kind, *places):
-        points = [self.pixel(place) for place in places]
-        self.tab.call("Input.dispatchTouchEvent", type=kind, touchPoints=points)
+        self.tab.call("Input.dispatchTouchEvent", type=kind, touchPoints=self.pixels(places))
 
     def write_in_frames(self, start, frames, keeps_positions=True):
         """Sends one move for each frame. Chromium's own batches depend on timing, so these are
@@ -143,7 +153,7 @@ class PointerTests(unittest.TestCase):
                 const [pixels, keeps] = %s;
                 const between = keeps ? pixels.map(pixel => move(pixel, [])) : [];
                 document.querySelector('#sheet').dispatchEvent(move(pixels.at(-1), between));
-            }""" % json.dumps([[self.pixel(place) for place in frame], keeps_positions]))
+            }""" % json.dumps([self.pixels(frame), keeps_positions]))
         self.point("mouseReleased", frames[-1][-1])
 
     def texts(self, selector):
@@ -207,6 +217,63 @@ class PointerTests(unittest.TestCase):
         self.touch("touchEnd")
         self.assertEqual(self.hand_in(), ["5", "¼"])
         self.assertEqual(self.texts(".verdict > :first-child"), ["Excellent"])
+
+    def pale_marks(self):
+        """The strokes and then the dots that the sheet shows to be traced."""
+        return self.tab.evaluate("""{
+            const sheet = document.querySelector('#sheet');
+            const all = selector => [...sheet.querySelectorAll(selector)];
+            const place = (mark, x, y) => {
+              const toSheet = sheet.getScreenCTM().inverse().multiply(mark.getScreenCTM());
+              const point = new DOMPoint(x, y).matrixTransform(toSheet);
+              return [point.x / %d, point.y / %d];
+            };
+            const along = path => path.getAttribute('d').slice(1).split('L')
+              .map(pair => place(path, ...pair.split(' ').map(Number)));
+            const middle = (dot, box) => place(dot, box.x + box.width / 2, box.y + box.height / 2);
+            [...all('.path').map(along), ...all('.pale .dot').map(dot => [middle(dot, dot.getBBox())])];
+        }""" % (DOT, DOT))
+
+    def trace_every_form(self, nib):
+        self.tab.evaluate(f"""{{
+            const slider = document.querySelector('#width');
+            slider.value = {nib};
+            slider.dispatchEvent(new Event('input', {{bubbles: true}}));
+        }}""")
+        self.tab.wait_for(f"document.querySelector('#width').ariaValueText == '{nib / 100} mm'")
+        verdicts = {}
+        for letter in self.tab.evaluate("[...document.querySelectorAll('nav button')].map(it => it.ariaLabel)"):
+            self.click(letter)
+            self.tab.wait_for(f"document.querySelector('.model h2').textContent.startsWith('{letter} ')")
+            for form in self.texts(".forms [role=tab]"):
+                title = letter if form == "Alone" else f"{form} {letter}"
+                self.click(form)
+                self.tab.wait_for(f"document.querySelector('.notes h2').textContent == 'How to write {title}'")
+                for mark in self.pale_marks():
+                    self.write_in_frames(mark[0], [mark])
+                self.hand_in()
+                verdicts[title] = self.texts(".verdict > :first-child")[0]
+        self.assertEqual(len(verdicts), 100)
+        self.assertEqual([title for title in verdicts if verdicts[title] != "Excellent"], [])
+
+    def test_every_form_is_excellent_when_traced_with_the_finest_nib(self):
+        self.trace_every_form(160)
+
+    def test_a_full_alphabet_prints_with_no_letter_split_between_pages(self):
+        self.trace_every_form(320)
+        self.click("My alphabet")
+        self.tab.wait_for("document.querySelectorAll('.own').length == 100")
+
+        # Each letter's box gets a red of its own, by which it can be found on the pages.
+        self.tab.evaluate("""document.querySelectorAll('.letter-forms')
+            .forEach((box, i) => box.style.background = `rgb(${100 + i} 0 0)`)""")
+        for width, height in [(8.27, 11.69), (11, 8.5)]:
+            printed = self.tab.call(
+                "Page.printToPDF", paperWidth=width, paperHeight=height, printBackground=True
+            )
+            pages = [page for page in reds_in_streams(base64.b64decode(printed["data"])) if page]
+            self.assertGreater(len(pages), 1)
+            self.assertEqual(sorted(red for page in pages for red in page), list(range(100, 128)))
 
     def press(self, key, code, modifiers=0):
         for kind in ["keyDown", "keyUp"]:
