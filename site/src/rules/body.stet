@@ -67,6 +67,15 @@ pub fn examine(glyph: Glyph, lines: [Stroke]) -> Body {
 
 // Fails with a Mismatch if the lines can't be read as this letter.
 pub fn match_lines(glyph: Glyph, lines: [Stroke]) -> List<MatchedStroke> {
+  // Each of the form's joins is given some of the ink, however little, to be judged by.
+  claim if succeeds {
+    every side: Join {
+      if forms.has_join(glyph.form, side) {
+        result.size > 0 and any part in result[0].parts { part.model.join == side }
+      }
+    }
+  }
+
   matching.match_shape(glyph.shape(), lines.map(curves.from_line))
 }
 

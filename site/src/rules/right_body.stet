@@ -2,6 +2,7 @@
 // the model's. body.stet is proved to agree with it. Both use the same measuring: `Gauge.read`,
 // `quarters` and `baseline_gap` have claims of their own, and the rest of it is only tested.
 import ./body
+import ./curves
 import ./forms { Glyph }
 import ./ink { Stroke }
 import ./matching { MatchedPart, MatchedStroke }
@@ -38,7 +39,16 @@ pub spec fn is_joined_within(part: MatchedPart, side: Join, allowed: Quarters) -
     and Gap { from: end, to: Vector { x: end.x, y: 0.0 } }.error() <= allowed
 }
 
-pub spec fn free_end(part: MatchedPart, side: Join) -> Vector {
+// The same in dots, with what rounding allows, for ink that's anywhere near the sheet.
+pub spec fn is_join_near_baseline(part: MatchedPart, side: Join, allowed: Quarters) -> Bool {
+  reach = if allowed == 1 { 0.38 } else { 0.63 }
+  part.model.join == side
+    and if curves.is_ordinary(part.written) {
+      Gauge.length.read(part.written) > 0.6 and free_end(part, side).y.abs() <= reach
+    }
+}
+
+spec fn free_end(part: MatchedPart, side: Join) -> Vector {
   part.written[if side == :left { part.written.size - 1 } else { 0 }]
 }
 
@@ -68,4 +78,27 @@ pub spec fn are_in_place(strokes: [MatchedStroke]) -> Bool {
 // This is about the figures that the student is shown.
 pub spec fn are_shown_within(shown: [Measure], allowed: Quarters) -> Bool {
   every row in shown { row.wanted - allowed <= row.found <= row.wanted + allowed }
+}
+
+pub proof fn joins_are_near_baseline(
+  strokes: [MatchedStroke],
+  seat: Str,
+  side: Join,
+  allowed: Quarters,
+) {
+  require is_right(strokes, seat, allowed) and 1 <= allowed <= 2
+  claim every part in strokes[0].parts {
+    if part.model.join == side { is_join_near_baseline(part, side, allowed) }
+  }
+
+  prove every part in strokes[0].parts {
+    if part.model.join == side { is_join_near_baseline(part, side, allowed) }
+  } by {
+    if part.model.join == side { joined_in_dots(part, side, allowed) }
+  }
+}
+
+proof fn joined_in_dots(part: MatchedPart, side: Join, allowed: Quarters) {
+  require part.model.join == side and is_joined_within(part, side, allowed) and 1 <= allowed <= 2
+  claim is_join_near_baseline(part, side, allowed)
 }

@@ -8,6 +8,7 @@ import ./measures { Quarters }
 import ./pace
 import ./right_body
 import ./right_dots
+import ./shapes { Join }
 import ./writing { NibWidth, Writing }
 
 // `other_form` is one that refused ink would have passed as.
@@ -113,6 +114,25 @@ pub proof fn wrong_dots_are_never_accepted(glyph: Glyph, marks: [Stroke], nib: N
       dotting(glyph).side,
       place,
     )
+}
+
+// An accepted form has ink for each of its joins, whose free end is on the baseline to within half
+// a dot, or a quarter if it's excellent.
+pub proof fn a_form_is_never_accepted_without_its_joins(
+  glyph: Glyph,
+  marks: [Stroke],
+  nib: NibWidth,
+  side: Join,
+) {
+  require judge(glyph, marks, nib) returns found and found.verdict() != :again
+  require glyph.form == :medial or glyph.form == if side == :left { :initial } else { :final }
+
+  spec allowed = if judge(glyph, marks, nib).verdict() == :excellent { 1 } else { 2 }
+  claim body.match_lines(glyph, writing.read(marks, nib).lines) returns strokes
+    and any part in strokes[0].parts { right_body.is_join_near_baseline(part, side, allowed) }
+
+  matched = body.match_lines(glyph, writing.read(marks, nib).lines)
+  right_body.joins_are_near_baseline(matched, glyph.shape().seat, side, allowed)
 }
 
 pub proof fn large_and_small_writing_are_judged_alike(
