@@ -128,3 +128,12 @@ test "a join is missing too if the pen stops a little short of where it would be
     expect said(glyph, [cut] + hand.model(glyph)[1..]).has("The {side.name} join is missing.")
   }
 }
+
+// A gentle climb that a wobble made steep was once taken for the edge of a jīm.
+test "a wobble is never taken for a join of the wrong length, wherever it falls" {
+  set_time_limit(120s)
+  glyph = each(forms.joined)
+  for step in 0..24 {
+    expect judged(glyph, hand.shaky(hand.model(glyph), F64(step) * 0.27)).verdict() != :again
+  }
+}

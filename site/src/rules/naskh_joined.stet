@@ -50,7 +50,7 @@ const brow_climb = part(
   "climb",
   [],
   "Climb to the left, along where the brow will be.",
-  "M5.5 0 C4.9 0 4.5 -0.45 3.9 -0.75 C3.2 -1.1 2.4 -1.4 1.6 -1.7 C1 -1.92 0.6 -1.85 0.2 -1.6",
+  "M5.3 0 C4.8 0 4.3 -0.35 3.8 -0.6 C3.1 -0.95 2.4 -1.4 1.6 -1.7 C1 -1.92 0.6 -1.85 0.2 -1.6",
 )
 
 const jim_foot =
