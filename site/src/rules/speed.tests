@@ -143,7 +143,7 @@ fn total_size(review: Review) -> Quarters {
 test "a quick alphabet measures the same as a slow one, to one part in fifty" {
   set_time_limit(120s)
   var slow = 0, steady = 0, braking = 0
-  for glyph in forms.all {
+  for glyph in each(forms.standing_alone, forms.joined) {
     marks = hand.shaky(hand.model(glyph), 2.0)
     slow += rushed(glyph, marks, 8).sum(total_size)
     steady += rushed(glyph, marks, 100).sum(total_size)
