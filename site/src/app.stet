@@ -9,6 +9,7 @@ import ./rules/pace
 import ./rules/teacher
 import ./rules/writing
 import ./state/demonstration
+import ./state/drawer
 import ./state/lesson
 import ./state/pen
 import ./state/portfolio
@@ -51,7 +52,13 @@ claim before Gradebook.enter(_, _, _) { teacher.judge returned _ }
 claim before portfolio.erase() { dialog.confirm returned true }
 
 // There's no other way to the record.
-claim never uses Storage.set except [portfolio.add, portfolio.erase, pen.set_width, pen.set_angle]
+claim never uses Storage.set except [
+  portfolio.add,
+  portfolio.erase,
+  pen.set_width,
+  pen.set_angle,
+  drawer.put,
+]
 
 type Shortcut = check | show | undo | redo | help
 

@@ -113,6 +113,9 @@ test "initial kha is learned from memory, with all of kha's forms covered" {
   tab.click("Next: Initial Sīn")
   expect open_exercise(tab) == ["Sīn", "Initial", "Trace"]
   tab.reload()
+  expect open_exercise(tab) == ["Sīn", "Initial", "Trace"]
+  tab.store(:local, "sheet", none)
+  tab.reload()
   expect open_exercise(tab) == ["Alif", "Alone", "Trace"]
   tab.click("Khāʾ")
   expect tips(tab) == [

@@ -3,9 +3,11 @@ import ../rules/album { Sample }
 import ../rules/forms { Glyph }
 import ../rules/gradebook { Gradebook }
 import ../rules/ink { Numbered, Stroke }
+import ../rules/keeping { Sheet }
 import ../rules/progress { Stage }
 import ../rules/teacher { Review, TooQuick }
 import ../rules/writing
+import ./drawer
 import ./pen
 import ./portfolio
 import ./sheet
@@ -14,11 +16,14 @@ data Attempt { glyph: Glyph, marks: List<Numbered>, width: pen.Width }
 type Reply = graded(review: Review, counted_as: Stage) | too_quick(lines: List<Stroke>)
 data Checked { attempt: Attempt, reply: Reply }
 
-pub var glyph = portfolio.record.first_unlearned()
-pub var stage = portfolio.record.stage_for(@glyph)
+var reopened = drawer.look()
+
+pub var glyph = @reopened?.glyph else portfolio.record.first_unlearned()
+pub var stage = @reopened?.stage else portfolio.record.stage_for(@glyph)
 
 var checked: Checked? = none
 var graded_marks = Gradebook()
+var has_opened = false
 
 live attempt = Attempt { glyph: @glyph, marks: sheet.numbered, width: pen.width }
 
@@ -43,6 +48,21 @@ pub live passed_as_copy_instead =
 
 pub live can_move_on = @is_accepted and not @passed_as_copy_instead
 pub live can_check = not sheet.marks.is_empty() and sheet.wet is none
+
+// Opening the page isn't a change, so it leaves the drawer as it is.
+task keep_each_change {
+  restart on @glyph, @stage
+
+  if @has_opened { keep() }
+  @has_opened = true
+}
+
+fn keep() { drawer.put(Sheet { glyph: @glyph, stage: @stage }) }
+
+// Until a sheet is kept, it's the record that says where the page opens.
+pub fn keep_place() {
+  if drawer.look() is none { keep() }
+}
 
 // One button does both, so that it keeps the focus from one attempt to the next.
 pub fn check_or_clear() {

@@ -17,6 +17,7 @@ fn confirm_erasing() {
     is_destructive: true,
   ) {
     portfolio.erase()
+    lesson.keep_place()
   }
 }
 
