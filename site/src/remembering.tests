@@ -1,7 +1,7 @@
 // Which tries count as From memory, and which as a Copy.
 import test_tabs { BrowserTab, css, open_tab }
 import ./rules/forms { alone }
-import ./student { hand_in, verdict, write, write_body, write_seen_at }
+import ./student { hand_in, passed_stages, verdict, write, write_body, write_seen_at }
 
 with test_tabs
 
@@ -13,10 +13,6 @@ fn from_memory(letter: Str) -> BrowserTab {
 }
 
 fn tally(tab: BrowserTab) -> Text { tab.texts(css(".tally"))[0] }
-
-fn passed_stages(tab: BrowserTab) -> List<Text> {
-  tab.texts(css(".desk [role=tab]:has(.pip.accepted, .pip.excellent)"))
-}
 
 fn hand_in_dotless_nun(tab: BrowserTab) {
   write_body(tab, alone(:nun))
@@ -96,6 +92,7 @@ fn act(tab: BrowserTab, moves: Str) {
       "undo" => tab.click("Undo")
       "redo" => tab.click("Redo")
       "clear" => tab.click("Clear")
+      "reload" => tab.reload()
       else => panic("{move} isn't a move")
     }
   }
@@ -138,6 +135,38 @@ test "ink that has never been graded is From memory, whatever else has been" {
 
   expect hand_in(tab) == [] and tally(tab) == "1 of 28 from memory"
   expect tab.is_visible("Next: Bāʾ")
+}
+
+test "a reload doesn't make graded ink fresh" {
+  set_time_limit(120s)
+  tab = from_memory("Alif")
+  act(
+    tab,
+    each(
+      "top check reload bottom",
+      "top check bottom reload reload",
+      "top bottom dot check reload undo",
+      "top check again undo reload undo redo bottom",
+    ),
+  )
+
+  expect_excellent_copy(tab)
+}
+
+test "a reload doesn't make fresh ink look graded" {
+  set_time_limit(120s)
+  tab = from_memory("Alif")
+  act(
+    tab,
+    each(
+      "top reload bottom",
+      "top check reload undo top bottom",
+      "top check again reload top bottom",
+      "top bottom flick check reload undo",
+    ),
+  )
+
+  expect hand_in(tab) == [] and tally(tab) == "1 of 28 from memory"
 }
 
 test "in Trace and Copy, a letter that's mended still passes its own stage" {

@@ -30,6 +30,13 @@ pub fn ink_count(tab: BrowserTab) -> (Int, Int) {
   (tab.count(css("#sheet .ink .line")), tab.count(css("#sheet .ink .dot")))
 }
 
+// The outline of each of the student's lines, and then of each dot.
+pub fn inked(tab: BrowserTab) -> List<Text?> {
+  List.filled_by(tab.count(css("#sheet .ink path")), i => {
+    tab.attribute(css("#sheet .ink path:nth-of-type({i + 1})"), "d")
+  })
+}
+
 // Writes a letter's strokes over the pale model, and leaves out its dots.
 pub fn write_body(tab: BrowserTab, glyph: Glyph) {
   for stroke in glyph.shape().strokes {
@@ -63,6 +70,10 @@ pub fn choose(tab: BrowserTab, glyph: Glyph) {
 // The letter, the form and the stage that are open.
 pub fn open_exercise(tab: BrowserTab) -> List<Text> {
   [tab.name_of(css("nav [aria-pressed=true]"))] + tab.texts(css("[role=tab][aria-selected=true]"))
+}
+
+pub fn passed_stages(tab: BrowserTab) -> List<Text> {
+  tab.texts(css(".desk [role=tab]:has(.pip.accepted, .pip.excellent)"))
 }
 
 pub fn tallies(tab: BrowserTab) -> List<Text> { tab.texts(css(".tally, .joined-tally")) }

@@ -1,13 +1,22 @@
 // Remembers which marks have been graded, since a letter that's mended after its corrections wasn't
 // written from memory.
+import json { Json }
 import ./ink { Numbered }
 import ./progress { Stage }
 
-pub type Gradebook { numbers: Set<Int> = Set() }
+pub type Gradebook { numbers: Set<Int> }
+pub Gradebook is Json
 
-pub fn Gradebook.new() -> Gradebook { Gradebook {} }
+pub fn Gradebook.new() -> Gradebook { Gradebook { numbers: Set() } }
 
 fn Gradebook.has_graded(self, mark: Numbered) -> Bool { @numbers.has(mark.number) }
+
+// Notes whichever of the marks `other` has graded.
+pub fn Gradebook.copy_from(edit self, other: Gradebook, marks: [Numbered]) {
+  for mark in marks {
+    if other.has_graded(mark) { @numbers.add(mark.number) }
+  }
+}
 
 // Notes that the marks have been graded, and returns the stage that the try counts as.
 pub fn Gradebook.enter(edit self, marks: [Numbered], stage: Stage) -> Stage {

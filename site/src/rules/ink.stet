@@ -10,8 +10,8 @@ pub Point is Json
 // The path of the nib's middle, from where it touched the sheet to where it was lifted.
 pub type Stroke = List<Point> where it.size >= 1
 
-// A mark keeps its number through Undo and Redo. One that's written afresh gets another, even if it
-// goes through the very same places.
+// A mark keeps its number through Undo, Redo and a reload. One that's written afresh gets another,
+// even if it goes through the very same places.
 pub data Numbered { number: Int, stroke: Stroke }
 
 // The stroke after the nib has moved on to `next`. Even the samples along a straight run are kept,

@@ -3,7 +3,7 @@ import ../rules/album { Sample }
 import ../rules/forms { Glyph }
 import ../rules/gradebook { Gradebook }
 import ../rules/ink { Numbered, Stroke }
-import ../rules/keeping { Sheet }
+import ../rules/keeping { Kept, Sheet }
 import ../rules/progress { Stage }
 import ../rules/teacher { Review, TooQuick }
 import ../rules/writing
@@ -16,13 +16,11 @@ data Attempt { glyph: Glyph, marks: List<Numbered>, width: pen.Width }
 type Reply = graded(review: Review, counted_as: Stage) | too_quick(lines: List<Stroke>)
 data Checked { attempt: Attempt, reply: Reply }
 
-var reopened = drawer.look()
-
-pub var glyph = @reopened?.glyph else portfolio.record.first_unlearned()
-pub var stage = @reopened?.stage else portfolio.record.stage_for(@glyph)
+pub var glyph = drawer.at_opening?.sheet.glyph else portfolio.record.first_unlearned()
+pub var stage = drawer.at_opening?.sheet.stage else portfolio.record.stage_for(@glyph)
 
 var checked: Checked? = none
-var graded_marks = Gradebook()
+var graded_marks = drawer.at_opening?.graded else Gradebook()
 var has_opened = false
 
 live attempt = Attempt { glyph: @glyph, marks: sheet.numbered, width: pen.width }
@@ -51,13 +49,21 @@ pub live can_check = not sheet.marks.is_empty() and sheet.wet is none
 
 // Opening the page isn't a change, so it leaves the drawer as it is.
 task keep_each_change {
-  restart on @glyph, @stage
+  restart on @glyph, @stage, sheet.numbered
 
   if @has_opened { keep() }
   @has_opened = true
 }
 
-fn keep() { drawer.put(Sheet { glyph: @glyph, stage: @stage }) }
+fn keep() { drawer.put(keeping.merged(drawer.look(), own_work())) }
+
+fn own_work() -> Kept {
+  Kept {
+    sheet: Sheet { glyph: @glyph, stage: @stage, marks: sheet.numbered },
+    marks_made: sheet.marks_made,
+    graded: @graded_marks,
+  }
+}
 
 // Until a sheet is kept, it's the record that says where the page opens.
 pub fn keep_place() {
@@ -79,6 +85,9 @@ fn check() {
     return
   }
 
+  // Another tab may have graded this ink since the page opened.
+  before = drawer.look()
+  if before is some(kept) { @graded_marks.copy_from(kept.graded, sheet.numbered) }
   counted_as = @graded_marks.enter(sheet.numbered, @stage)
   written = writing.read(marks, width)
   portfolio.add(@glyph, Sample {
@@ -88,6 +97,9 @@ fn check() {
     verdict: judged.verdict(),
   })
 
+  // A check doesn't change the sheet, so the one that was changed last stays in the drawer.
+  after = keeping.merged(before, own_work())
+  drawer.put(Kept { ..after, sheet: before?.sheet else after.sheet })
   @checked = Checked { attempt: @attempt, reply: :graded(judged, counted_as) }
 }
 

@@ -1,19 +1,29 @@
 // The ink on the sheet, and the stroke that's being written.
 import extra/undo { History }
 import ../rules/ink { Numbered, Point, Stroke }
+import ./drawer
 
 // Only the pointer that began a stroke can add to it, so a resting hand leaves no ink.
 pub data WetStroke { pointer: Int, stroke: Stroke }
 
-pub var numbered = List<Numbered>()
+const undo_steps = 100
+
+pub var numbered: List<Numbered> = drawer.at_opening?.sheet.marks else []
+pub var marks_made = drawer.at_opening?.marks_made else 0
 pub var wet: WetStroke? = none
 
-var history = History<List<Numbered>>.new(max_steps: 100)
-var marks_made = 0
+var history = history_of(@numbered)
 
 pub live marks: List<Stroke> = @numbered.map(mark => mark.stroke)
 pub live can_undo = @history.can_undo()
 pub live can_redo = @history.can_redo()
+
+// Has a step for each mark, however many there are, as if they had just been written.
+fn history_of(written: [Numbered]) -> History<List<Numbered>> {
+  var steps = History<List<Numbered>>.new(max_steps: undo_steps + written.size)
+  for count in 0..written.size { steps.record(written[..count]) }
+  steps
+}
 
 // A stylus takes over from whatever is down, since a palm often lands before it does.
 pub fn put_down(pointer: Int, at: Point, is_stylus: Bool) {
@@ -29,7 +39,7 @@ pub fn move(pointer: Int, to: Point) {
 
 pub fn lift(pointer: Int) {
   if @wet is some(wet) and wet.pointer == pointer {
-    @marks_made += 1
+    @marks_made = max(@marks_made, drawer.look()?.marks_made else 0) + 1
     mark = Numbered { number: @marks_made, stroke: wet.stroke }
     @history.change(edit @numbered, it => it.push(mark))
     @wet = none
@@ -59,5 +69,5 @@ pub fn clear() {
 // Unlike `clear`, this can't be undone.
 pub fn start_over() {
   clear()
-  @history.clear()
+  @history = history_of([])
 }
