@@ -49,6 +49,9 @@ claim before portfolio.add(_, sample) {
 // A try that was too quick to read doesn't use up its ink.
 claim before Gradebook.enter(_, _, _) { teacher.judge returned _ }
 
+// The kept sheet is out of the way before a try is recorded.
+claim before portfolio.add(_, _) { drawer.take_out returned _ }
+
 claim before portfolio.erase() { dialog.confirm returned true }
 
 // There's no other way to the record.
@@ -57,7 +60,7 @@ claim never uses Storage.set except [
   portfolio.erase,
   pen.set_width,
   pen.set_angle,
-  drawer.put,
+  drawer.store,
 ]
 
 type Shortcut = check | show | undo | redo | help

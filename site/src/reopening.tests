@@ -193,3 +193,32 @@ test "from memory, a model that a check uncovered is covered again" {
   tab.reload()
   expect ink_count(tab) == (1, 0) and not tab.is_visible(css(".plate .line"))
 }
+
+test "when storage is full, writing goes on, and no older sheet comes back in its place" {
+  set_time_limit(120s)
+  tab = open_after_alif()
+  tab.click("From memory")
+  write(tab, [(0.0, -2.0)])
+  tab.set_storage_full(true)
+  if each(false, true) {
+    _ = hand_in(tab)
+    expect verdict(tab) == "Not yet"
+  } else {
+    write(tab, [(2.0, -2.0)])
+    expect ink_count(tab) == (0, 2)
+  }
+
+  tab.reload()
+  expect ink_count(tab) == (0, 0)
+  expect tab.stored(:local, "progress") == old_progress and tab.stored(:local, "album") == old_album
+}
+
+test "keeping a sheet and opening it again leave the progress and my alphabet as they were" {
+  tab = open_after_alif()
+  tab.click("Alif")
+  write(tab, [(0.0, -5.0), (0.25, 0.0)])
+  tab.reload()
+  tab.click("Clear")
+  tab.reload()
+  expect tab.stored(:local, "progress") == old_progress and tab.stored(:local, "album") == old_album
+}

@@ -1,7 +1,7 @@
 #!/usr/bin/env python3
 """Writes on the built page in ways that Stet's test tabs can't: with several positions in one
-pointer event, with a stylus, and with an Arabic keyboard. It also traces all 100 forms, and prints
-them. `stet test --scripts` runs it, with the site's folder in SITE."""
+pointer event, with a stylus, and with an Arabic keyboard. It also traces all 100 forms, prints
+them, and fills the browser's storage. `stet test --scripts` runs it, with the site's folder in SITE."""
 import base64
 import functools
 import http.server
@@ -110,12 +110,20 @@ class PointerTests(unittest.TestCase):
         self.tab = Chromium(find_chromium(), profile)
         self.addCleanup(self.tab.close)
         self.tab.call("Page.navigate", url=f"http://127.0.0.1:{server.server_port}/")
+        self.wait_for_script()
 
+    def wait_for_script(self):
         # The first screen comes as HTML. The reed follows the mouse once the script has started.
         self.tab.wait_for("""
             document.querySelector('#sheet')
               ?.dispatchEvent(new PointerEvent('pointermove', {bubbles: true, pointerType: 'mouse'}));
             !!document.querySelector('#sheet .reed')""")
+
+    def reload(self):
+        self.tab.evaluate("window.isOldPage = true")
+        self.tab.call("Page.reload")
+        self.tab.wait_for("!window.isOldPage")
+        self.wait_for_script()
 
     def pixels(self, places):
         """Takes places in dots from the middle of the baseline."""
@@ -217,6 +225,34 @@ class PointerTests(unittest.TestCase):
         self.touch("touchEnd")
         self.assertEqual(self.hand_in(), ["5", "¼"])
         self.assertEqual(self.texts(".verdict > :first-child"), ["Excellent"])
+
+    def ink(self):
+        return self.tab.evaluate(
+            "[...document.querySelectorAll('#sheet .ink path')].map(mark => mark.getAttribute('d'))"
+        )
+
+    def fill_storage(self):
+        """Takes all the room that's left, as another page of the same site might."""
+        self.tab.evaluate("""
+            for (let size = 1 << 23, filler = ''; size; size >>= 1) {
+              try {
+                localStorage.setItem('filler', filler + 'x'.repeat(size));
+                filler += 'x'.repeat(size);
+              } catch {}
+            }""")
+
+    def test_the_kept_ink_gives_up_its_room_to_the_progress_and_the_album(self):
+        self.click("From memory")
+        self.write_in_frames((0, -5), [[(at / 800, at / 40 - 5) for at in range(201)]])
+        self.tab.wait_for("localStorage.sheet?.includes('stroke')")
+        self.fill_storage()
+        self.hand_in()
+        self.reload()
+        self.assertEqual(self.texts(".tally"), ["1 of 28 from memory"])
+        self.assertEqual(self.texts("[role=tab][aria-selected=true]"), ["Alone", "From memory"])
+        self.assertEqual(self.ink(), [])
+        self.click("My alphabet")
+        self.tab.wait_for("document.querySelectorAll('.own').length == 1")
 
     def pale_marks(self):
         """The strokes and then the dots that the sheet shows to be traced."""

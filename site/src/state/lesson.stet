@@ -85,8 +85,10 @@ fn check() {
     return
   }
 
+  // The record has first call on the browser's storage, so the sheet goes back in after it.
+  before = drawer.take_out()
+
   // Another tab may have graded this ink since the page opened.
-  before = drawer.look()
   if before is some(kept) { @graded_marks.copy_from(kept.graded, sheet.numbered) }
   counted_as = @graded_marks.enter(sheet.numbered, @stage)
   written = writing.read(marks, width)
