@@ -222,3 +222,9 @@ test "keeping a sheet and opening it again leave the progress and my alphabet as
   tab.reload()
   expect tab.stored(:local, "progress") == old_progress and tab.stored(:local, "album") == old_album
 }
+
+test "the help says what's kept" {
+  tab = open_tab("/")
+  tab.click("Help")
+  expect tab.has_text(css(".help"), "where you left it, with your ink but no corrections")
+}

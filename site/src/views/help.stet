@@ -34,7 +34,11 @@ pub view Help(children: view(), on.close) {
     </p>
     <p>
       <b>"From memory means afresh. "</b>
-      "If any of a letter's ink has been graded before, it counts as a Copy."
+      "If any of a letter's ink has been graded before, it counts as a Copy, even after a reload."
+    </p>
+    <p>
+      <b>"Your sheet is kept. "</b>
+      "The page opens on the letter, form and stage where you left it, with your ink but no corrections. With several tabs, that's the sheet that you changed last. Choosing another letter, form or stage starts a new sheet. This browser also keeps your progress, My alphabet and your nib."
     </p>
     children()
     <footer><button class="primary" on.click={on.close()}>"Back to the sheet"</button></footer>
