@@ -231,9 +231,15 @@ class PointerTests(unittest.TestCase):
             "[...document.querySelectorAll('#sheet .ink path')].map(mark => mark.getAttribute('d'))"
         )
 
-    def test_a_minute_of_scribbling_comes_back_and_so_does_an_undo_for_each_of_120_dots(self):
+    def test_a_minute_of_scribbling_comes_back(self):
         circles = [(2 * math.cos(at / 40), 2 * math.sin(at / 40) - 2) for at in range(14400)]
         self.write_in_frames(circles[0], [circles[at : at + 1200] for at in range(0, 14400, 1200)])
+        self.tab.wait_for("!!document.querySelector('#sheet .ink:not(.wet) .line')")
+        written = self.ink()
+        self.reload()
+        self.assertEqual(self.ink(), written)
+
+    def test_each_of_120_dots_that_come_back_can_be_undone(self):
         for at in range(120):
             for kind in ["mousePressed", "mouseReleased"]:
                 self.point(kind, (at % 12 - 6, at // 12 - 6))
@@ -241,11 +247,10 @@ class PointerTests(unittest.TestCase):
         written = self.ink()
         self.reload()
         self.assertEqual(self.ink(), written)
-        for left in range(120, -1, -1):
+        for left in range(119, -1, -1):
             self.click("Undo")
             self.tab.wait_for(f"document.querySelectorAll('#sheet .ink path').length == {left}")
-            if left == 60:
-                self.assertEqual(self.ink(), written[:60])
+            self.assertEqual(self.ink(), written[:left])
 
     def fill_storage(self):
         """Takes all the room that's left, as another page of the same site might."""
