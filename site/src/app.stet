@@ -49,7 +49,7 @@ claim before portfolio.add(_, sample) {
 // A try that was too quick to read doesn't use up its ink.
 claim before Gradebook.enter(_, _, _) { teacher.judge returned _ }
 
-// The kept sheet is out of the way before a try is recorded.
+// The kept sheet is taken out of the browser's storage before a try is recorded.
 claim before portfolio.add(_, _) { drawer.take_out returned _ }
 
 claim before portfolio.erase() { dialog.confirm returned true }

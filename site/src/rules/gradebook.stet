@@ -9,10 +9,16 @@ pub Gradebook is Json
 
 pub fn Gradebook.new() -> Gradebook { Gradebook { numbers: Set() } }
 
-fn Gradebook.has_graded(self, mark: Numbered) -> Bool { @numbers.has(mark.number) }
+pub fn Gradebook.has_graded(self, mark: Numbered) -> Bool { @numbers.has(mark.number) }
 
 // Notes whichever of the marks `other` has graded.
 pub fn Gradebook.copy_from(edit self, other: Gradebook, marks: [Numbered]) {
+  claim every number: Int {
+    @numbers.has(number)
+      == ((old @numbers).has(number)
+        or (other.numbers.has(number) and any mark in marks { mark.number == number }))
+  }
+
   for mark in marks {
     if other.has_graded(mark) { @numbers.add(mark.number) }
   }
