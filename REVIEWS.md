@@ -33,3 +33,36 @@ Each was tried, and all but the last two are limits that README.md gives.
 - **Alone mīm's slip back is wider than the three dots that were settled.** One of 3.2 dots was Excellent.
 - **Ink can be out of sight and still count.** On a phone on its side, tap at (8.3, −2). Turn it upright, reload, and write a good alif. The note is "Alif has no dots, and you made 1", and that dot is beyond the sheet's edge.
 - **Damaged progress reads as none, with no warning.** With its saved text cut short, the page says "0 of 28", and the next pass starts a new record. The old text stays in the browser, but the page offers no way back to it.
+
+## 2027-01-08, a second look, at 96360ff
+
+This looked where the review above didn't. The code is the same, so its three bugs stand.
+
+Tried through the teacher, with its notes and red ink: lifts where the pen is put back behind, ahead or to one side, one part stretched at a time, leaning stems, stretches cut out of each model, one letter's body fitted to another's size, a phone's coarse pixels, and 30,000 mangled letters. Tried on the built page in Chromium: a tab from before there were forms, a killed browser, blocked storage, a nib that's changed in another tab, double taps, nine screen sizes, dark and high-contrast modes, and the print layout. Nothing panicked, and the sheet never moved under the pen. No real phone or stylus was tried.
+
+Places are given as above. Each input is written slowly with the 3.2 mm nib, and was seen on the page.
+
+### Bugs
+
+1. **A right dot is refused if the pen was lifted just over or under it.**
+   - Input: Bāʾ, Alone, Trace. Follow the pale line, lift the pen at (0, 0), put it back at (−0.2, 0), and finish the line. Tap the pale dot, at (−0.1, 1.4).
+   - Right answer: Excellent, which the same lift gets from (0.5, −0.07) to (0.3, −0.05). README.md lets the pen be put back within 0.6 dots, and the dot is just where the model has it.
+   - Seen: Not yet. The only note is "The dot belongs below the dish, clear of its ink", and the red outline is drawn on the student's own dot. Nothing says that the lift mattered.
+   - Through the teacher, a gap of 0.2 dots does this on 30 of the 56 dotted forms, including bāʾ, tāʾ, thāʾ, jīm, dhāl, zāy, shīn, qāf, nūn and yāʾ alone.
+2. **After an allowed lift, a join of the right length gets a false measure, and the letter is refused.**
+   - Input: Ḥāʾ, Initial, Trace. Follow the pale line as far as (1, −0.3) on the foot, and lift the pen. Put it back at (1, 0.1), and go straight to the join's end, at (−3, 0).
+   - Right answer: a pass, with a join of 2. The pen is put back within 0.6 dots, both pieces go the model's way, the ink is never more than 0.4 dots from the model, and it ends where the model does. Putting it back at (1, −0.1) is Excellent.
+   - Seen: Not yet, with "The left join is 4 dots long. Make it 2" and "The foot strays 1 dot from the model's curve". Taking two dots off would leave no join at all.
+   - Through the teacher, with lifts near the baseline on each joined shape, a join was faulted in none of about 1,800 tries with the pen put back 0.3 dots higher or lower, in 23 at 0.4, and in 192 at 0.5. Those were on 28 shapes, and most often on jīm's.
+
+### For the owner to decide
+
+README.md gives the rule or the limit behind the first five.
+
+- **A tab from before there were forms erases every joined form, for good and with no warning.** With the page of 42b25aa still open in one tab, pass medial bāʾ From memory in another, and then trace alif in the old one. "1 of 72 joined" becomes 0, and the try is gone from My alphabet. Only README.md tells anyone to close such a tab, and students won't see it.
+- **A killed browser can let corrected ink earn From memory.** Write nūn without its dot, wait 12 seconds, check it, and kill the browser 2 seconds later. The line comes back as fresh, and adding the dot gives "1 of 28 from memory". A pass just before a kill was lost, too.
+- **A bowl that's too deep is also told that the whole letter is too low.** Trace ḥāʾ with its brow on the model and its bowl a dot deeper. The notes are "The bowl is 6 dots deep. Make it 5" and "The letter sits 1 dot too low". A student who shortens the bowl from below and also raises the letter is then "1 dot too high". The other way round, a lām that's 1.05 dots too high is accepted if its bowl is half a dot too deep.
+- **A second stroke that's a whole dot adrift is still Excellent.** Initial kāf is, with its bar raised a dot above the top of its back.
+- **A head can lose more than half of its width and pass.** Final wāw is accepted with a thin triangle in place of its round head, about ¾ of a dot wide where the model has 1¾. The teacher accepts the same on wāw, qāf and fāʾ alone. Those heads are measured only for height, and half a dot on each side allows it.
+- **Changing the nib in one tab changes it in all of them.** Write a good alif From memory, set 2.0 mm in another tab, come back and check. It's "The stem is 8 dots tall", and that ink is now graded.
+- **When Chromium is set to darken every page, the ink can hardly be seen.** The paper turns nearly black, and the ink stays black. The device's ordinary dark mode is fine.
