@@ -93,3 +93,10 @@ pub fn middles(tab: BrowserTab, selector: Str) -> List<(F64, F64)> {
 pub fn kept(tab: BrowserTab) -> List<Text> {
   tab.texts(css(".letter-forms:has(.own) h3, .cell:has(.own)"))
 }
+
+// The first stroke of the pale model, as places a quarter of a dot apart.
+pub fn pale_line(glyph: Glyph) -> List<(F64, F64)> {
+  stroke = glyph.shape().curves()[0]
+  places = curves.resampled(stroke, (curves.length(stroke) * 4.0).to_int_clamped(2))
+  places.map(place => (place.x + model.centering(glyph), place.y))
+}
