@@ -118,7 +118,9 @@ pub fn miscount(written: Writing, count: Int) -> DotFault {
 // Hangs a plumb line through the dot, and sees where that meets the letter. A dot that's beside
 // the letter, or lost in its ink, is on no side.
 fn side_of(dot: Point, lines: [Stroke]) -> Side? {
-  claim every side: Side { (result == side) == right_dots.is_on_side(dot, lines, side) }
+  claim every side: Side {
+    (result == side) == right_dots.is_on_side(dot, lines, side, false)
+  }
 
   if lines.any(line => touches(dot, line)) { return none }
   heights = crossings(lines, dot.x)

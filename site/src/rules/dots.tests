@@ -79,3 +79,31 @@ test "a dot has to be clear of the line all round, and not just above and below"
   expect side_of(Point { x: 36, y: -548 }, [corner]) == :above
   expect side_of(Point { x: 36, y: -547 }, [corner]) is none
 }
+
+test "a dot of a pair or a triangle may overhang either end by half a dot, and a single one can't" {
+  (count, side) = (each(1, 2, 3), each(Side.above, :below))
+  (end, outward) = each((0, -1), (600, 1))
+  y = if side == :above { -200 } else { 200 }
+  for beyond in [0, 1, 50, 51] {
+    x = end + outward * beyond
+    group = points([(x, y), (x - outward * 100, y), (x - outward * 50, y - 90)])[..count]
+    written = Writing { lines: [points([(600, 0), (0, 0)])], dots: group }
+    is_allowed = beyond <= if count == 1 { 0 } else { 50 }
+    for wanted in Side.all {
+      found = find_fault(written, count, wanted, Point { x: x - outward * 50, y })
+      expect found == if is_allowed and wanted == side { none } else { some(:wrong_side) }
+    }
+  }
+}
+
+// The pen is lifted at x = 330 on the flat line, and the dot is over the gap.
+fn fault_over_gap(width: Int, y: Int) -> DotFault? {
+  lines: List<Stroke> = [points([(600, 0), (330, 0)]), points([(330 - width, 0), (0, 0)])]
+  find_fault(Writing { lines, dots: points([(300, y)]) }, 1, :above, Point { x: 300, y: -100 })
+}
+
+test "a gap is part of the letter if it's no wider than 0.6 dots, though it isn't ink" {
+  expect fault_over_gap(60, each(-100, -52)) is none
+  expect fault_over_gap(60, each(100, -51)) == :wrong_side
+  expect fault_over_gap(61, -100) == :wrong_side
+}

@@ -119,3 +119,33 @@ test "a stroke that's written backward in two pieces has that fault and no other
   backward: List<Curve> = [model(alone(:lam))[0].reversed()]
   expect judged(alone(:lam), lifted(backward, 0, 0.4)).body.faults is [:backward("stem", _)]
 }
+
+// Each way to lift the pen in the first stroke so that it skips a gap straight over or under `x`.
+fn with_gaps_at(x: F64, hundredths: Int, lines: [Curve]) -> List<List<Curve>> {
+  path = curves.resampled(lines[0], (curves.length(lines[0]) * 100.0).to_int_clamped(2))
+  var found = List<List<Curve>>()
+  for at in hundredths..path.size - hundredths {
+    if (path[at - 1].x < x) == (path[at].x < x) { continue }
+    pieces: List<Curve> = [path[..at - hundredths / 2], path[at + hundredths / 2..]]
+    if not pieces.any(is_dot_sized) { found.push(pieces + lines[1..]) }
+  }
+
+  found
+}
+
+test "the gap that a lift leaves doesn't change which side of the letter a dot is on" {
+  set_time_limit(120s)
+  glyph = each(forms.all.filter(dotted => dots.dotting(dotted).count > 0))
+  lines = glyph.shape().curves()
+  for flip in [1.0, -1.0] {
+    taps = hand.bent(hand.model_dots(glyph), (x, y) => (x, y * flip))
+    unlifted = judged(glyph, lines + taps)
+    for width in [10, 20, 55] {
+      for pieces in taps.flat_map(tap => with_gaps_at(tap[0].x, width, lines)) {
+        found = judged(glyph, pieces + taps)
+        expect found.verdict() == unlifted.verdict()
+        expect (found.dot_fault == :wrong_side) == (unlifted.dot_fault == :wrong_side)
+      }
+    }
+  }
+}

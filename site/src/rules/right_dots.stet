@@ -10,7 +10,7 @@ pub spec fn are_right(written: Writing, count: Int, side: Side, place: Point) ->
   written.dots.size == count
     and make_their_pattern(written.dots)
     and are_round(written.dots, place)
-    and every dot in written.dots { is_on_side(dot, written.lines, side) }
+    and every dot in written.dots { is_on_side(dot, written.lines, side, count >= 2) }
 }
 
 pub spec fn make_their_pattern(group: [Point]) -> Bool {
@@ -48,14 +48,39 @@ pub spec fn are_round(group: [Point], place: Point) -> Bool {
   across * across + down * down <= (100 * group.size) * (100 * group.size)
 }
 
-pub spec fn is_on_side(dot: Point, lines: [Stroke], side: Side) -> Bool {
-  has_ink_over = any y: Int { y < dot.y and has_ink_at(lines, dot.x, y) }
-  has_ink_under = any y: Int { y > dot.y and has_ink_at(lines, dot.x, y) }
+pub spec fn is_on_side(dot: Point, lines: [Stroke], side: Side, is_in_group: Bool) -> Bool {
+  may_overhang = is_in_group and side != :inside
+  has_letter_over = any y: Int { y < dot.y and has_letter_at(lines, dot.x, y, may_overhang) }
+  has_letter_under = any y: Int { y > dot.y and has_letter_at(lines, dot.x, y, may_overhang) }
   is_in_ink = any y: Int { dot.y - 60 < y < dot.y + 60 and has_ink_at(lines, dot.x, y) }
-  has_ink_over == (side != :above)
-    and has_ink_under == (side != :below)
+  has_letter_over == (side != :above)
+    and has_letter_under == (side != :below)
     and not is_in_ink
     and every line in lines { is_clear_of(dot, line) }
+}
+
+pub spec fn has_letter_at(lines: [Stroke], x: Int, y: Int, may_overhang: Bool) -> Bool {
+  has_ink_at(lines, x, y) or has_gap_at(lines, x, y) or (may_overhang and has_end_near(lines, x, y))
+}
+
+// The pen was lifted on one side of this place, and put back within 0.6 dots, on the other.
+pub spec fn has_gap_at(lines: [Stroke], x: Int, y: Int) -> Bool {
+  any i in 1..lines.size { is_in_gap(lines[i - 1][lines[i - 1].size - 1], lines[i][0], x, y) }
+}
+
+pub spec fn is_in_gap(lifted: Point, put_back: Point, x: Int, y: Int) -> Bool {
+  square(lifted.x - put_back.x) + square(lifted.y - put_back.y) <= square(60)
+    and passes(lifted, put_back, x, y)
+}
+
+// The path's left or right end is at this height, and falls short of x by half a dot at most.
+pub spec fn has_end_near(lines: [Stroke], x: Int, y: Int) -> Bool {
+  path = lines.flat_map(line => line)
+  any end in path {
+    is_left_end = x < end.x <= x + 50 and every point in path { point.x >= end.x }
+    is_right_end = x - 50 <= end.x < x and every point in path { point.x <= end.x }
+    end.y == y and (is_left_end or is_right_end)
+  }
 }
 
 pub spec fn has_ink_at(lines: [Stroke], x: Int, y: Int) -> Bool {
@@ -93,12 +118,13 @@ pub proof fn no_right_dot_is_hidden(
   dot: Point,
   lines: [Stroke],
   side: Side,
+  is_in_group: Bool,
   line: Stroke,
   i: Int,
   part: Int,
   whole: Int,
 ) {
-  require is_on_side(dot, lines, side) and lines.has(line) and 1 <= i < line.size
+  require is_on_side(dot, lines, side, is_in_group) and lines.has(line) and 1 <= i < line.size
   require 0 <= part <= whole
 
   spec (from, to) = (line[i - 1], line[i])
@@ -143,6 +169,25 @@ proof fn parabola_stays_up(spare: Int, along: Int, run: Int, part: Int, whole: I
   } else {
     prove height * run
       == square(along * whole - run * part) + (spare * run - square(along)) * whole * whole
+  }
+}
+
+// A reader couldn't tell which letter a dot belonged to, if it were out beside its own.
+pub proof fn no_right_dot_is_beside_the_letter(
+  dot: Point,
+  lines: [Stroke],
+  side: Side,
+  is_in_group: Bool,
+) {
+  require is_on_side(dot, lines, side, is_in_group)
+
+  spec reach = if is_in_group { 50 } else { 0 }
+  claim any line in lines {
+    any point in line { point.x <= dot.x + reach }
+  }
+
+  claim any line in lines {
+    any point in line { point.x >= dot.x - reach }
   }
 }
 
