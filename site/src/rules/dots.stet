@@ -4,10 +4,13 @@ import ./alphabet { Letter }
 import ./forms { Form, Glyph }
 import ./ink { Point, Stroke }
 import ./right_dots
-import ./writing { Writing, one_dot }
+import ./writing { Writing, one_dot, widest_lift }
 
 // How far a dot's middle has to be from the path of a line, to be seen apart from it.
 const clearance = 60
+
+// How far a dot of a pair or a triangle may be beyond the letter's left or right end.
+const longest_overhang = 50
 
 pub type Side = above | below | inside
 
@@ -99,7 +102,11 @@ pub fn find_fault(written: Writing, count: Int, side: Side, place: Point) -> Dot
   claim (result is none) == right_dots.are_right(written, count, side, place)
 
   if written.dots.size != count { return miscount(written, count) }
-  if written.dots.any(dot => side_of(dot, written.lines) != side) { return :wrong_side }
+  may_overhang = count >= 2 and side != :inside
+  if written.dots.any(dot => side_of(dot, written.lines, may_overhang) != side) {
+    return :wrong_side
+  }
+
   if not is_in_pattern(written.dots) { return :wrong_pattern }
   if not is_centered_near(written.dots, place) { return :wrong_place }
   none
@@ -117,16 +124,26 @@ pub fn miscount(written: Writing, count: Int) -> DotFault {
 
 // Hangs a plumb line through the dot, and sees where that meets the letter. A dot that's beside
 // the letter, or lost in its ink, is on no side.
-fn side_of(dot: Point, lines: [Stroke]) -> Side? {
+fn side_of(dot: Point, lines: [Stroke], may_overhang: Bool = false) -> Side? {
   claim every side: Side {
-    (result == side) == right_dots.is_on_side(dot, lines, side, false)
+    (result == side) == right_dots.is_on_side(dot, lines, side, may_overhang)
   }
 
-  if lines.any(line => touches(dot, line)) { return none }
-  heights = crossings(lines, dot.x)
-  if heights.is_empty() or heights.any(y => (y - dot.y).abs() < clearance) { return none }
-  if heights.all(y => y > dot.y) { return :above }
-  if heights.all(y => y < dot.y) { :below } else { :inside }
+  in_ink = crossings(lines, dot.x)
+  if lines.any(line => touches(dot, line)) or in_ink.any(y => (y - dot.y).abs() < clearance) {
+    return none
+  }
+
+  var heights = in_ink + gap_crossings(lines, dot.x)
+  if may_overhang { heights.append(overhung_ends(lines, dot.x)) }
+  side_between(heights.any(y => y < dot.y), heights.any(y => y > dot.y))
+}
+
+table side_between(has_letter_over: Bool, has_letter_under: Bool) -> Side? {
+  false | true  => :above
+  true  | false => :below
+  true  | true  => :inside
+  false | false => none
 }
 
 // A plumb line can just miss an upright stem that the dot is lying on, so this looks all round.
@@ -178,6 +195,33 @@ fn crossings(lines: [Stroke], x: Int) -> List<Int> {
   }
 
   heights
+}
+
+// The same for the gaps that are left where the pen was lifted and put back.
+fn gap_crossings(lines: [Stroke], x: Int) -> List<Int> {
+  claim every y: Int { result.has(y) == right_dots.has_gap_at(lines, x, y) }
+
+  var heights = List<Int>()
+  for i in 1..lines.size {
+    (lifted, put_back) = (lines[i - 1][lines[i - 1].size - 1], lines[i][0])
+    if distance_squared(lifted, put_back) <= widest_lift * widest_lift {
+      heights.append(crossings([[lifted, put_back]], x))
+    }
+  }
+
+  heights
+}
+
+// The y of the letter's left or right end, if x is just beyond it.
+fn overhung_ends(lines: [Stroke], x: Int) -> List<Int> {
+  claim every y: Int { result.has(y) == right_dots.has_end_near(lines, x, y) }
+
+  if lines.is_empty() { return [] }
+  path: Stroke = lines.flat_map(line => line)
+  (low, high) = writing.corners(path)
+  end = x.clamp(low.x, high.x)
+  if not (0 < (x - end).abs() <= longest_overhang) { return [] }
+  path.filter(point => point.x == end).map(point => point.y)
 }
 
 fn is_in_pattern(dots: [Point]) -> Bool {

@@ -6,12 +6,13 @@ import ./retracing
 import ./shapes { Part, Shape }
 import ./vector { Vector }
 import ./warping { Warp }
+import ./writing
 
 // Curves are compared at even steps of this many dots, however closely the pen was sampled.
 const step = 0.1
 
-// A pen that's put down again within this many dots of where it was lifted carries on its stroke.
-const widest_join = 0.6
+// A stroke carries on after a lift of the pen that leaves a gap of up to this many dots.
+const widest_join = F64(writing.widest_lift) / F64(writing.one_dot)
 
 // Each line of such a stroke has to go the model's way, to within about 45°, or a stray dash would
 // be lost in the stroke that it lies beside. This is the cosine of that angle.

@@ -7,10 +7,11 @@ import ./ink { Point, Stroke }
 import ./writing { Writing }
 
 pub spec fn are_right(written: Writing, count: Int, side: Side, place: Point) -> Bool {
+  may_overhang = count >= 2 and side != :inside
   written.dots.size == count
     and make_their_pattern(written.dots)
     and are_round(written.dots, place)
-    and every dot in written.dots { is_on_side(dot, written.lines, side, count >= 2) }
+    and every dot in written.dots { is_on_side(dot, written.lines, side, may_overhang) }
 }
 
 pub spec fn make_their_pattern(group: [Point]) -> Bool {
@@ -48,8 +49,7 @@ pub spec fn are_round(group: [Point], place: Point) -> Bool {
   across * across + down * down <= (100 * group.size) * (100 * group.size)
 }
 
-pub spec fn is_on_side(dot: Point, lines: [Stroke], side: Side, is_in_group: Bool) -> Bool {
-  may_overhang = is_in_group and side != :inside
+pub spec fn is_on_side(dot: Point, lines: [Stroke], side: Side, may_overhang: Bool) -> Bool {
   has_letter_over = any y: Int { y < dot.y and has_letter_at(lines, dot.x, y, may_overhang) }
   has_letter_under = any y: Int { y > dot.y and has_letter_at(lines, dot.x, y, may_overhang) }
   is_in_ink = any y: Int { dot.y - 60 < y < dot.y + 60 and has_ink_at(lines, dot.x, y) }
@@ -65,7 +65,9 @@ pub spec fn has_letter_at(lines: [Stroke], x: Int, y: Int, may_overhang: Bool) -
 
 // The pen was lifted on one side of this place, and put back within 0.6 dots, on the other.
 pub spec fn has_gap_at(lines: [Stroke], x: Int, y: Int) -> Bool {
-  any i in 1..lines.size { is_in_gap(lines[i - 1][lines[i - 1].size - 1], lines[i][0], x, y) }
+  any i in 1..lines.size {
+    is_in_gap(lines[i - 1][lines[i - 1].size - 1], lines[i][0], x, y)
+  }
 }
 
 pub spec fn is_in_gap(lifted: Point, put_back: Point, x: Int, y: Int) -> Bool {
@@ -118,13 +120,13 @@ pub proof fn no_right_dot_is_hidden(
   dot: Point,
   lines: [Stroke],
   side: Side,
-  is_in_group: Bool,
+  may_overhang: Bool,
   line: Stroke,
   i: Int,
   part: Int,
   whole: Int,
 ) {
-  require is_on_side(dot, lines, side, is_in_group) and lines.has(line) and 1 <= i < line.size
+  require is_on_side(dot, lines, side, may_overhang) and lines.has(line) and 1 <= i < line.size
   require 0 <= part <= whole
 
   spec (from, to) = (line[i - 1], line[i])
@@ -177,11 +179,11 @@ pub proof fn no_right_dot_is_beside_the_letter(
   dot: Point,
   lines: [Stroke],
   side: Side,
-  is_in_group: Bool,
+  may_overhang: Bool,
 ) {
-  require is_on_side(dot, lines, side, is_in_group)
+  require is_on_side(dot, lines, side, may_overhang)
 
-  spec reach = if is_in_group { 50 } else { 0 }
+  spec reach = if may_overhang { 50 } else { 0 }
   claim any line in lines {
     any point in line { point.x <= dot.x + reach }
   }

@@ -9,6 +9,9 @@ pub const one_dot = 100
 // A dot is made by pulling the nib its own width, which is 0.7 of a dot. This leaves some slack.
 const largest_dot = 110
 
+// A pen that's put down again within this much of where it was lifted carries on its stroke.
+pub const widest_lift = 60
+
 // In the sheet's units.
 pub type NibWidth = Int where it > 0
 
