@@ -382,6 +382,15 @@ class PointerTests(unittest.TestCase):
         self.hand_in()
         self.assertEqual(self.faded_when_darkened("#sheet .ink", ".plate .line", ".red .outline"), [])
 
+    def test_every_other_picture_stands_out_when_pages_are_darkened(self):
+        guides = [".pale", ".arrow", ".start circle", ".instruction"]
+        small = ["nav [aria-pressed=true] .line", ".forms [aria-selected=false] .line", ".pen-case path"]
+        faded = self.faded_when_darkened(*guides, *small)
+        self.write_in_frames((0, -5), [ALIF])
+        self.hand_in()
+        self.click("My alphabet")
+        self.assertEqual(faded + self.faded_when_darkened(".own .line"), [])
+
     def press(self, key, code, modifiers=0):
         for kind in ["keyDown", "keyUp"]:
             self.tab.call("Input.dispatchKeyEvent", type=kind, key=key, code=code, modifiers=modifiers)
