@@ -3,7 +3,7 @@ nav { display: grid; grid-template-columns: repeat(28, minmax(0, 1fr)); gap: 3px
 button { display: grid; justify-items: center; gap: 0; padding: 2px 1px 5px; border-radius: 6px; background: #ffffff12; color: var(--paper); transition: background 0.15s }
 button:hover { background: #ffffff2a }
 button:focus-visible { outline: 2px solid var(--gold); outline-offset: 1px }
-button[aria-pressed="true"] { background: var(--paper); color: var(--ink) }
+button[aria-pressed="true"] { background: var(--paper); color: var(--small-ink) }
 /* A few joined forms are wider than the usual frame, and mustn't change the row's height. */
 .letter { width: 100%; height: auto; aspect-ratio: 900 / 1080 }
 .covered { visibility: hidden }

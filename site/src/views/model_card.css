@@ -5,6 +5,7 @@ h2 .hidden { visibility: hidden }
 .shown-form { display: grid; margin: 0; padding: 0 }
 .plate { margin: 0; width: 100%; aspect-ratio: 1.1; border-radius: 6px; background: var(--paper-shade); color: var(--ink) }
 .covered { display: grid; place-content: center; justify-items: center; gap: 0.5rem; padding: 1rem; color: var(--muted-foreground); text-align: center }
+.paper { fill: var(--paper-shade) }
 .baseline { stroke: var(--guide); stroke-width: 0.03 }
 .measure { color: #b98a2e }
 

@@ -41,6 +41,7 @@ view ModelPlate(glyph: Glyph) {
     role="img"
     aria-label="The model of {glyph.title()}, measured in dots"
   >
+    <rect class="paper" x="-30" y="-30" width="60" height="60"/>
     <path class="baseline" d="M-30 0 h60"/>
     <Ink written={model.written(glyph)} angle={pen.angle}/>
     for i, ruler in @laid.rulers key i { <DotRuler class="measure" ruler={ruler}/> }

@@ -8,8 +8,8 @@ h3 { grid-column: 1 / -1; margin: 0; padding: 0.4rem 0.75rem 0; font-family: var
 .cell { display: grid; align-content: start; grid-template-columns: minmax(0, 1fr); justify-items: center; gap: 0; min-height: 7.6rem; padding: 0 0 0.3rem; border-radius: 0; font-size: 0.8rem; line-height: 1.2 }
 .cell:hover { background: var(--paper-shade) }
 .own, .waiting { width: auto; max-width: 100%; height: 5.2rem }
-.own { color: var(--ink) }
-.waiting { color: var(--rule) }
+.own { color: var(--small-ink) }
+.waiting { color: light-dark(var(--rule), #5a5138) }
 
 @media screen {
   .covered { visibility: hidden }

@@ -70,6 +70,7 @@ pub view Paper() {
     on.contextmenu={event.prevent_default()}
     on.pointerleave={@hovering = none}
   >
+    <rect class="paper" x={-width / 2.0} y={top} width={width} height={height}/>
     <path class="baseline" d="M{-width / 2.0} 0 h{width}"/>
     <g transform="scale({@dot_size})">
       <Guides strokes_made={@dry.lines.size}/>
