@@ -1,0 +1,50 @@
+// What the page says when the pen slips back over its own ink.
+import test_tabs { open_tab }
+import ./rules/curves
+import ./rules/forms { Glyph, alone }
+import ./rules/hand
+import ./student { choose, hand_in, verdict, write, write_over }
+
+with test_tabs
+
+test "an alif passes if the pen flicks back as it's lifted, or slips back partway" {
+  tab = open_tab("/")
+  write(
+    tab,
+    each(
+      [(0.0, -5.0), (0.25, 0.0), (0.25, -0.8)],
+      [(0.0, -5.0), (0.2, -2.0), (0.14, -2.9), (0.2, -2.0), (0.25, 0.0)],
+    ),
+  )
+  expect hand_in(tab) == [] and verdict(tab) == "Excellent"
+}
+
+test "a nun passes if the pen runs 0.9 dots back along the bowl" {
+  set_time_limit(120s)
+  tab = open_tab("/")
+  tab.click("Nūn")
+  bowl = alone(:nun).shape().curves()[0]
+  tenths = curves.resampled(bowl, (curves.length(bowl) * 10.0).to_int_clamped(2))
+  hook = [3, 6, 9].map(back => tenths[tenths.size - 1 - back])
+  line = curves.resampled(bowl, 24) + hook
+  write(tab, line.map(place => (place.x - 1.75, place.y)))
+  write_over(tab, alone(:nun), hand.model_dots(alone(:nun)))
+  expect hand_in(tab) == [] and verdict(tab) == "Excellent"
+}
+
+test "an alif with a hook of two dots is refused" {
+  tab = open_tab("/")
+  write(tab, [(0.0, -5.0), (0.25, 0.0), (0.25, -2.0)])
+  expect hand_in(tab) == ["The stem goes up and down more often than the model's."]
+  expect verdict(tab) == "Not yet"
+}
+
+test "an initial sin with four teeth is refused" {
+  set_time_limit(120s)
+  tab = open_tab("/")
+  choose(tab, Glyph { letter: :sin, form: :initial })
+  teeth = [(3.0, -1.7), (3.25, -0.6), (2.6, 0.0), (2.1, -0.9), (1.5, 0.0), (0.9, -0.9), (0.3, 0.0)]
+  write(tab, teeth + [(-0.25, -1.4), (-0.6, -0.2), (-1.25, 0.0), (-3.25, 0.0)])
+  expect hand_in(tab) == ["The row of teeth goes up and down more often than the model's."]
+  expect verdict(tab) == "Not yet"
+}
