@@ -7,6 +7,11 @@ import ./shapes { Join }
 import ./vector { Vector }
 import ./writing { NibWidth }
 
+// The first of each set of forms that differ only in their dots.
+pub const one_of_each_shape: List<Glyph> = forms.all.filter(glyph => {
+  forms.all.first_where(other => other.shape() == glyph.shape()) == glyph
+})
+
 pub fn through(points: [(F64, F64)]) -> Curve { points.map(((x, y)) => Vector { x, y }) }
 
 pub fn taps(points: [(F64, F64)]) -> List<Curve> { points.map(point => through([point])) }
