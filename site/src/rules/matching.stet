@@ -4,6 +4,7 @@ import ./curves { Curve }
 import ./joins
 import ./retracing
 import ./shapes { Part, Shape }
+import ./slips
 import ./vector { Vector }
 import ./warping { Warp }
 import ./writing
@@ -21,6 +22,9 @@ const least_agreement = 0.7
 // Past this, a stroke is too unlike the model for its measurements to mean anything. A very
 // shaky letter costs about 0.7, and a nūn that's written as a V about 1.15.
 const greatest_cost = 1.3
+
+// What looks like a slip is kept only if the stroke costs this much less with it.
+const least_saving = 0.1
 
 // `written` runs in the model's direction, even if the student went the other way.
 pub data MatchedPart { model: Part, written: Curve }
@@ -53,7 +57,7 @@ pub fn match_shape(shape: Shape, lines: [Curve]) -> List<MatchedStroke> {
     var candidates = List<MatchedStroke>()
     for turn, stroke in strokes {
       if matched.any(earlier => earlier.turn == turn) { continue }
-      candidates.push(match_stroke(parts, stroke, turn, false))
+      candidates.push(match_forward(parts, stroke, turn))
       candidates.push(match_stroke(parts, backward(stroke), turn, true))
     }
 
@@ -110,6 +114,13 @@ fn rejoined(lines: [Curve], wanted: Int) -> List<List<Curve>> {
 fn backward(lines: [Curve]) -> List<Curve> { lines.reversed().map(line => line.reversed()) }
 
 fn path_along(lines: [Curve]) -> Curve { lines.flat_map(line => retracing.retraced(line)) }
+
+// A pen that's lifted partway down a tooth looks as if it slipped, and only the model can tell.
+fn match_forward(parts: [Part], lines: [Curve], turn: Int) -> MatchedStroke {
+  as_written = match_stroke(parts, lines, turn, false)
+  tidied = match_stroke(parts, slips.without_slip(lines) else return as_written, turn, false)
+  if as_written.cost < tidied.cost - least_saving { as_written } else { tidied }
+}
 
 fn match_stroke(parts: [Part], lines: [Curve], turn: Int, is_backward: Bool) -> MatchedStroke {
   claim covers(result, parts)

@@ -1,0 +1,115 @@
+// Takes a slip of the pen out of a stroke. In a slip the pen turns, goes back over its own ink, and
+// then is lifted or comes forward over that ink again. A tooth goes back too, but then carries on
+// another way.
+import ./curves { Curve }
+import ./vector { Vector }
+
+// A slip may be a dot long, to the nearest quarter.
+const longest_slip = 1.125
+
+// A long slip round a sharp turn has shorter ones within it, so slips are looked for up to here.
+const longest_sought = 4.0
+
+// The pen is over its own ink within this many dots of where it went, which is half a nib's width.
+const ink_reach = 0.35
+
+// Going back by less than this many dots is only a tremble.
+const least_turn = 0.15
+
+// `gone` is how far the pen had gone at each of the points.
+data Trail { points: Curve, gone: List<F64> }
+
+// When it had gone `start` dots, the pen went `back` dots, and came `forward` dots of that again.
+data Slip { start: F64, back: F64, forward: F64 }
+
+// Takes the lines of one stroke, and cuts out their longest slip. Returns none if they have no
+// slip, or if that one is too long.
+pub fn without_slip(lines: [Curve]) -> List<Curve>? {
+  points: Curve = lines.flat_map(line => line)
+  turns = turns_in(points)
+  trail = Trail { gone: distances(points, turns), points }
+
+  // At the very end of a stroke, the way forward looks like a slip too, so the whole is preferred.
+  slip = try trail.slips(turns).max_by(found => found.back + found.forward / 5.0)
+  if slip.back > longest_slip { return none }
+  end = slip.start + slip.back + slip.forward
+  without_points(lines, trail.first_beyond(slip.start), trail.first_beyond(end))
+}
+
+// The points at which the pen turned by more than a right angle, and then the last of all. Its
+// heading is taken from a little way behind, so that a turn may be slightly rounded.
+fn turns_in(points: Curve) -> List<Int> {
+  var turns = List<Int>(), behind = 0, furthest = 0
+  for i, point in points {
+    if (point - points[furthest]).along((points[furthest] - points[behind]).direction()) < 0.0 {
+      if point.distance(points[furthest]) < least_turn { continue }
+      turns.push(furthest)
+      behind = furthest
+    }
+
+    furthest = i
+    while behind < i and points[behind + 1].distance(point) > ink_reach { behind += 1 }
+  }
+
+  turns + [points.size - 1]
+}
+
+// This leaves out the stairs of a slow pen, as `curves.steadied` does, but never cuts a turn.
+fn distances(points: Curve, turns: [Int]) -> List<F64> {
+  var gone: List<F64> = [0.0], counted = 0
+  for turn in turns {
+    for i in gone.size..=turn {
+      step = points[counted].distance(points[i])
+      gone.push(max(gone[i - 1], gone[counted] + step))
+      if step >= 0.1 or i == turn { counted = i }
+    }
+  }
+
+  gone
+}
+
+fn Trail.slips(self, turns: [Int]) -> List<Slip> {
+  var found = List<Slip>()
+  for i, turn in turns {
+    for end in turns[i + 1..] {
+      back = @gone[end] - @gone[turn]
+      if back > longest_sought { break }
+      forward = min(back, @gone[@gone.size - 1] - @gone[end])
+      if @doubles_back(turn, back) and @doubles_back(end, forward) {
+        found.push(Slip { start: @gone[turn], back, forward })
+      }
+    }
+  }
+
+  found
+}
+
+// Whether the pen leaves a point the way that it came, for `length` dots.
+fn Trail.doubles_back(self, turn: Int, length: F64) -> Bool {
+  [0.25, 0.5, 0.75, 1.0].all(share => {
+    @place(@gone[turn] - length * share).distance(@place(@gone[turn] + length * share)) <= ink_reach
+  })
+}
+
+fn Trail.first_beyond(self, distance: F64) -> Int {
+  @gone.partition_point(gone => gone <= distance)
+}
+
+// Where the pen was when it had gone so far, or else the nearer end of the trail.
+fn Trail.place(self, distance: F64) -> Vector {
+  i = @first_beyond(distance)
+  if i == 0 or i == @gone.size { return @points[max(i - 1, 0)] }
+  @points[i - 1].toward(@points[i], (distance - @gone[i - 1]) / (@gone[i] - @gone[i - 1]))
+}
+
+// The points are counted along all of the lines, and the one at `to` stays.
+fn without_points(lines: [Curve], from: Int, to: Int) -> List<Curve> {
+  var kept = List<Curve>(), first = 0
+  for line in lines {
+    rest = line[..(from - first).clamp(0, line.size)] + line[(to - first).clamp(0, line.size)..]
+    if not rest.is_empty() { kept.push(rest) }
+    first += line.size
+  }
+
+  kept
+}
