@@ -3,7 +3,7 @@ import test_tabs { BrowserTab, css, open_tab, wait }
 import ./rules/curves { Curve }
 import ./rules/forms { Glyph }
 import ./rules/hand
-import ./student { choose, hand_in, middles, verdict, write_over }
+import ./student { choose, hand_in, middles, pale_line, verdict, write, write_over }
 
 with test_tabs
 
@@ -88,4 +88,38 @@ test "Show me writes the form that's open, and stops when another is chosen" {
   expect middles(tab, ".demonstration .line") == middles(tab, ".pale .line")
   tab.click("Final")
   expect tab.count(css(".demonstration")) == 0
+}
+
+// The pen leaves the pale foot at (1, -0.3), and goes on from (1, 0.1) to the baseline at `end`.
+fn hha_that_lands_early(is_lifted: Bool, end: F64) -> BrowserTab {
+  glyph = Glyph { letter: :hha, form: :initial }
+  tab = open_tab("/")
+  choose(tab, glyph)
+  line = pale_line(glyph)
+  on_foot = line.find_last_where(((x, _)) => x > 1.0) else panic("the foot is too short")
+  traced_part = line[..=on_foot] + [(1.0, -0.3)]
+  rest = [(1.0, 0.1), (end, 0.0)]
+  if is_lifted {
+    write(tab, traced_part)
+    write(tab, rest)
+  } else {
+    write(tab, traced_part + rest)
+  }
+
+  tab
+}
+
+test "an initial hha that comes down to the baseline early has a join of two dots" {
+  set_time_limit(120s)
+  tab = hha_that_lands_early(each(true, false), -3.0)
+  expect hand_in(tab) == [] and verdict(tab) == "Excellent"
+  expect tab.texts(css("tbody tr")).last() == "left join, length 2 2"
+}
+
+test "such a hha is still told when its join is missing or long" {
+  set_time_limit(120s)
+  (end, note) =
+    each((-1.0, "The left join is missing."), (-5.0, "The left join is 4 dots long. Make it 2."))
+  tab = hha_that_lands_early(true, end)
+  expect hand_in(tab) == [note] and verdict(tab) == "Not yet"
 }
