@@ -137,3 +137,44 @@ test "a wobble is never taken for a join of the wrong length, wherever it falls"
     expect judged(glyph, hand.shaky(hand.model(glyph), F64(step) * 0.27)).verdict() != :again
   }
 }
+
+// Each way for the ink to jog up or down by `jog`, in a join or in the low part of the letter
+// beside it. From there it drifts back, to end on the baseline `length` dots from the letter.
+fn with_jogs(glyph: Glyph, side: Join, length: F64, jog: F64) -> List<(Curve, Curve)> {
+  stroke = hand.with_join(glyph, side, [(length, 0.0)])[0]
+  path =
+    inward_along(curves.resampled(stroke, (curves.length(stroke) * 10.0).to_int_clamped(2)), side)
+  var found = List<(Curve, Curve)>()
+  for at in 5..min(path.size - 15, 40 + (length * 10.0).to_int_clamped()) by 4 {
+    if path[at].y.abs() > 0.8 { break }
+    outer: Curve = List.filled_by(at + 1, i => path[i] + Vector { y: jog * F64(i) / F64(at) })
+    inner: Curve = path[at..]
+    found.push(if side == :right { (outer, inner) } else { (inner.reversed(), outer.reversed()) })
+  }
+
+  found
+}
+
+fn inward_along(stroke: Curve, side: Join) -> Curve {
+  if side == :right { stroke } else { stroke.reversed() }
+}
+
+test "a jog of 0.4 dots never changes a join's measure by over half a dot, with a lift or without" {
+  set_time_limit(120s)
+  (glyph, side) = each(every_join.filter(((joined, _)) => hand.one_of_each_shape.has(joined)))
+  (quarters, jog) = (each(0, 8, 16), each(0.4, -0.4))
+  for (before, after) in with_jogs(glyph, side, F64(quarters) / 4.0, jog) {
+    var ways: List<List<Curve>> = [[before + after]]
+    if [before, after].all(piece => curves.bounds(piece).width() > 1.2) {
+      ways.push([before, after])
+    }
+
+    for lines in ways {
+      found = judged(glyph, lines + hand.model(glyph)[1..])
+      expect (found.verdict() != :again) == (quarters == 8)
+      expect found.body.measures.any(measure => {
+        measure.part == "{side.name} join" and (measure.found - quarters).abs() <= 2
+      })
+    }
+  }
+}
