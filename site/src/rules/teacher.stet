@@ -135,6 +135,14 @@ pub proof fn a_form_is_never_accepted_without_its_joins(
   right_body.joins_are_near_baseline(matched, glyph.shape().seat, side, allowed)
 }
 
+// Both have one dot above, so a reader has only the head to go by.
+pub proof fn no_ink_passes_as_both_ghayn_and_fa(marks: [Stroke], nib: NibWidth) {
+  spec (ghayn, fa) = (Glyph { letter: :ghayn, form: :medial }, Glyph { letter: :fa, form: :medial })
+  claim if judge(ghayn, marks, nib) returns as_ghayn and judge(fa, marks, nib) returns as_fa {
+    as_ghayn.verdict() == :again or as_fa.verdict() == :again
+  }
+}
+
 pub proof fn large_and_small_writing_are_judged_alike(
   glyph: Glyph,
   large: [Stroke],

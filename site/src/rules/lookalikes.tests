@@ -1,0 +1,92 @@
+// Letters that have the same dots, and so can be told apart only by their bodies.
+import ./curves { Curve }
+import ./dots { dotting }
+import ./forms { Glyph }
+import ./hand { model }
+import ./shapes
+import ./teacher { Review }
+import ./wording
+
+const ghayn = Glyph { letter: :ghayn, form: :medial }
+const fa = Glyph { letter: :fa, form: :medial }
+
+fn judged(glyph: Glyph, marks: [Curve]) -> Review {
+  teacher.judge(glyph, hand.on_sheet(hand.unhurried(marks), 300), 300)
+}
+
+fn passes(glyph: Glyph, marks: [Curve]) -> Bool { judged(glyph, marks).verdict() != :again }
+
+fn is_named(letter: Glyph, asked: Glyph, marks: [Curve]) -> Bool {
+  wording.notes(asked, judged(asked, marks)).first() is some(note)
+    and note.text.starts_with("This head reads as {letter.letter.title}.")
+}
+
+fn widened(marks: [Curve], width: F64) -> List<Curve> { hand.bent(marks, (x, y) => (x * width, y)) }
+
+fn has_same_dots(one: Glyph, other: Glyph) -> Bool {
+  (dotting(one).count, dotting(one).side) == (dotting(other).count, dotting(other).side)
+}
+
+test "no model passes as another letter in the same form, however narrow or wide it's written" {
+  set_time_limit(120s)
+  glyph = each(forms.all)
+  for other in forms.all {
+    if other == glyph or other.form != glyph.form or not has_same_dots(glyph, other) { continue }
+    for width in [0.7, 0.85, 1.2, 1.4] { expect not passes(other, widened(model(glyph), width)) }
+  }
+}
+
+test "a ghayn or a fa of any width is named when the other is asked for, and never when it is" {
+  set_time_limit(120s)
+  (glyph, other) = each((ghayn, fa), (fa, ghayn))
+  for percent in 40..=200 by 5 {
+    marks = widened(model(glyph), F64(percent) / 100.0)
+    expect is_named(glyph, other, marks) and not is_named(other, glyph, marks)
+  }
+}
+
+test "so is one of an in-between width that's unsteady, leans, slips or is written in two pieces" {
+  set_time_limit(120s)
+  (glyph, other, width) = each((ghayn, fa, 0.85), (fa, ghayn, 1.2))
+  marks = widened(model(glyph), width)
+  path = curves.resampled(marks[0], 120)
+  tries = List.filled_by(24, step => hand.shaky(marks, F64(step) * 0.27))
+    + [-0.2, 0.2].map(lean => hand.bent(marks, (x, y) => (x + lean * y, y)))
+    + [0.3, 0.5, 0.7].map(share => hand.lifted(marks, 0, share))
+    + List.filled_by(11, i => {
+      at = 10 + 10 * i
+      slipped: Curve = path[..at] + path[at - 8..=at].reversed() + path[at - 8..]
+      [slipped] + marks[1..]
+    })
+
+  for tried in tries {
+    expect is_named(glyph, other, tried) and not is_named(other, glyph, tried)
+  }
+}
+
+// A head that's `share` of the way from ghayn's shape to fāʾ's, with joins of two dots and its dot.
+fn between(share: F64, width: F64) -> List<Curve> {
+  [triangle, round_loop] = [ghayn, fa].map(glyph => {
+    head = shapes.whole_curve(glyph.shape().parts().filter(part => part.join is none))
+    box = curves.bounds(head)
+    curves.resampled(hand.bent([head], (x, y) => ((x - box.left) / box.width() * width, y))[0], 80)
+  }) else panic("there are two heads")
+
+  head = List.filled_by(80, i => triangle[i].toward(round_loop[i], share))
+  stroke: Curve = hand.through([(width + 2.0, 0.0)]) + head + hand.through([(-2.0, 0.0)])
+  [stroke] + hand.taps([(width / 2.0, -3.65)])
+}
+
+test "a head between the two passes as just one, which is the nearer if that's clear" {
+  width = each(2.2, 2.3)
+  for tenths in 0..=10 {
+    marks = between(F64(tenths) / 10.0, width)
+    expect passes(ghayn, marks) != passes(fa, marks)
+    if tenths <= 3 or tenths >= 7 { expect passes(fa, marks) == (tenths >= 7) }
+  }
+}
+
+test "ink that has no such head isn't said to read as either" {
+  written = each(Glyph { letter: :nun, form: :medial }, forms.alone(:alif), forms.alone(:ghayn))
+  expect not is_named(ghayn, fa, model(written)) and not is_named(fa, ghayn, model(written))
+}
