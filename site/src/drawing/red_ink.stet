@@ -54,6 +54,7 @@ pub fn confirmations(written: Writing, review: Review) -> List<Ruler> {
 // `starts` are where the model's strokes begin.
 fn mark_fault(fault: Fault, starts: [Vector], edit layout: Layout) -> Mark {
   match fault {
+    :other_head(_, middle) => Mark { anchor: middle }
     :mismatch(_) => Mark { anchor: starts[0], spots: starts }
     :out_of_order(_, start) => Mark { anchor: start, spots: [start] }
     :backward(_, curve) => mark_way(curve)

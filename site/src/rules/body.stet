@@ -1,7 +1,9 @@
 // Finds the faults in a letter's body, which is all of it but the identifying dots.
+import ./alphabet { Letter }
 import ./curves { Curve }
 import ./dots
 import ./forms { Glyph }
+import ./heads
 import ./ink { Point, Stroke }
 import ./matching { MatchedPart, MatchedStroke, Mismatch }
 import ./measures { Gap, Measure, Quarters }
@@ -20,6 +22,7 @@ const drift_tolerance: Quarters = 4
 const longest_stub: Quarters = 2
 
 pub type Fault =
+  | other_head(letter: Letter, middle: Vector)
   | mismatch(Mismatch)
   | out_of_order(first_part: Text, start: Vector)
   | backward(first_part: Text, curve: Curve)
@@ -53,6 +56,16 @@ pub fn examine(glyph: Glyph, lines: [Stroke]) -> Body {
 
   claim if is_sound { result.dot_place is not none }
 
+  // A head that's like neither model is called the other letter's only if nothing else is wrong.
+  var found = examine_lines(glyph, lines)
+  if heads.mistaken(glyph, lines) is some(head) and (head.is_plain or found.faults.is_empty()) {
+    found.faults.insert(0, :other_head(head.letter, head.middle))
+  }
+
+  found
+}
+
+fn examine_lines(glyph: Glyph, lines: [Stroke]) -> Body {
   strokes = match_lines(glyph, lines) catch mismatch {
     ink = lines.flat_map(curves.from_line)
     middle = if ink.is_empty() { 0.0 } else { curves.bounds(ink).center().x }
@@ -71,7 +84,7 @@ pub fn match_lines(glyph: Glyph, lines: [Stroke]) -> List<MatchedStroke> {
   claim if succeeds {
     every side: Join {
       if forms.has_join(glyph.form, side) {
-        result.size > 0 and any part in result[0].parts { part.model.join == side }
+        0 < result.size <= lines.size and any part in result[0].parts { part.model.join == side }
       }
     }
   }

@@ -77,11 +77,15 @@ fn between(share: F64, width: F64) -> List<Curve> {
   [stroke] + hand.taps([(width / 2.0, -3.65)])
 }
 
-test "a head between the two passes as just one, which is the nearer if that's clear" {
+// A head of 2.2 dots is on the edge of being too narrow for ghayn, whatever its shape.
+test "a head between the two passes only as the one that it reads as, which is the nearer" {
   width = each(2.2, 2.3)
   for tenths in 0..=10 {
     marks = between(F64(tenths) / 10.0, width)
-    expect passes(ghayn, marks) != passes(fa, marks)
+    reads_as_ghayn = is_named(ghayn, fa, marks)
+    expect is_named(fa, ghayn, marks) != reads_as_ghayn and passes(fa, marks) != reads_as_ghayn
+    is_wide_enough = width == 2.3 or judged(ghayn, marks).body.measures.all(row => row.error() <= 2)
+    expect passes(ghayn, marks) == (reads_as_ghayn and is_wide_enough)
     if tenths <= 3 or tenths >= 7 { expect passes(fa, marks) == (tenths >= 7) }
   }
 }

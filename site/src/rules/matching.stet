@@ -46,6 +46,7 @@ pub fn match_shape(shape: Shape, lines: [Curve]) -> List<MatchedStroke> {
   // No part of the model is left out, where it would escape being measured.
   claim if succeeds {
     result.size == shape.strokes.size
+      and result.size <= lines.size
       and every i, stroke in result { covers(stroke, shape.strokes[i]) }
   }
 
@@ -97,6 +98,8 @@ fn shift_between(from: [Vector], to: [Vector]) -> Vector {
 
 // Groups lines where the pen was lifted and put back, for as long as there are more than `wanted`.
 fn rejoined(lines: [Curve], wanted: Int) -> List<List<Curve>> {
+  claim result.size <= lines.size
+
   var strokes = List<List<Curve>>(), spare = lines.size - wanted
   for line in lines {
     lifted_at = strokes.last()?.last()?.last()

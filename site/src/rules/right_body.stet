@@ -4,6 +4,7 @@
 import ./body
 import ./curves
 import ./forms { Glyph }
+import ./heads
 import ./ink { Stroke }
 import ./matching { MatchedPart, MatchedStroke }
 import ./measures { Gap, Measure, Quarters, quarters }
@@ -11,7 +12,15 @@ import ./shapes { Gauge, Join }
 import ./vector { Vector }
 
 pub spec fn reads_as(glyph: Glyph, lines: [Stroke], allowed: Quarters) -> Bool {
-  body.match_lines(glyph, lines) returns strokes and is_right(strokes, glyph.shape().seat, allowed)
+  body.match_lines(glyph, lines) returns strokes
+    and is_right(strokes, glyph.shape().seat, allowed)
+    and has_own_head(glyph, lines)
+}
+
+spec fn has_own_head(glyph: Glyph, lines: [Stroke]) -> Bool {
+  if glyph.form == :medial and (glyph.letter == :ghayn or glyph.letter == :fa) {
+    heads.read(lines) is some(head) and head.letter == glyph.letter
+  }
 }
 
 pub spec fn is_right(strokes: [MatchedStroke], seat: Str, allowed: Quarters) -> Bool {

@@ -29,6 +29,7 @@ fn describe_other_form(glyph: Glyph, form: Form) -> Text {
 
 fn topic(fault: Fault) -> Text {
   match fault {
+    :other_head(_, _) => "Letter"
     :mismatch(_) | :out_of_order(_, _) => "Strokes"
     :backward(_, _) | :wrong_way(_, _) => "Direction"
     :proportion(measure) => if measure.gauge == :lean { "Direction" } else { "Proportion" }
@@ -40,6 +41,10 @@ fn topic(fault: Fault) -> Text {
 
 fn describe(glyph: Glyph, fault: Fault) -> Text {
   match fault {
+    :other_head(letter, _) => {
+      shape = if glyph.letter == :fa { "a small, round loop" } else { "a triangle with a flat top" }
+      "This head reads as {letter.title}. Make it {shape}."
+    }
     :mismatch(:stroke_count(found)) => "{glyph.title()} takes {counted(glyph.shape().strokes.size, "stroke")}, and you made {number(found)}."
     :mismatch(:unrecognized) =>
       "I can't read this as {glyph.title()}. Compare it with the red model."
