@@ -23,15 +23,15 @@ data Trail { points: Curve, gone: List<F64> }
 data Slip { start: F64, back: F64, forward: F64 }
 
 // Takes the lines of one stroke, and cuts out their longest slip. Returns none if they have no
-// slip, or if that one is too long.
+// slip, or one that's too long.
 pub fn without_slip(lines: [Curve]) -> List<Curve>? {
   points: Curve = lines.flat_map(line => line)
   turns = turns_in(points)
   trail = Trail { gone: distances(points, turns), points }
+  slips = try trail.short_slips(turns)
 
   // At the very end of a stroke, the way forward looks like a slip too, so the whole is preferred.
-  slip = try trail.slips(turns).max_by(found => found.back + found.forward / 5.0)
-  if slip.back > longest_slip { return none }
+  slip = try slips.max_by(found => found.back + found.forward / 5.0)
   end = slip.start + slip.back + slip.forward
   without_points(lines, trail.first_beyond(slip.start), trail.first_beyond(end))
 }
@@ -68,16 +68,17 @@ fn distances(points: Curve, turns: [Int]) -> List<F64> {
   gone
 }
 
-fn Trail.slips(self, turns: [Int]) -> List<Slip> {
+// Returns none if it comes to a long one.
+fn Trail.short_slips(self, turns: [Int]) -> List<Slip>? {
   var found = List<Slip>()
   for i, turn in turns {
     for end in turns[i + 1..] {
       back = @gone[end] - @gone[turn]
       if back > longest_sought { break }
       forward = min(back, @gone[@gone.size - 1] - @gone[end])
-      if @doubles_back(turn, back) and @doubles_back(end, forward) {
-        found.push(Slip { start: @gone[turn], back, forward })
-      }
+      if not @doubles_back(turn, back) or not @doubles_back(end, forward) { continue }
+      if back > longest_slip { return none }
+      found.push(Slip { start: @gone[turn], back, forward })
     }
   }
 
