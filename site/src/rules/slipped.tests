@@ -63,6 +63,15 @@ test "a slip passes in a stroke that has a lift, whether it's at the lift or not
   expect passes(glyph, replaced(model(glyph), 0, each(lifted_in_it, put_back_behind)))
 }
 
+test "a pen that flicks back as it's lifted may be put back at the end of the ink" {
+  set_time_limit(120s)
+  glyph = each(hand.one_of_each_shape)
+  path = tenths(model(glyph)[0])
+  for at in [path.size * 2 / 5, path.size * 3 / 5] {
+    expect passes(glyph, replaced(model(glyph), 0, [hooked(path, at, 9), path[at..]]))
+  }
+}
+
 test "a hook needn't be exactly on the line, but has to be on its ink" {
   stem = [(0.0, -5.0), (0.25, 0.0)]
   expect passes(alone(:alif), [through(stem + [(each(-0.1, 0.5), -0.8)])])
