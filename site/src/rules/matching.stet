@@ -102,8 +102,7 @@ fn rejoined(lines: [Curve], wanted: Int) -> List<List<Curve>> {
 
   var strokes = List<List<Curve>>(), spare = lines.size - wanted
   for line in lines {
-    lifted_at = strokes.last()?.last()?.last()
-    if spare > 0 and lifted_at is some(end) and end.distance(line[0]) <= widest_join {
+    if spare > 0 and strokes.last()?.last() is some(before) and is_carried_on(before, line[0]) {
       strokes[strokes.size - 1].push(line)
       spare -= 1
     } else {
@@ -112,6 +111,10 @@ fn rejoined(lines: [Curve], wanted: Int) -> List<List<Curve>> {
   }
 
   strokes
+}
+
+fn is_carried_on(line: Curve, put_back: Vector) -> Bool {
+  slips.reached(line).any(end => end.distance(put_back) <= widest_join)
 }
 
 fn backward(lines: [Curve]) -> List<Curve> { lines.reversed().map(line => line.reversed()) }

@@ -16,8 +16,8 @@ const ink_reach = 0.35
 // Going back by less than this many dots is only a tremble.
 const least_turn = 0.15
 
-// `gone` is how far the pen had gone at each of the points.
-data Trail { points: Curve, gone: List<F64> }
+// `gone` is how far the pen had gone at each of the points, and `turns` are some of their numbers.
+data Trail { points: Curve, turns: List<Int>, gone: List<F64> }
 
 // When it had gone `start` dots, the pen went `back` dots, and came `forward` dots of that again.
 data Slip { start: F64, back: F64, forward: F64 }
@@ -25,15 +25,27 @@ data Slip { start: F64, back: F64, forward: F64 }
 // Takes the lines of one stroke, and cuts out their longest slip. Returns none if they have no
 // slip, or one that's too long.
 pub fn without_slip(lines: [Curve]) -> List<Curve>? {
-  points: Curve = lines.flat_map(line => line)
-  turns = turns_in(points)
-  trail = Trail { gone: distances(points, turns), points }
-  slips = try trail.short_slips(turns)
+  trail = Trail(lines.flat_map(line => line))
+  slips = try trail.short_slips()
 
   // At the very end of a stroke, the way forward looks like a slip too, so the whole is preferred.
   slip = try slips.max_by(found => found.back + found.forward / 5.0)
   end = slip.start + slip.back + slip.forward
   without_points(lines, trail.first_beyond(slip.start), trail.first_beyond(end))
+}
+
+// Where the pen may have got to before it was lifted: the line's end, or where it slipped back.
+pub fn reached(line: Curve) -> List<Vector> {
+  trail = Trail(line)
+  trail.turns.filter_map(turn => {
+    back = trail.gone_after(turn)
+    if back <= longest_slip and trail.doubles_back(turn, back) { line[turn] } else { none }
+  })
+}
+
+fn Trail.new(take points: Curve) -> Trail {
+  turns = turns_in(points)
+  Trail { gone: distances(points, turns), turns, points }
 }
 
 // The points at which the pen turned by more than a right angle, and then the last of all. Its
@@ -69,13 +81,13 @@ fn distances(points: Curve, turns: [Int]) -> List<F64> {
 }
 
 // Returns none if it comes to a long one.
-fn Trail.short_slips(self, turns: [Int]) -> List<Slip>? {
+fn Trail.short_slips(self) -> List<Slip>? {
   var found = List<Slip>()
-  for i, turn in turns {
-    for end in turns[i + 1..] {
+  for i, turn in @turns {
+    for end in @turns[i + 1..] {
       back = @gone[end] - @gone[turn]
       if back > longest_sought { break }
-      forward = min(back, @gone[@gone.size - 1] - @gone[end])
+      forward = min(back, @gone_after(end))
       if not @doubles_back(turn, back) or not @doubles_back(end, forward) { continue }
       if back > longest_slip { return none }
       found.push(Slip { start: @gone[turn], back, forward })
@@ -91,6 +103,8 @@ fn Trail.doubles_back(self, turn: Int, length: F64) -> Bool {
     @place(@gone[turn] - length * share).distance(@place(@gone[turn] + length * share)) <= ink_reach
   })
 }
+
+fn Trail.gone_after(self, point: Int) -> F64 { @gone[@gone.size - 1] - @gone[point] }
 
 fn Trail.first_beyond(self, distance: F64) -> Int {
   @gone.partition_point(gone => gone <= distance)
