@@ -9,7 +9,6 @@
   --paper-shade: #f1e6cb;
   --rule: #e2d3ae;
   --ink: #211a14;
-  --small-ink: light-dark(var(--ink), white);
   --green: #1d5c55;
   --red: #c22a1c;
   --blue: #1f5fae;
@@ -23,6 +22,7 @@
    darkens every background, and none of a large picture's shapes. So the sheet and the model's card
    draw their paper as a shape, and smaller pictures turn their ink pale. */
 :root, .studio { color-scheme: only light }
+:root { --drawn-paper: light-dark(transparent, #fdf8ea); --small-ink: light-dark(var(--ink), white) }
 
 body { min-height: 100dvh; background: radial-gradient(ellipse at 50% 0, #22504b, var(--desk) 70%) no-repeat var(--desk) }
 :lang(ar) { font-family: Amiri, "Noto Naskh Arabic", "Geeza Pro", "Traditional Arabic", serif }

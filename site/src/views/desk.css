@@ -4,7 +4,7 @@ header :global(.pip) { margin-left: 2px }
 header :global([role="tablist"]) { border: 0; box-shadow: none }
 
 .page { position: relative; margin: 0; padding: 0 }
-.instruction { position: absolute; inset: 0.6rem 1rem auto; width: fit-content; margin: 0 -0.4rem; padding: 0 0.4rem; border-radius: 6px; background: light-dark(transparent, var(--paper)); color: var(--muted-foreground); font-size: 0.875rem; pointer-events: none }
+.instruction { position: absolute; inset: 0.6rem 1rem auto; width: fit-content; margin: 0 -0.4rem; padding: 0 0.4rem; border-radius: 6px; background: var(--drawn-paper); color: var(--muted-foreground); font-size: 0.875rem; pointer-events: none }
 /* It's beside the buttons, since a phone on its side can't show those and the sheet's top at once. */
 .instruction.notice { inset: auto 1rem 0.6rem; color: var(--blue); font-weight: bold }
 .end { margin-left: auto }

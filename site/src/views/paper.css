@@ -9,7 +9,7 @@
   user-select: none;
 }
 
-.paper { fill: light-dark(transparent, #fdf8ea); pointer-events: none }
+.paper { fill: var(--drawn-paper); pointer-events: none }
 .baseline { stroke: var(--guide); stroke-width: 14 }
 .set-aside { opacity: 0.15 }
 .ink { color: var(--ink) }
