@@ -3,12 +3,8 @@ import ./alphabet { Letter }
 import ./curves { Curve }
 import ./forms { Glyph, alone }
 import ./hand { model }
-import ./teacher { Review }
+import ./judging { judged }
 import ./vector { Vector }
-
-fn judged(glyph: Glyph, marks: [Curve]) -> Review {
-  teacher.judge(glyph, hand.on_sheet(hand.unhurried(marks), 300), 300)
-}
 
 // The stretch of the first stroke between two distances from its start, in tenths of a dot.
 fn stretch(marks: [Curve], from: Int, to: Int) -> Curve { tenths(marks)[from..=to] }

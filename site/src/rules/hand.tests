@@ -70,8 +70,6 @@ pub fn in_steps(path: Curve, longest: F64) -> Curve {
   seen
 }
 
-pub fn unhurried(marks: [Curve]) -> List<Curve> { marks.map(mark => in_steps(mark, 1.2)) }
-
 pub fn on_sheet(marks: [Curve], nib: NibWidth) -> List<Stroke> {
   marks.map(mark => {
     var stroke: Stroke = [sheet_point(mark[0], nib)]

@@ -1,18 +1,10 @@
 import ./forms { Glyph }
 import ./hand
+import ./judging { judged, said }
 import ./measures { Measure }
-import ./teacher { Review, Verdict }
-import ./wording
-
-fn judged(glyph: Glyph, marks: [Curve]) -> Review {
-  teacher.judge(glyph, hand.on_sheet(hand.unhurried(marks), 300), 300)
-}
+import ./teacher { Verdict }
 
 fn measured(glyph: Glyph, marks: [Curve]) -> List<Measure> { judged(glyph, marks).body.measures }
-
-fn said(glyph: Glyph, marks: [Curve]) -> List<Text> {
-  wording.notes(glyph, judged(glyph, marks)).map(note => note.text)
-}
 
 const every_join: List<(Glyph, Join)> = forms.joined.flat_map(glyph => {
   Join.all.filter(side => forms.has_join(glyph.form, side)).map(side => (glyph, side))

@@ -3,22 +3,15 @@ import ./curves { Curve }
 import ./dots { dotting }
 import ./forms { Glyph }
 import ./hand { model }
+import ./judging { judged, passes, said }
 import ./shapes
-import ./teacher { Review }
-import ./wording
 
 const ghayn = Glyph { letter: :ghayn, form: :medial }
 const fa = Glyph { letter: :fa, form: :medial }
 
-fn judged(glyph: Glyph, marks: [Curve]) -> Review {
-  teacher.judge(glyph, hand.on_sheet(hand.unhurried(marks), 300), 300)
-}
-
-fn passes(glyph: Glyph, marks: [Curve]) -> Bool { judged(glyph, marks).verdict() != :again }
-
 fn is_named(letter: Glyph, asked: Glyph, marks: [Curve]) -> Bool {
-  wording.notes(asked, judged(asked, marks)).first() is some(note)
-    and note.text.starts_with("This head reads as {letter.letter.title}.")
+  said(asked, marks).first() is some(note)
+    and note.starts_with("This head reads as {letter.letter.title}.")
 }
 
 fn widened(marks: [Curve], width: F64) -> List<Curve> { hand.bent(marks, (x, y) => (x * width, y)) }

@@ -2,15 +2,8 @@
 import ./curves { Curve }
 import ./forms { Glyph, alone }
 import ./hand { model, through }
-import ./teacher { Review }
+import ./judging { judged, passes, said }
 import ./vector { Vector }
-import ./wording
-
-fn judged(glyph: Glyph, marks: [Curve]) -> Review {
-  teacher.judge(glyph, hand.on_sheet(hand.unhurried(marks), 300), 300)
-}
-
-fn passes(glyph: Glyph, marks: [Curve]) -> Bool { judged(glyph, marks).verdict() != :again }
 
 fn tenths(stroke: Curve) -> Curve {
   curves.resampled(stroke, (curves.length(stroke) * 10.0).round().to_int_clamped(1) + 1)
@@ -86,8 +79,7 @@ test "a second slip, or one of a dot and a quarter, is still a turn too many" {
 
 test "a slip doesn't excuse another fault, and isn't told as one" {
   tall = through([(0.0, -6.0), (0.25, 0.0), (0.25, -0.9)])
-  expect wording.notes(alone(:alif), judged(alone(:alif), [tall])).map(note => note.text)
-    == ["The stem is 6 dots tall. Make it 5."]
+  expect said(alone(:alif), [tall]) == ["The stem is 6 dots tall. Make it 5."]
 }
 
 test "a tooth too many is never taken for a slip, however thin it is" {

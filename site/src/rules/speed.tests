@@ -2,6 +2,7 @@
 import ./curves { Curve }
 import ./forms { Glyph, alone }
 import ./hand
+import ./judging { judged_as_seen }
 import ./measures { Quarters }
 import ./teacher { Review }
 
@@ -22,8 +23,8 @@ fn on_pixels(samples: Curve) -> Curve {
   hand.bent([samples], (x, y) => ((x * 25.0).round() / 25.0, (y * 25.0).round() / 25.0))[0]
 }
 
-fn judged(glyph: Glyph, marks: [Curve], pace: fn(Int) -> Int) -> Review {
-  teacher.judge(glyph, hand.on_sheet(marks.map(mark => sampled(mark, pace)), 300), 300)
+fn judged_at_pace(glyph: Glyph, marks: [Curve], pace: fn(Int) -> Int) -> Review {
+  judged_as_seen(glyph, marks.map(mark => sampled(mark, pace)))
 }
 
 fn expect_alike(review: Review, steady: Review) {
@@ -39,12 +40,12 @@ test "crawling, rushing and halting give the same verdict, on a good letter and 
   glyph = each(forms.all)
   zoom = each(1.0, 1.4)
   marks = hand.bent(hand.model(glyph), (x, y) => (x * zoom, y * zoom))
-  steady = judged(glyph, marks, _ => 8)
+  steady = judged_at_pace(glyph, marks, _ => 8)
   expect steady.verdict() == if zoom == 1.0 { :excellent } else { :again }
-  expect_alike(judged(glyph, marks, _ => 1), steady)
-  expect_alike(judged(glyph, marks, _ => 35), steady)
+  expect_alike(judged_at_pace(glyph, marks, _ => 1), steady)
+  expect_alike(judged_at_pace(glyph, marks, _ => 35), steady)
   expect_alike(
-    judged(glyph, marks, sample => if sample % 20 < 12 { 0 } else { sample % 30 }),
+    judged_at_pace(glyph, marks, sample => if sample % 20 < 12 { 0 } else { sample % 30 }),
     steady,
   )
 }
@@ -53,7 +54,7 @@ test "crawling, rushing and halting give the same verdict, on a good letter and 
 // came, so there are eight tries.
 fn rushed(glyph: Glyph, marks: [Curve], pace: Int) -> List<Review> {
   List.filled_by(8, phase => {
-    judged(glyph, marks, sample => if sample == 1 { pace * (phase + 1) / 8 } else { pace })
+    judged_at_pace(glyph, marks, sample => if sample == 1 { pace * (phase + 1) / 8 } else { pace })
   })
 }
 
@@ -79,8 +80,7 @@ fn sampled_with_braking(curve: Curve, phase: F64) -> Curve {
 
 fn braked(glyph: Glyph, marks: [Curve]) -> List<Review> {
   List.filled_by(8, phase => {
-    samples = marks.map(mark => sampled_with_braking(mark, F64(phase) / 8.0))
-    teacher.judge(glyph, hand.on_sheet(samples, 300), 300)
+    judged_as_seen(glyph, marks.map(mark => sampled_with_braking(mark, F64(phase) / 8.0)))
   })
 }
 
@@ -88,7 +88,7 @@ test "every model is excellent with as few as one sample to a dot" {
   set_time_limit(120s)
   glyph = each(forms.all)
   marks = hand.model(glyph)
-  slow = judged(glyph, marks, _ => 8)
+  slow = judged_at_pace(glyph, marks, _ => 8)
   expect slow.verdict() == :excellent
   tries = [50, 70, 85, 100].flat_map(pace => rushed(glyph, marks, pace)) + braked(glyph, marks)
   for quick in tries { expect_alike(quick, slow) }
@@ -99,12 +99,12 @@ test "a sin loses one grade if the samples on both sides of a corner fall on the
   marks = hand.model(alone(:sin))
   samples = sampled(marks[0], sample => if sample == 1 { 70 } else { 80 })
   expect List.filled_by(samples.size - 1, i => samples[i] == samples[i + 1]).has(true)
-  expect teacher.judge(alone(:sin), hand.on_sheet([samples], 300), 300).verdict() == :accepted
+  expect judged_as_seen(alone(:sin), [samples]).verdict() == :accepted
 }
 
 test "a jim whose brow is a little short is accepted, though its corner falls between samples" {
   marks = hand.bent(hand.model(alone(:jim)), (x, y) => (x * 0.96, y * 0.96))
-  slow = judged(alone(:jim), marks, _ => 8)
+  slow = judged_at_pace(alone(:jim), marks, _ => 8)
   expect slow.verdict() == :excellent and slow.body.measures[0].found == 15
   for quick in rushed(alone(:jim), marks, 100) {
     expect quick.verdict() != :again and quick.body.measures[0].found >= 14
@@ -130,7 +130,7 @@ test "near the tolerance, speed never turns excellent into not yet, or the other
   })
 
   for marks in resized + [0.0, 1.0].map(phase => hand.shaky(hand.model(glyph), phase)) {
-    slow = judged(glyph, marks, _ => 8)
+    slow = judged_at_pace(glyph, marks, _ => 8)
     expect_close(rushed(glyph, marks, 70), slow, 1)
     expect_close(rushed(glyph, marks, 100) + braked(glyph, marks), slow, 2)
   }
@@ -159,7 +159,7 @@ test "a hha whose brow runs level into its corner is no wider than its ink, howe
   bowl = hand.through([(0.0, 1.7), (0.7, 3.1), (2.5, 3.5), (4.0, 3.3), (5.0, 2.9)])
   stroke: Curve = brow + turn + bowl
   pace = each(1, 4, 8, 30, 60)
-  found = judged(alone(:hha), [stroke], _ => pace)
+  found = judged_at_pace(alone(:hha), [stroke], _ => pace)
 
   // The ink is 4.2 dots wide, and measuring in steps of a tenth takes a little off its corner.
   expect 4.0 <= curves.bounds(found.body.measures[0].curve).width() <= 4.2
@@ -172,6 +172,6 @@ test "a model is never refused just under the limit on a step, and never graded 
   marks = hand.model(glyph)
   for quick in rushed(glyph, marks, 120) { expect quick.verdict() != :again }
   for pace in [135, 200] {
-    expect judged(glyph, marks, _ => pace) fails teacher.TooQuick(_)
+    expect judged_at_pace(glyph, marks, _ => pace) fails teacher.TooQuick(_)
   }
 }

@@ -3,17 +3,14 @@ import ./curves { Curve }
 import ./forms { alone }
 import ./hand { bent, model, on_sheet, taps, through }
 import ./ink { Point }
-
-fn judged(glyph: Glyph, marks: [Curve]) -> Review {
-  judge(glyph, on_sheet(hand.unhurried(marks), 300), 300)
-}
+import ./judging { judged, judged_as_seen }
 
 fn faults(glyph: Glyph, marks: [Curve]) -> List<Fault> { judged(glyph, marks).body.faults }
 
 test "every model is excellent, with a fine nib or a broad one" {
   glyph = each(forms.all)
   nib = each(160, 250, 320, 360)
-  expect judge(glyph, on_sheet(model(glyph), nib), nib).verdict() == :excellent
+  expect judged_as_seen(glyph, model(glyph), nib: nib).verdict() == :excellent
 }
 
 // The ink is rounded to the sheet's units, so only a whole ratio gives an identical review.
@@ -24,7 +21,7 @@ test "near the tolerance, every nib measures a letter alike to a quarter of a do
   marks = bent(model(glyph), (x, y) => (x * zoom, y * zoom))
   usual = judged(glyph, marks)
   for nib in 160..=360 by 20 {
-    found = judge(glyph, on_sheet(marks, nib), nib)
+    found = judged_as_seen(glyph, marks, nib: nib)
     expect (Int(found.verdict()) - Int(usual.verdict())).abs() <= 1
     expect found.body.measures.size == glyph.shape().parts().sum(part => part.gauges.size)
     for i, measure in found.body.measures {

@@ -1,20 +1,13 @@
 // Letters in which a turn of the model has been smoothed away.
-import ./curves { Curve }
 import ./forms { Glyph, alone }
 import ./hand { through }
-import ./teacher { Review }
-import ./wording
-
-fn judged(glyph: Glyph, marks: [Curve]) -> Review {
-  teacher.judge(glyph, hand.on_sheet(hand.unhurried(marks), 300), 300)
-}
+import ./judging { judged, said }
 
 const bowl = [(3.5, 0.5), (2.8, 1.7), (1.5, 2.0), (0.3, 1.7), (0.0, 0.8), (0.3, -0.4)]
 
 test "a sin with a flat line in place of its teeth is refused" {
   flat = through([(6.5, -1.05), (6.6, -0.5), (3.3, -0.5)] + bowl)
-  expect wording.notes(alone(:sin), judged(alone(:sin), [flat])).map(note => note.text)
-    == ["The row of teeth is missing a turn. Follow the red line."]
+  expect said(alone(:sin), [flat]) == ["The row of teeth is missing a turn. Follow the red line."]
 }
 
 test "a sin whose teeth are only low has no fault" {
