@@ -24,7 +24,7 @@ test "a nun passes if the pen runs 0.9 dots back along the bowl" {
   tab = open_tab("/")
   tab.click("Nūn")
   bowl = alone(:nun).shape().curves()[0]
-  tenths = curves.resampled(bowl, (curves.length(bowl) * 10.0).to_int_clamped(2))
+  tenths = hand.tenths(bowl)
   hook = [3, 6, 9].map(back => tenths[tenths.size - 1 - back])
   line = curves.resampled(bowl, 24) + hook
   write(tab, line.map(place => (place.x - 1.75, place.y)))

@@ -2,27 +2,14 @@
 import ./alphabet { Letter }
 import ./curves { Curve }
 import ./forms { Glyph, alone }
-import ./hand { model }
-import ./judging { judged }
+import ./hand { model, replaced, slipped, tenths }
+import ./judging { judged, passes }
 import ./vector { Vector }
 
-// The stretch of the first stroke between two distances from its start, in tenths of a dot.
-fn stretch(marks: [Curve], from: Int, to: Int) -> Curve { tenths(marks)[from..=to] }
-
-fn tenths(marks: [Curve]) -> Curve {
-  curves.resampled(marks[0], (curves.length(marks[0]) * 10.0).to_int_clamped(2))
-}
-
-// The pen goes the other way round the loop that the first stroke makes between two places.
+// The pen goes the other way round the loop that the first stroke makes between two of its tenths.
 fn looped_backward(marks: [Curve], from: Int, to: Int) -> List<Curve> {
-  stroke: Curve = tenths(marks)[..from] + stretch(marks, from, to).reversed() + tenths(marks)[to..]
-  [stroke] + marks[1..]
-}
-
-// The pen goes back from one place to an earlier one without being lifted, and then carries on.
-fn gone_over(marks: [Curve], from: Int, to: Int) -> List<Curve> {
-  stroke: Curve = tenths(marks)[..to] + stretch(marks, from, to).reversed() + tenths(marks)[from..]
-  [stroke] + marks[1..]
+  path = tenths(marks[0])
+  replaced(marks, 0, [path[..from] + path[from..=to].reversed() + path[to..]])
 }
 
 test "a sad whose loop is written counterclockwise is refused" {
@@ -31,13 +18,14 @@ test "a sad whose loop is written counterclockwise is refused" {
 }
 
 test "a ba whose dish is scrubbed back over for three dots is refused" {
-  expect judged(alone(:ba), gone_over(model(alone(:ba)), 25, 55)).body.faults
+  scrubbed = slipped(tenths(model(alone(:ba))[0]), 55, 30)
+  expect judged(alone(:ba), replaced(model(alone(:ba)), 0, [scrubbed])).body.faults
     is [:wrong_way("dish", _)]
 }
 
 // The same letter from a hand that's true, small, large or unsteady.
 fn in_each_hand(marks: [Curve]) -> List<List<Curve>> {
-  [1.0, 0.92, 1.08].map(zoom => hand.bent(marks, (x, y) => (x * zoom, y * zoom)))
+  [1.0, 0.92, 1.08].map(zoom => hand.zoomed(marks, zoom))
     + [0.0, 1.0, 2.0, 3.0].map(phase => hand.shaky(marks, phase))
 }
 
@@ -54,7 +42,7 @@ fn area_inside(path: [Vector]) -> F64 {
 
 // Each pair of places at which the first stroke's ink meets, round more than a hairpin turn.
 fn loops(marks: [Curve]) -> List<(Int, Int)> {
-  path = tenths(marks)
+  path = tenths(marks[0])
   var found = List<(Int, Int)>()
   for from in 0..path.size by 3 {
     for to in from..path.size by 3 {
@@ -99,19 +87,20 @@ fn doubles_back(path: Curve, from: Int, to: Int) -> Bool {
 test "the pen can't go back over three dots, or a dot and a half where the model goes one way" {
   set_time_limit(120s)
   glyph = each(forms.all)
-  length = each(15, 30)
-  path = tenths(model(glyph))
-  for from in 0..path.size - length by 5 {
-    if length == 15 and doubles_back(path, from, from + length) { continue }
-    expect judged(glyph, gone_over(model(glyph), from, from + length)).verdict() == :again
+  back = each(15, 30)
+  path = tenths(model(glyph)[0])
+  for at in back..path.size by 5 {
+    if back == 15 and doubles_back(path, at - back, at) { continue }
+    expect not passes(glyph, replaced(model(glyph), 0, [slipped(path, at, back)]))
   }
 }
 
 test "a pen that slips back by half a dot isn't faulted for it" {
   set_time_limit(120s)
   glyph = each(forms.all)
-  for from in 0..tenths(model(glyph)).size - 5 by 10 {
-    found = judged(glyph, gone_over(model(glyph), from, from + 5))
+  path = tenths(model(glyph)[0])
+  for at in 5..path.size by 10 {
+    found = judged(glyph, replaced(model(glyph), 0, [slipped(path, at, 5)]))
     expect not found.body.faults.any(fault => fault is :wrong_way(_, _))
   }
 }

@@ -40,6 +40,10 @@ pub fn bent(marks: [Curve], bend: fn(F64, F64) -> (F64, F64)) -> List<Curve> {
   marks.map(mark => through(mark.map(point => bend(point.x, point.y))))
 }
 
+pub fn zoomed(marks: [Curve], zoom: F64) -> List<Curve> {
+  bent(marks, (x, y) => (x * zoom, y * zoom))
+}
+
 // Each `phase` gives another wobble, at another place along the line.
 pub fn shaky(marks: [Curve], phase: F64) -> List<Curve> {
   bent(marks, (x, y) => {
@@ -47,12 +51,33 @@ pub fn shaky(marks: [Curve], phase: F64) -> List<Curve> {
   })
 }
 
+// The stroke's ends, and points between them at even steps of as near `step` dots as will fit.
+pub fn evenly(stroke: Curve, step: F64) -> Curve {
+  curves.resampled(stroke, (curves.length(stroke) / step).round().to_int_clamped(1) + 1)
+}
+
+// Counting these points measures along the stroke, in tenths of a dot.
+pub fn tenths(stroke: Curve) -> Curve { evenly(stroke, 0.1) }
+
+// The pen goes as far as point `at`, slips back by some points, and is lifted there.
+pub fn slipped_and_lifted(path: Curve, at: Int, back: Int) -> Curve {
+  path[..=at] + path[at - back..at].reversed()
+}
+
+// After the same slip, the pen comes forward again and finishes the path.
+pub fn slipped(path: Curve, at: Int, back: Int) -> Curve {
+  slipped_and_lifted(path, at, back) + path[at - back..]
+}
+
+pub fn replaced(marks: [Curve], which: Int, pieces: [Curve]) -> List<Curve> {
+  marks[..which] + pieces + marks[which + 1..]
+}
+
 // The pen is lifted when it has made `share` of one of the marks, and put back on the same spot.
 pub fn lifted(marks: [Curve], which: Int, share: F64) -> List<Curve> {
   path = curves.resampled(marks[which], 201)
   at = (share * 200.0).round().to_int_clamped()
-  pieces: List<Curve> = [path[..=at], path[at..]]
-  marks[..which] + pieces + marks[which + 1..]
+  replaced(marks, which, [path[..=at], path[at..]])
 }
 
 // The same path, with the pen also seen at even steps along each stretch longer than `longest`.

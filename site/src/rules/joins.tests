@@ -48,7 +48,7 @@ test "an unsteady hand that leaves out a join is told so, in large writing and i
   set_time_limit(120s)
   (glyph, side) = each(every_join)
   for (phase, zoom) in [(0.0, 1.0), (1.0, 0.92), (2.0, 1.08), (3.0, 1.0)] {
-    marks = hand.bent(hand.with_join(glyph, side, [(0.0, 0.0)]), (x, y) => (x * zoom, y * zoom))
+    marks = hand.zoomed(hand.with_join(glyph, side, [(0.0, 0.0)]), zoom)
     expect said(glyph, hand.shaky(marks, phase)).has("The {side.name} join is missing.")
   }
 }
@@ -113,10 +113,9 @@ test "whatever is accepted has ink that ends near the baseline, well beyond the 
 test "a join is missing too if the pen stops a little short of where it would begin" {
   set_time_limit(120s)
   (glyph, side) = each(every_join)
-  stroke = hand.with_join(glyph, side, [(0.0, 0.0)])[0]
-  tenths = curves.resampled(stroke, (curves.length(stroke) * 10.0).to_int_clamped(2))
+  path = hand.tenths(hand.with_join(glyph, side, [(0.0, 0.0)])[0])
   for short in [3, 6, 9] {
-    cut: Curve = if side == :right { tenths[short..] } else { tenths[..tenths.size - short] }
+    cut: Curve = if side == :right { path[short..] } else { path[..path.size - short] }
     expect said(glyph, [cut] + hand.model(glyph)[1..]).has("The {side.name} join is missing.")
   }
 }
@@ -133,9 +132,8 @@ test "a wobble is never taken for a join of the wrong length, wherever it falls"
 // Each way for the ink to jog up or down by `jog`, in a join or in the low part of the letter
 // beside it. From there it drifts back, to end on the baseline `length` dots from the letter.
 fn with_jogs(glyph: Glyph, side: Join, length: F64, jog: F64) -> List<(Curve, Curve)> {
-  stroke = hand.with_join(glyph, side, [(length, 0.0)])[0]
-  path =
-    inward_along(curves.resampled(stroke, (curves.length(stroke) * 10.0).to_int_clamped(2)), side)
+  stroke = hand.tenths(hand.with_join(glyph, side, [(length, 0.0)])[0])
+  path = inward_along(stroke, side)
   var found = List<(Curve, Curve)>()
   for at in 5..min(path.size - 15, 40 + (length * 10.0).to_int_clamped()) by 4 {
     if path[at].y.abs() > 0.8 { break }

@@ -125,7 +125,7 @@ test "a stroke that's written backward in two pieces has that fault and no other
 
 // Each way to lift the pen in the first stroke so that it skips a gap straight over or under `x`.
 fn with_gaps_at(x: F64, hundredths: Int, lines: [Curve]) -> List<List<Curve>> {
-  path = curves.resampled(lines[0], (curves.length(lines[0]) * 100.0).to_int_clamped(2))
+  path = hand.evenly(lines[0], 0.01)
   var found = List<List<Curve>>()
   for at in hundredths..path.size - hundredths {
     if (path[at - 1].x < x) == (path[at].x < x) { continue }

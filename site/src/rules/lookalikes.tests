@@ -46,11 +46,7 @@ test "so is one of an in-between width that's unsteady, leans, slips or is writt
   tries = List.filled_by(24, step => hand.shaky(marks, F64(step) * 0.27))
     + [-0.2, 0.2].map(lean => hand.bent(marks, (x, y) => (x + lean * y, y)))
     + [0.3, 0.5, 0.7].map(share => hand.lifted(marks, 0, share))
-    + List.filled_by(11, i => {
-      at = 10 + 10 * i
-      slipped: Curve = path[..at] + path[at - 8..=at].reversed() + path[at - 8..]
-      [slipped] + marks[1..]
-    })
+    + List.filled_by(11, i => hand.replaced(marks, 0, [hand.slipped(path, 10 + 10 * i, 8)]))
 
   for tried in tries {
     expect is_named(glyph, other, tried) and not is_named(other, glyph, tried)

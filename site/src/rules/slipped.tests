@@ -1,22 +1,9 @@
 // Whole letters in which the pen slips back over its own ink.
 import ./curves { Curve }
 import ./forms { Glyph, alone }
-import ./hand { model, through }
+import ./hand { model, replaced, slipped, slipped_and_lifted, tenths, through }
 import ./judging { judged, passes, said }
 import ./vector { Vector }
-
-fn tenths(stroke: Curve) -> Curve {
-  curves.resampled(stroke, (curves.length(stroke) * 10.0).round().to_int_clamped(1) + 1)
-}
-
-// The pen goes as far as point `at`, and then some points back.
-fn hooked(path: Curve, at: Int, back: Int) -> Curve { path[..=at] + path[at - back..at].reversed() }
-
-fn slipped(path: Curve, at: Int, back: Int) -> Curve { hooked(path, at, back) + path[at - back..] }
-
-fn replaced(marks: [Curve], which: Int, pieces: [Curve]) -> List<Curve> {
-  marks[..which] + pieces + marks[which + 1..]
-}
 
 test "a hook of up to a dot at the end of a stroke changes no measure, and the letter passes" {
   set_time_limit(120s)
@@ -26,7 +13,8 @@ test "a hook of up to a dot at the end of a stroke changes no measure, and the l
     for stroke in 0..glyph.shape().strokes.size {
       path = tenths(marks[stroke])
       for back in [3, 5, 7, 8, 9, 10] {
-        found = judged(glyph, replaced(marks, stroke, [hooked(path, path.size - 1, back)]))
+        found =
+          judged(glyph, replaced(marks, stroke, [slipped_and_lifted(path, path.size - 1, back)]))
         expect found.verdict() != :again
         for i, measure in found.body.measures { expect (measure.found - plain[i].found).abs() <= 1 }
       }
@@ -51,8 +39,8 @@ test "a slip passes in a stroke that has a lift, whether it's at the lift or not
   glyph = each(hand.one_of_each_shape)
   path = tenths(model(glyph)[0])
   (middle, last) = (path.size / 2, path.size - 1)
-  lifted_in_it: List<Curve> = [hooked(path, middle, 9), path[middle - 9..]]
-  put_back_behind: List<Curve> = [path[..=middle], hooked(path, last, 9)[middle - 5..]]
+  lifted_in_it: List<Curve> = [slipped_and_lifted(path, middle, 9), path[middle - 9..]]
+  put_back_behind: List<Curve> = [path[..=middle], slipped_and_lifted(path, last, 9)[middle - 5..]]
   expect passes(glyph, replaced(model(glyph), 0, each(lifted_in_it, put_back_behind)))
 }
 
@@ -61,7 +49,7 @@ test "a pen that flicks back as it's lifted may be put back at the end of the in
   glyph = each(hand.one_of_each_shape)
   path = tenths(model(glyph)[0])
   for at in [path.size * 2 / 5, path.size * 3 / 5] {
-    expect passes(glyph, replaced(model(glyph), 0, [hooked(path, at, 9), path[at..]]))
+    expect passes(glyph, replaced(model(glyph), 0, [slipped_and_lifted(path, at, 9), path[at..]]))
   }
 }
 
@@ -73,7 +61,11 @@ test "a hook needn't be exactly on the line, but has to be on its ink" {
 
 test "a second slip, or one of a dot and a quarter, is still a turn too many" {
   path = tenths(model(alone(:alif))[0])
-  stroke = each(slipped(slipped(path, 40, 9), 20, 9), slipped(path, 30, 12), hooked(path, 50, 12))
+  stroke = each(
+    slipped(slipped(path, 40, 9), 20, 9),
+    slipped(path, 30, 12),
+    slipped_and_lifted(path, 50, 12),
+  )
   expect judged(alone(:alif), [stroke]).body.faults is [:extra_turn("stem", _)]
 }
 

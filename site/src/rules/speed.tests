@@ -6,10 +6,16 @@ import ./judging { judged_as_seen }
 import ./measures { Quarters }
 import ./teacher { Review }
 
+// These are a hair further apart than `hand.evenly` would put them. A quick pen's verdict can turn
+// on just where a sample falls, and the tests here are about these very samples.
+fn hundredths(curve: Curve) -> Curve {
+  curves.resampled(curve, (curves.length(curve) * 100.0).to_int_clamped(2))
+}
+
 // `pace` gives how many hundredths of a dot the pen travels before each sample. The samples fall on
 // whole pixels, of which a dot has 25.
 fn sampled(curve: Curve, pace: fn(Int) -> Int) -> Curve {
-  path = curves.resampled(curve, (curves.length(curve) * 100.0).to_int_clamped(2))
+  path = hundredths(curve)
   var samples: Curve = [path[0]], at = 0
   while at < path.size - 1 {
     at = min(at + pace(samples.size), path.size - 1)
@@ -39,7 +45,7 @@ test "crawling, rushing and halting give the same verdict, on a good letter and 
   set_time_limit(120s)
   glyph = each(forms.all)
   zoom = each(1.0, 1.4)
-  marks = hand.bent(hand.model(glyph), (x, y) => (x * zoom, y * zoom))
+  marks = hand.zoomed(hand.model(glyph), zoom)
   steady = judged_at_pace(glyph, marks, _ => 8)
   expect steady.verdict() == if zoom == 1.0 { :excellent } else { :again }
   expect_alike(judged_at_pace(glyph, marks, _ => 1), steady)
@@ -60,7 +66,7 @@ fn rushed(glyph: Glyph, marks: [Curve], pace: Int) -> List<Review> {
 
 // A hand that reaches a dot for each sample where the line is straight, and brakes for each bend.
 fn sampled_with_braking(curve: Curve, phase: F64) -> Curve {
-  path = curves.resampled(curve, (curves.length(curve) * 100.0).to_int_clamped(2))
+  path = hundredths(curve)
   last = path.size - 1
   var speeds = List.filled_by(path.size, i => {
     turn = curves.heading(path, max(i - 3, 0)).distance(curves.heading(path, min(i + 3, last)))
@@ -103,7 +109,7 @@ test "a sin loses one grade if the samples on both sides of a corner fall on the
 }
 
 test "a jim whose brow is a little short is accepted, though its corner falls between samples" {
-  marks = hand.bent(hand.model(alone(:jim)), (x, y) => (x * 0.96, y * 0.96))
+  marks = hand.zoomed(hand.model(alone(:jim)), 0.96)
   slow = judged_at_pace(alone(:jim), marks, _ => 8)
   expect slow.verdict() == :excellent and slow.body.measures[0].found == 15
   for quick in rushed(alone(:jim), marks, 100) {
@@ -126,7 +132,7 @@ test "near the tolerance, speed never turns excellent into not yet, or the other
   set_time_limit(120s)
   glyph = each(forms.all)
   resized = [0.86, 0.9, 0.93, 0.96, 1.04, 1.07, 1.1, 1.14].map(zoom => {
-    hand.bent(hand.model(glyph), (x, y) => (x * zoom, y * zoom))
+    hand.zoomed(hand.model(glyph), zoom)
   })
 
   for marks in resized + [0.0, 1.0].map(phase => hand.shaky(hand.model(glyph), phase)) {

@@ -18,7 +18,7 @@ test "near the tolerance, every nib measures a letter alike to a quarter of a do
   set_time_limit(120s)
   glyph = each(forms.all)
   zoom = each(0.88, 0.93, 1.07, 1.12)
-  marks = bent(model(glyph), (x, y) => (x * zoom, y * zoom))
+  marks = hand.zoomed(model(glyph), zoom)
   usual = judged(glyph, marks)
   for nib in 160..=360 by 20 {
     found = judged_as_seen(glyph, marks, nib: nib)
