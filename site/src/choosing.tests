@@ -3,7 +3,9 @@ import test_tabs { BrowserTab, css, open_tab }
 import ./rules/alphabet { Letter }
 import ./rules/forms { Glyph }
 import ./rules/hand
-import ./student { choose, hand_in, ink_count, open_exercise, tallies, verdict, write, write_over }
+import ./student {
+  choose, hand_in, ink_count, open_exercise, tallies, verdict, write, write_body, write_over,
+}
 
 with test_tabs
 
@@ -133,7 +135,7 @@ test "a joined form needs fresh ink and a slow pen, and another form gets a new 
   glyph = Glyph { letter: :ba, form: :final }
   choose(tab, glyph)
   tab.click("From memory")
-  write_over(tab, glyph, glyph.shape().curves())
+  write_body(tab, glyph)
   expect hand_in(tab) == ["Final Bāʾ has 1 dot, and you made none."]
   write_over(tab, glyph, hand.model_dots(glyph))
   expect hand_in(tab) == [] and tab.count(css(".as-copy")) == 1

@@ -1,14 +1,14 @@
 // Identifying dots that have no ink straight above or below them.
 import test_tabs { BrowserTab, open_tab }
 import ./rules/forms { Glyph, alone }
-import ./student { choose, hand_in, pale_line, verdict, write }
+import ./student { choose, hand_in, over_model, verdict, write, write_body }
 
 with test_tabs
 
 fn ba_with_a_gap(dot: (F64, F64)) -> BrowserTab {
   tab = open_tab("/")
   tab.click("Bāʾ")
-  line = pale_line(alone(:ba))
+  line = over_model(alone(:ba), alone(:ba).shape().curves()[0])
   write(tab, line.filter(((x, _)) => x > 0.0) + [(0.0, 0.0)])
   write(tab, [(-0.2, 0.0)] + line.filter(((x, _)) => x < -0.2))
   write(tab, [dot])
@@ -31,7 +31,7 @@ test "a ba's dot can't be over such a gap, or too close under it" {
 fn with_dots(glyph: Glyph, dots: [(F64, F64)]) -> BrowserTab {
   tab = open_tab("/")
   choose(tab, glyph)
-  write(tab, pale_line(glyph))
+  write_body(tab, glyph)
   for dot in dots { write(tab, [dot]) }
   tab
 }

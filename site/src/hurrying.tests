@@ -1,9 +1,7 @@
 // Letters that are written too quickly for the page to know where the pen went.
 import test_tabs { BrowserTab, css, open_tab }
-import ./rules/curves
 import ./rules/forms { alone }
-import ./rules/model
-import ./student { hand_in, ink_count, verdict, write, write_seen_at }
+import ./student { hand_in, ink_count, tallies, verdict, write, write_over, write_seen_at }
 
 with test_tabs
 
@@ -47,19 +45,14 @@ test "a step of 1.2 dots is read and one of 1.3 isn't, in large writing and in s
   expect (verdict(tab) else tab.texts(css(".notes h2"))[0]) == heading
 }
 
-// One of the strokes of the model's ṭāʾ, by `count` places along it.
-fn tah_stroke(which: Int, count: Int) -> List<(F64, F64)> {
-  places = curves.resampled(alone(:tah).shape().curves()[which], count)
-  places.map(place => (place.x + model.centering(alone(:tah)), place.y))
-}
-
 test "from memory, a hurried stem is picked out, and can be written again at no cost" {
   set_time_limit(120s)
   tab = open_tab("/")
   tab.click("Ṭāʾ")
   tab.click("From memory")
-  write(tab, tah_stroke(0, 30))
-  write_seen_at(tab, tah_stroke(1, 3))
+  [body, stem] = alone(:tah).shape().curves() else panic("a tah has two strokes")
+  write_over(tab, alone(:tah), [body])
+  write_over(tab, alone(:tah), [stem], step: 2.0)
   _ = hand_in(tab)
   expect_too_quick(tab)
   expect tab.count(css("#sheet .hurried")) == 1
@@ -68,9 +61,9 @@ test "from memory, a hurried stem is picked out, and can be written again at no 
   expect tab.count(css(".plate .line")) == 0 and tab.count(css("nav .covered")) == 1
   tab.click("Undo")
   expect tab.count(css("#sheet .hurried")) == 0
-  write(tab, tah_stroke(1, 14))
+  write_over(tab, alone(:tah), [stem])
   expect hand_in(tab) == [] and verdict(tab) == "Excellent"
-  expect tab.texts(css(".tally")) == ["1 of 28 from memory"]
+  expect tallies(tab)[0] == "1 of 28 from memory"
 }
 
 test "each hurried line is picked out, by the nib that's set at the check" {

@@ -3,7 +3,7 @@ import test_tabs { BrowserTab, css, open_tab, wait }
 import ./rules/curves { Curve }
 import ./rules/forms { Glyph }
 import ./rules/hand
-import ./student { choose, hand_in, middles, pale_line, verdict, write, write_over }
+import ./student { choose, hand_in, middles, over_model, verdict, write, write_over }
 
 with test_tabs
 
@@ -95,7 +95,7 @@ fn hha_that_lands_early(is_lifted: Bool, end: F64) -> BrowserTab {
   glyph = Glyph { letter: :hha, form: :initial }
   tab = open_tab("/")
   choose(tab, glyph)
-  line = pale_line(glyph)
+  line = over_model(glyph, glyph.shape().curves()[0])
   on_foot = line.find_last_where(((x, _)) => x > 1.0) else panic("the foot is too short")
   traced_part = line[..=on_foot] + [(1.0, -0.3)]
   rest = [(1.0, 0.1), (end, 0.0)]

@@ -1,15 +1,11 @@
 import test_tabs { BrowserTab, css, open_tab }
-import ./student { hand_in, ink_count, verdict, write }
+import ./student { hand_in, ink_count, open_exercise, tallies, verdict, write }
 
 with test_tabs
 
 fn hand_in_alif(tab: BrowserTab, height: F64) {
   write(tab, [(0.0, -height), (0.25, 0.0)])
   _ = hand_in(tab)
-}
-
-fn exercise(tab: BrowserTab) -> List<Text> {
-  tab.texts(css(".model h2, .desk [role=tab][aria-selected=true]"))
 }
 
 // How many exercises are marked as accepted, and how many as excellent.
@@ -21,16 +17,18 @@ test "a student goes through alif's three stages, and comes back another day to 
   tab = open_tab("/")
   hand_in_alif(tab, 5.0)
   tab.click("Next: Copy")
-  expect exercise(tab) == ["Alif ألف", "Copy"] and ink_count(tab) == (0, 0)
+  expect open_exercise(tab) == ["Alif", "Alone", "Copy"] and ink_count(tab) == (0, 0)
+  expect tab.texts(css(".model h2")) == ["Alif ألف"]
   hand_in_alif(tab, 5.5)
   tab.click("Next: From memory")
-  expect tab.texts(css(".tally")) == ["0 of 28 from memory"]
+  expect tallies(tab)[0] == "0 of 28 from memory"
   hand_in_alif(tab, 4.5)
   tab.click("Next: Bāʾ")
-  expect exercise(tab) == ["Bāʾ باء", "Trace"]
+  expect open_exercise(tab) == ["Bāʾ", "Alone", "Trace"]
   tab.reload()
-  expect exercise(tab) == ["Bāʾ باء", "Trace"] and pips(tab) == (2, 1)
-  expect tab.texts(css(".tally")) == ["1 of 28 from memory"]
+  expect open_exercise(tab) == ["Bāʾ", "Alone", "Trace"] and pips(tab) == (2, 1)
+  expect tab.texts(css(".model h2")) == ["Bāʾ باء"]
+  expect tallies(tab)[0] == "1 of 28 from memory"
   expect tab.attribute("Alif", "data-tip") == "Alif: 3 of 3 stages passed"
 }
 
@@ -85,7 +83,8 @@ test "my alphabet keeps the student's own accepted letter, and not a refused one
     .starts_with("1 of 28 letters and 0 of 72 joined forms.")
   expect tab.attribute(css(".own .line"), "d")?.starts_with("M0.18 -5.81") == true
   tab.click(css("[aria-label='The forms of Nūn'] .cell", text: "Alone"))
-  expect exercise(tab) == ["Nūn نون", "Trace"] and tab.count(css(".album")) == 0
+  expect open_exercise(tab) == ["Nūn", "Alone", "Trace"] and tab.count(css(".album")) == 0
+  expect tab.texts(css(".model h2")) == ["Nūn نون"]
 }
 
 test "progress is erased only when the student confirms it" {
@@ -107,7 +106,7 @@ test "a letter that's chosen again opens where the student left off" {
   hand_in_alif(tab, 5.0)
   tab.click("Mīm")
   tab.click("Alif")
-  expect exercise(tab) == ["Alif ألف", "Copy"]
+  expect open_exercise(tab) == ["Alif", "Alone", "Copy"]
 }
 
 test "a letter in my alphabet keeps the angle that it was written at" {

@@ -1,7 +1,7 @@
 // Which tries count as From memory, and which as a Copy.
 import test_tabs { BrowserTab, css, open_tab }
 import ./rules/forms { alone }
-import ./student { hand_in, passed_stages, verdict, write, write_body, write_seen_at }
+import ./student { hand_in, passed_stages, tallies, verdict, write, write_body, write_seen_at }
 
 with test_tabs
 
@@ -11,8 +11,6 @@ fn from_memory(letter: Str) -> BrowserTab {
   tab.click("From memory")
   tab
 }
-
-fn tally(tab: BrowserTab) -> Text { tab.texts(css(".tally"))[0] }
 
 fn hand_in_dotless_nun(tab: BrowserTab) {
   write_body(tab, alone(:nun))
@@ -27,7 +25,7 @@ fn write_short_alif(tab: BrowserTab) {
 
 fn expect_excellent_copy(tab: BrowserTab) {
   expect hand_in(tab) == [] and verdict(tab) == "Excellent"
-  expect tally(tab) == "0 of 28 from memory" and passed_stages(tab) == ["Copy"]
+  expect tallies(tab)[0] == "0 of 28 from memory" and passed_stages(tab) == ["Copy"]
   why = "It counted as a Copy: some of this ink was graded before. Write it all again."
   expect tab.texts(css(".instruction, .as-copy")) == [why, why]
   expect tab.texts(css(".desk footer > :is(.end, .primary)")) == ["Write it again"]
@@ -65,7 +63,7 @@ test "a nun that's brought back by Undo is a Copy, and the same one written afre
   tab.click("Write it again")
   write_body(tab, alone(:nun))
   dot_the_nun(tab)
-  expect hand_in(tab) == [] and tally(tab) == "1 of 28 from memory"
+  expect hand_in(tab) == [] and tallies(tab)[0] == "1 of 28 from memory"
   expect tab.texts(css(".desk footer > :is(.end, .primary)")) == ["Write it again", "Next: Hāʾ"]
 }
 
@@ -74,7 +72,7 @@ test "the nib may be changed before the first check" {
   write_short_alif(tab)
   tab.type("Nib width", "200")
   expect hand_in(tab) == [] and verdict(tab) == "Excellent"
-  expect tally(tab) == "1 of 28 from memory"
+  expect tallies(tab)[0] == "1 of 28 from memory"
 }
 
 // Alif is written in two halves. A `dot` is a stray one, and a `flick` is too quick to read.
@@ -133,7 +131,7 @@ test "ink that has never been graded is From memory, whatever else has been" {
     ),
   )
 
-  expect hand_in(tab) == [] and tally(tab) == "1 of 28 from memory"
+  expect hand_in(tab) == [] and tallies(tab)[0] == "1 of 28 from memory"
   expect tab.is_visible("Next: Bāʾ")
 }
 
@@ -166,7 +164,7 @@ test "a reload doesn't make fresh ink look graded" {
     ),
   )
 
-  expect hand_in(tab) == [] and tally(tab) == "1 of 28 from memory"
+  expect hand_in(tab) == [] and tallies(tab)[0] == "1 of 28 from memory"
 }
 
 test "in Trace and Copy, a letter that's mended still passes its own stage" {
@@ -181,7 +179,7 @@ test "in Trace and Copy, a letter that's mended still passes its own stage" {
 test "a letter that was remembered stays so when its ink is graded again" {
   tab = from_memory("Alif")
   act(tab, "top bottom check again undo check")
-  expect passed_stages(tab) == ["Copy", "From memory"] and tally(tab) == "1 of 28 from memory"
+  expect passed_stages(tab) == ["Copy", "From memory"] and tallies(tab)[0] == "1 of 28 from memory"
   tab.click("My alphabet")
   expect student.kept(tab) == ["Alif", "Alone From memory"]
 }

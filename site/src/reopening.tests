@@ -1,6 +1,5 @@
 // What the page opens on after a reload, or on a later visit.
 import test_tabs { BrowserTab, css, open_blank_tab, open_tab }
-import ./rules/curves
 import ./rules/forms { Glyph, alone }
 import ./rules/hand
 import ./student {
@@ -97,7 +96,7 @@ test "a final ba that was begun from memory can be finished in a new tab" {
   glyph = Glyph { letter: :ba, form: :final }
   choose(first, glyph)
   first.click("From memory")
-  write_over(first, glyph, glyph.shape().curves())
+  write_body(first, glyph)
   second = open_tab("/")
   expect open_exercise(second) == ["Bāʾ", "Final", "From memory"]
   expect ink_count(second) == (1, 0) and inked(second) == inked(first)
@@ -133,11 +132,7 @@ test "a shin in the finest nib comes back the same size, with the same measures"
   for writer in [tab, control] {
     writer.type("Nib width", "160")
     writer.click("Shīn")
-    half_size = hand.bent(hand.model(alone(:shin)), (x, y) => (x / 2.0, y / 2.0))
-    for mark in half_size {
-      places = curves.resampled(mark, if mark.size == 1 { 2 } else { 45 })
-      student.write_seen_at(writer, places.map(place => (place.x, place.y)))
-    }
+    write_over(writer, alone(:shin), hand.zoomed(hand.model(alone(:shin)), 0.5), step: 0.15)
   }
 
   tab.reload()

@@ -1,6 +1,6 @@
 // What the page says when the pen slips back over its own ink.
 import test_tabs { open_tab }
-import ./rules/curves
+import ./rules/curves { Curve }
 import ./rules/forms { Glyph, alone }
 import ./rules/hand
 import ./student { choose, hand_in, verdict, write, write_over }
@@ -19,15 +19,17 @@ test "an alif passes if the pen flicks back as it's lifted, or slips back partwa
   expect hand_in(tab) == [] and verdict(tab) == "Excellent"
 }
 
+// The pen runs 0.9 dots back along the stroke before it's lifted.
+fn with_last_slip(stroke: Curve) -> Curve {
+  path = hand.tenths(stroke)
+  hand.slipped_and_lifted(path, path.size - 1, 9)
+}
+
 test "a nun passes if the pen runs 0.9 dots back along the bowl" {
   set_time_limit(120s)
   tab = open_tab("/")
   tab.click("Nūn")
-  bowl = alone(:nun).shape().curves()[0]
-  tenths = hand.tenths(bowl)
-  hook = [3, 6, 9].map(back => tenths[tenths.size - 1 - back])
-  line = curves.resampled(bowl, 24) + hook
-  write(tab, line.map(place => (place.x - 1.75, place.y)))
+  write_over(tab, alone(:nun), [with_last_slip(alone(:nun).shape().curves()[0])], step: 0.1)
   write_over(tab, alone(:nun), hand.model_dots(alone(:nun)))
   expect hand_in(tab) == [] and verdict(tab) == "Excellent"
 }

@@ -5,10 +5,12 @@ import ./rules/curves { Curve }
 import ./rules/forms { Glyph }
 import ./rules/hand
 import ./rules/model
-import ./rules/vector { Vector }
 
 // The nib is 3.2 mm wide, and a dot is 1.4 times that.
 pub const dot = 448.0
+
+// How many dots a careful pen goes between two places where it's seen.
+const usual_step = 0.3
 
 pub fn move_to(tab: BrowserTab, x: F64, y: F64) { tab.point_at(css("#sheet"), x * dot, y * dot) }
 
@@ -25,6 +27,19 @@ pub fn write_seen_at(tab: BrowserTab, points: [(F64, F64)]) {
   tab.pointer_up()
 }
 
+// Takes a mark that's placed as the model's are, and lays it over the pale model, as places that
+// are about `step` dots apart.
+pub fn over_model(glyph: Glyph, mark: Curve, step: F64 = usual_step) -> List<(F64, F64)> {
+  hand.evenly(mark, step).map(place => (place.x + model.centering(glyph), place.y))
+}
+
+pub fn write_over(tab: BrowserTab, glyph: Glyph, marks: [Curve], step: F64 = usual_step) {
+  for mark in marks { write_seen_at(tab, over_model(glyph, mark, step: step)) }
+}
+
+// Traces a letter's strokes, and leaves out its dots.
+pub fn write_body(tab: BrowserTab, glyph: Glyph) { write_over(tab, glyph, glyph.shape().curves()) }
+
 // How many lines and how many dots of the student's ink are on the sheet.
 pub fn ink_count(tab: BrowserTab) -> (Int, Int) {
   (tab.count(css("#sheet .ink .line")), tab.count(css("#sheet .ink .dot")))
@@ -37,14 +52,6 @@ pub fn inked(tab: BrowserTab) -> List<Text?> {
   })
 }
 
-// Writes a letter's strokes over the pale model, and leaves out its dots.
-pub fn write_body(tab: BrowserTab, glyph: Glyph) {
-  for stroke in glyph.shape().strokes {
-    points = stroke.flat_map(part => curves.resampled(part.curve, 14))
-    write(tab, points.map(point => (point.x + model.centering(glyph), point.y)))
-  }
-}
-
 pub fn verdict(tab: BrowserTab) -> Text? { tab.texts(css(".verdict > :first-child")).first() }
 
 // Checks the letter, and returns the corrections.
@@ -53,23 +60,16 @@ pub fn hand_in(tab: BrowserTab) -> List<Text> {
   tab.texts(css(".corrections p"))
 }
 
-// Writes marks that are placed as the model's are, over the pale model.
-pub fn write_over(tab: BrowserTab, glyph: Glyph, marks: [Curve]) {
-  for mark in marks {
-    count = (curves.length(mark) * 3.0).to_int_clamped(2)
-    places = curves.moved(curves.resampled(mark, count), Vector { x: model.centering(glyph) })
-    write_seen_at(tab, places.map(place => (place.x, place.y)))
-  }
-}
-
 pub fn choose(tab: BrowserTab, glyph: Glyph) {
   tab.click(glyph.letter.title)
   tab.click(glyph.form.title)
 }
 
-// The letter, the form and the stage that are open.
+// The letter, the form and the stage that are open. The model's card has to name the same letter.
 pub fn open_exercise(tab: BrowserTab) -> List<Text> {
-  [tab.name_of(css("nav [aria-pressed=true]"))] + tab.texts(css("[role=tab][aria-selected=true]"))
+  title = tab.name_of(css("nav [aria-pressed=true]"))
+  expect tab.has_text(css(".model h2"), title)
+  [title] + tab.texts(css("[role=tab][aria-selected=true]"))
 }
 
 pub fn passed_stages(tab: BrowserTab) -> List<Text> {
@@ -92,11 +92,4 @@ pub fn middles(tab: BrowserTab, selector: Str) -> List<(F64, F64)> {
 // The letters that have the student's own tries in My alphabet, each followed by those tries.
 pub fn kept(tab: BrowserTab) -> List<Text> {
   tab.texts(css(".letter-forms:has(.own) h3, .cell:has(.own)"))
-}
-
-// The first stroke of the pale model, as places a quarter of a dot apart.
-pub fn pale_line(glyph: Glyph) -> List<(F64, F64)> {
-  stroke = glyph.shape().curves()[0]
-  places = curves.resampled(stroke, (curves.length(stroke) * 4.0).to_int_clamped(2))
-  places.map(place => (place.x + model.centering(glyph), place.y))
 }
