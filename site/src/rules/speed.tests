@@ -90,7 +90,7 @@ fn braked(glyph: Glyph, marks: [Curve]) -> List<Review> {
   })
 }
 
-test "every model is excellent with as few as one sample to a dot" {
+test "each model is excellent in eight tries at each of five paces, up to a dot a sample" {
   set_time_limit(120s)
   glyph = each(forms.all)
   marks = hand.model(glyph)
@@ -128,7 +128,7 @@ fn expect_close(tries: [Review], slow: Review, allowed: Quarters) {
   }
 }
 
-test "near the tolerance, speed never turns excellent into not yet, or the other way" {
+test "at 0.7 or 1 dot a sample, these resized and unsteady models move by one grade at most" {
   set_time_limit(120s)
   glyph = each(forms.all)
   resized = [0.86, 0.9, 0.93, 0.96, 1.04, 1.07, 1.1, 1.14].map(zoom => {
@@ -172,7 +172,7 @@ test "a hha whose brow runs level into its corner is no wider than its ink, howe
   expect found.verdict() == :excellent
 }
 
-test "a model is never refused just under the limit on a step, and never graded over it" {
+test "each model passes eight tries at 1.2 dots a sample, and is too quick to read at 1.35 or 2" {
   set_time_limit(120s)
   glyph = each(forms.all)
   marks = hand.model(glyph)

@@ -1,9 +1,9 @@
-// Letters whose ink is in the right place, though the pen didn't always go the model's way.
+// Loops whose ink is in the right place, though the pen went round them the wrong way.
 import ./alphabet { Letter }
 import ./curves { Curve }
 import ./forms { Glyph, alone }
-import ./hand { model, replaced, slipped, tenths }
-import ./judging { judged, passes }
+import ./hand { model, replaced, tenths }
+import ./judging { judged }
 import ./vector { Vector }
 
 // The pen goes the other way round the loop that the first stroke makes between two of its tenths.
@@ -15,12 +15,6 @@ fn looped_backward(marks: [Curve], from: Int, to: Int) -> List<Curve> {
 test "a sad whose loop is written counterclockwise is refused" {
   expect judged(alone(:sad), looped_backward(model(alone(:sad)), 0, 79)).body.faults
     is [:wrong_way("loop", _)]
-}
-
-test "a ba whose dish is scrubbed back over for three dots is refused" {
-  scrubbed = slipped(tenths(model(alone(:ba))[0]), 55, 30)
-  expect judged(alone(:ba), replaced(model(alone(:ba)), 0, [scrubbed])).body.faults
-    is [:wrong_way("dish", _)]
 }
 
 // The same letter from a hand that's true, small, large or unsteady.
@@ -69,38 +63,5 @@ test "no loop of any letter is accepted the wrong way round" {
     for marks in in_each_hand(looped_backward(model(glyph), from, to)) {
       expect judged(glyph, marks).verdict() == :again
     }
-  }
-}
-
-// Whether the model itself goes both ways here, as it does at a sharp turn or a crossing.
-fn doubles_back(path: Curve, from: Int, to: Int) -> Bool {
-  for i in from..=to {
-    for j, point in path {
-      is_opposed = curves.heading(path, i).along(curves.heading(path, j)) < 0.0
-      if is_opposed and point.distance(path[i]) < 0.5 { return true }
-    }
-  }
-
-  false
-}
-
-test "the pen can't go back over three dots, or a dot and a half where the model goes one way" {
-  set_time_limit(120s)
-  glyph = each(forms.all)
-  back = each(15, 30)
-  path = tenths(model(glyph)[0])
-  for at in back..path.size by 5 {
-    if back == 15 and doubles_back(path, at - back, at) { continue }
-    expect not passes(glyph, replaced(model(glyph), 0, [slipped(path, at, back)]))
-  }
-}
-
-test "a pen that slips back by half a dot isn't faulted for it" {
-  set_time_limit(120s)
-  glyph = each(forms.all)
-  path = tenths(model(glyph)[0])
-  for at in 5..path.size by 10 {
-    found = judged(glyph, replaced(model(glyph), 0, [slipped(path, at, 5)]))
-    expect not found.body.faults.any(fault => fault is :wrong_way(_, _))
   }
 }

@@ -1,7 +1,5 @@
 // Letters that have the same dots, and so can be told apart only by their bodies.
-import ./curves { Curve }
 import ./dots { dotting }
-import ./forms { Glyph }
 import ./hand { model }
 import ./judging { judged, passes, said }
 import ./shapes
@@ -55,13 +53,13 @@ test "so is one of an in-between width that's unsteady, leans, slips or is writt
 
 // A head that's `share` of the way from ghayn's shape to fāʾ's, with joins of two dots and its dot.
 fn between(share: F64, width: F64) -> List<Curve> {
-  [triangle, round_loop] = [ghayn, fa].map(glyph => {
+  [from, to] = [ghayn, fa].map(glyph => {
     head = shapes.whole_curve(glyph.shape().parts().filter(part => part.join is none))
     box = curves.bounds(head)
     curves.resampled(hand.bent([head], (x, y) => ((x - box.left) / box.width() * width, y))[0], 80)
   }) else panic("there are two heads")
 
-  head = List.filled_by(80, i => triangle[i].toward(round_loop[i], share))
+  head = List.filled_by(80, i => from[i].toward(to[i], share))
   stroke: Curve = hand.through([(width + 2.0, 0.0)]) + head + hand.through([(-2.0, 0.0)])
   [stroke] + hand.taps([(width / 2.0, -3.65)])
 }
