@@ -1,3 +1,4 @@
+// Writing on the sheet, the help at each stage, Show me, the keys and small screens.
 import test_tabs { css, open_tab, wait }
 import ./student { dot, ink_count, move_to, verdict, write }
 

@@ -1,7 +1,8 @@
-// Identifying dots that have no ink straight above or below them.
-import test_tabs { BrowserTab, open_tab }
+// What the page says about a letter's identifying dots.
+import test_tabs { BrowserTab, css, open_tab }
 import ./rules/forms { Glyph, alone }
-import ./student { choose, hand_in, over_model, verdict, write, write_body }
+import ./rules/hand
+import ./student { choose, hand_in, over_model, traced, verdict, write, write_body, write_over }
 
 with test_tabs
 
@@ -53,4 +54,46 @@ test "a pair can't overhang by more than half a dot, or on the wrong side" {
   tab = with_dots(glyph, [(right, -3.3), (left, -3.3)])
   expect hand_in(tab) == ["The dots belong {side} the tooth, clear of its ink."]
   expect verdict(tab) == "Not yet"
+}
+
+test "a ba is refused until its dot is below it" {
+  tab = open_tab("/")
+  tab.click("Bāʾ")
+  expect tab.texts(css(".advice p")).last() == "Tap 1 dot below the dish."
+  write_body(tab, alone(:ba))
+  expect hand_in(tab) == ["Bāʾ has 1 dot, and you made none."]
+  write(tab, [(0.0, -2.0)])
+  expect hand_in(tab) == ["The dot belongs below the dish, clear of its ink."]
+  tab.click("Undo")
+  write(tab, [(0.0, 1.4)])
+  expect hand_in(tab) == [] and verdict(tab) == "Excellent"
+}
+
+test "medial ba needs its one dot, below" {
+  set_time_limit(120s)
+  glyph = Glyph { letter: :ba, form: :medial }
+  tab = traced(glyph, glyph.shape().curves())
+  expect hand_in(tab) == ["Medial Bāʾ has 1 dot, and you made none."] and verdict(tab) == "Not yet"
+  write_over(tab, glyph, hand.model_dots(Glyph { letter: :ya, form: :medial }))
+  expect hand_in(tab) == ["Medial Bāʾ has 1 dot, and you made 2."] and verdict(tab) == "Not yet"
+  for _ in 0..2 { tab.click("Undo") }
+  write_over(tab, glyph, hand.model_dots(Glyph { letter: :nun, form: :medial }))
+  expect hand_in(tab) == ["The dot belongs below the tooth, clear of its ink."]
+  expect verdict(tab) == "Not yet"
+  tab.click("Undo")
+  write_over(tab, glyph, hand.model_dots(glyph))
+  expect hand_in(tab) == [] and verdict(tab) == "Excellent"
+  expect tab.texts(css("tbody tr"))
+    == ["right join, length 2 2", "tooth, height 1½ 1½", "left join, length 2 2"]
+}
+
+test "initial jim has its dot below, and not where kha has it" {
+  set_time_limit(120s)
+  glyph = Glyph { letter: :jim, form: :initial }
+  tab = traced(glyph, glyph.shape().curves() + hand.model_dots(Glyph { ..glyph, letter: :kha }))
+  expect hand_in(tab) == ["The dot belongs below the foot, clear of its ink."]
+  expect verdict(tab) == "Not yet"
+  tab.click("Undo")
+  write_over(tab, glyph, hand.model_dots(glyph))
+  expect hand_in(tab) == [] and verdict(tab) == "Excellent"
 }

@@ -1,10 +1,11 @@
-// Choosing among a letter's forms, and what each one remembers.
-import test_tabs { BrowserTab, css, open_tab }
+// Choosing among a letter's forms, what each one remembers, and writing one in place of another.
+import test_tabs { BrowserTab, css, open_tab, wait }
 import ./rules/alphabet { Letter }
 import ./rules/forms { Glyph }
 import ./rules/hand
 import ./student {
-  choose, hand_in, ink_count, open_exercise, tallies, verdict, write, write_body, write_over,
+  choose, hand_in, ink_count, middles, open_exercise, tallies, verdict, write, write_body,
+  write_over,
 }
 
 with test_tabs
@@ -158,4 +159,30 @@ test "the help explains forms and joins" {
   tab.click("Help")
   expect tab.has_text(css(".help"), "a Medial one, joined on both sides")
   expect tab.has_text(css(".help"), "within half a dot of the baseline")
+}
+
+test "a final nun that's written for Alone is named, and earns nothing for either" {
+  set_time_limit(120s)
+  tab = open_tab("/")
+  tab.click("Nūn")
+  tab.click("Copy")
+  glyph = Glyph { letter: :nun, form: :final }
+  write_over(tab, glyph, hand.model(glyph))
+  notes = hand_in(tab)
+  expect notes[0] == "This is the final form of Nūn, which isn't the one that you chose."
+  expect verdict(tab) == "Not yet" and tab.count(css(".red .label")) == notes.size
+  expect tab.count(css(".pip.accepted, .pip.excellent")) == 0
+  tab.click("My alphabet")
+  expect tab.count(css(".own")) == 0
+}
+
+test "Show me writes the form that's open, and stops when another is chosen" {
+  tab = open_tab("/")
+  choose(tab, Glyph { letter: :ba, form: :medial })
+  tab.click("Show me")
+  wait(3400ms)
+  expect middles(tab, ".demonstration .dot") == middles(tab, ".pale .dot")
+  expect middles(tab, ".demonstration .line") == middles(tab, ".pale .line")
+  tab.click("Final")
+  expect tab.count(css(".demonstration")) == 0
 }

@@ -1,47 +1,10 @@
-// What the page says about a joined form's dots and joins.
-import test_tabs { BrowserTab, css, open_tab, wait }
-import ./rules/curves { Curve }
+// What the page says about a form's joins.
+import test_tabs { BrowserTab, css, open_tab }
 import ./rules/forms { Glyph }
 import ./rules/hand
-import ./student { choose, hand_in, middles, over_model, verdict, write, write_over }
+import ./student { choose, hand_in, middles, over_model, traced, verdict, write, write_over }
 
 with test_tabs
-
-fn traced(glyph: Glyph, marks: [Curve]) -> BrowserTab {
-  tab = open_tab("/")
-  choose(tab, glyph)
-  write_over(tab, glyph, marks)
-  tab
-}
-
-test "medial ba needs its one dot, below" {
-  set_time_limit(120s)
-  glyph = Glyph { letter: :ba, form: :medial }
-  tab = traced(glyph, glyph.shape().curves())
-  expect hand_in(tab) == ["Medial Bāʾ has 1 dot, and you made none."] and verdict(tab) == "Not yet"
-  write_over(tab, glyph, hand.model_dots(Glyph { letter: :ya, form: :medial }))
-  expect hand_in(tab) == ["Medial Bāʾ has 1 dot, and you made 2."] and verdict(tab) == "Not yet"
-  for _ in 0..2 { tab.click("Undo") }
-  write_over(tab, glyph, hand.model_dots(Glyph { letter: :nun, form: :medial }))
-  expect hand_in(tab) == ["The dot belongs below the tooth, clear of its ink."]
-  expect verdict(tab) == "Not yet"
-  tab.click("Undo")
-  write_over(tab, glyph, hand.model_dots(glyph))
-  expect hand_in(tab) == [] and verdict(tab) == "Excellent"
-  expect tab.texts(css("tbody tr"))
-    == ["right join, length 2 2", "tooth, height 1½ 1½", "left join, length 2 2"]
-}
-
-test "initial jim has its dot below, and not where kha has it" {
-  set_time_limit(120s)
-  glyph = Glyph { letter: :jim, form: :initial }
-  tab = traced(glyph, glyph.shape().curves() + hand.model_dots(Glyph { ..glyph, letter: :kha }))
-  expect hand_in(tab) == ["The dot belongs below the foot, clear of its ink."]
-  expect verdict(tab) == "Not yet"
-  tab.click("Undo")
-  write_over(tab, glyph, hand.model_dots(glyph))
-  expect hand_in(tab) == [] and verdict(tab) == "Excellent"
-}
 
 test "an initial ba may sit half a dot too high, but its join can't climb any further" {
   set_time_limit(120s)
@@ -62,32 +25,6 @@ test "a medial sin that stops short of its left join is told so, and shown where
   expect hand_in(tab) == ["The left join is missing."] and verdict(tab) == "Not yet"
   expect middles(tab, ".red .diamond") == [(-3.1, 0.0), (-4.1, 0.0)]
   expect middles(tab, ".red-model").map(((x, _)) => x.abs()) == [0.0]
-}
-
-test "a final nun that's written for Alone is named, and earns nothing for either" {
-  set_time_limit(120s)
-  tab = open_tab("/")
-  tab.click("Nūn")
-  tab.click("Copy")
-  glyph = Glyph { letter: :nun, form: :final }
-  write_over(tab, glyph, hand.model(glyph))
-  notes = hand_in(tab)
-  expect notes[0] == "This is the final form of Nūn, which isn't the one that you chose."
-  expect verdict(tab) == "Not yet" and tab.count(css(".red .label")) == notes.size
-  expect tab.count(css(".pip.accepted, .pip.excellent")) == 0
-  tab.click("My alphabet")
-  expect tab.count(css(".own")) == 0
-}
-
-test "Show me writes the form that's open, and stops when another is chosen" {
-  tab = open_tab("/")
-  choose(tab, Glyph { letter: :ba, form: :medial })
-  tab.click("Show me")
-  wait(3400ms)
-  expect middles(tab, ".demonstration .dot") == middles(tab, ".pale .dot")
-  expect middles(tab, ".demonstration .line") == middles(tab, ".pale .line")
-  tab.click("Final")
-  expect tab.count(css(".demonstration")) == 0
 }
 
 // The pen leaves the pale foot at (1, -0.3), and goes on from (1, 0.1) to the baseline at `end`.

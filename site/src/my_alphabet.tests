@@ -1,9 +1,7 @@
-// The forms in My alphabet, and what was saved before there were any.
+// Which tries My alphabet keeps, and how it shows them.
 import test_tabs { BrowserTab, css, open_tab }
-import ./rules/alphabet { Letter }
 import ./rules/forms { Glyph }
-import ./rules/hand
-import ./student { choose, hand_in, kept, open_exercise, tallies, write_over }
+import ./student { choose, hand_in, hand_in_alif, kept, open_exercise, pass, tallies, write }
 
 with test_tabs
 
@@ -17,12 +15,6 @@ const old_album = `{"samples":[["nun",{"written":{"lines":[[{"x":135,"y":-150},{
 
 fn shows_the_old_nun(tab: BrowserTab) -> Bool {
   tab.attribute(css(".cell:first-of-type .own .line"), "d")?.starts_with("M1.53 -1.81") == true
-}
-
-fn pass(tab: BrowserTab, glyph: Glyph) {
-  choose(tab, glyph)
-  write_over(tab, glyph, hand.model(glyph))
-  expect hand_in(tab) == []
 }
 
 test "a nun that was saved before is kept as Alone, beside a medial one, until both are erased" {
@@ -52,27 +44,6 @@ test "a nun that was saved before is kept as Alone, beside a medial one, until b
   choose(tab, Glyph { letter: :nun, form: :medial })
   expect tallies(tab)[0] == "0 of 28 from memory"
   expect tab.count(css(".pip.accepted, .pip.excellent")) == 0
-}
-
-test "a student with all 28 letters opens on final alif" {
-  tab = open_tab("/")
-  passes = Letter.all.map(letter => "[[\"{letter.name}\",\"recall\"],\"accepted\"]")
-  tab.store(:local, "progress", `{"passes":[` + passes.join(",") + "]}")
-  tab.reload()
-  expect open_exercise(tab) == ["Alif", "Final", "Trace"]
-  expect tallies(tab) == ["28 of 28 from memory", "0 of 72 joined"]
-}
-
-test "two tabs that pass two forms of a letter at once keep both" {
-  set_time_limit(120s)
-  (first, second) = (open_tab("/"), open_tab("/"))
-  glyph = Glyph { letter: :lam, form: :initial }
-  choose(second, glyph)
-  write_over(second, glyph, hand.model(glyph))
-  pass(first, Glyph { letter: :lam, form: :medial })
-  _ = hand_in(second)
-  first.click("My alphabet")
-  expect kept(first) == ["Lām", "Initial Trace", "Medial Trace"]
 }
 
 test "each letter's forms are labeled and in one row, on a phone and on paper" {
@@ -106,4 +77,56 @@ test "a form in my alphabet opens when it's pressed, and its letter's models sta
   tab.click("From memory")
   tab.click("My alphabet")
   expect not tab.is_visible(css("{medial} .waiting"))
+}
+
+test "my alphabet keeps the student's own accepted letter, and not a refused one" {
+  tab = open_tab("/")
+  hand_in_alif(tab, 5.5)
+  tab.click("Next: Copy")
+  hand_in_alif(tab, 3.0)
+  tab.reload()
+  tab.click("My alphabet")
+  expect student.kept(tab) == ["Alif", "Alone Trace"]
+  expect tab.texts(css(".album hgroup p"))[0]
+    .starts_with("1 of 28 letters and 0 of 72 joined forms.")
+  expect tab.attribute(css(".own .line"), "d")?.starts_with("M0.18 -5.81") == true
+  tab.click(css("[aria-label='The forms of Nūn'] .cell", text: "Alone"))
+  expect open_exercise(tab) == ["Nūn", "Alone", "Trace"] and tab.count(css(".album")) == 0
+  expect tab.texts(css(".model h2")) == ["Nūn نون"]
+}
+
+test "a letter in my alphabet keeps the angle that it was written at" {
+  tab = open_tab("/")
+  tab.type("Nib angle", "30")
+  hand_in_alif(tab, 5.0)
+  tab.type("Nib angle", "80")
+  tab.click("My alphabet")
+  expect tab.attribute(css(".own .line"), "d")?.starts_with("M0.31 -5.18") == true
+}
+
+fn shows_all_its_ink(tab: BrowserTab) -> Bool {
+  (frame, ink) = (tab.bounding_box(css(".own")), tab.bounding_box(css(".own > g")))
+  frame.x <= ink.x
+    and ink.x + ink.width <= frame.x + frame.width
+    and frame.y <= ink.y
+    and ink.y + ink.height <= frame.y + frame.height
+}
+
+test "my alphabet shows all of a ba whose tooth was written separately" {
+  tab = open_tab("/")
+  tab.click("Bāʾ")
+  write(tab, [(2.7, -2.2), (3.0, -0.7)])
+  write(tab, [(3.0, -0.7), (1.0, -0.1), (-2.0, 0.0), (-3.0, -0.8), (-2.8, -1.9)])
+  write(tab, [(0.0, 1.4)])
+  expect hand_in(tab) == []
+  tab.click("My alphabet")
+  expect shows_all_its_ink(tab)
+}
+
+test "my alphabet shows the top of a tall alif that floats a little" {
+  tab = open_tab("/")
+  write(tab, [(0.0, -6.1), (0.25, -0.55)])
+  expect hand_in(tab) == []
+  tab.click("My alphabet")
+  expect shows_all_its_ink(tab)
 }

@@ -1,5 +1,5 @@
-// Letters that are written too quickly for the page to know where the pen went.
-import test_tabs { BrowserTab, css, open_tab }
+// Letters that are written slowly, and too quickly for the page to know where the pen went.
+import test_tabs { BrowserTab, css, open_tab, wait }
 import ./rules/forms { alone }
 import ./student { hand_in, ink_count, tallies, verdict, write, write_over, write_seen_at }
 
@@ -112,4 +112,20 @@ test "the help gives the limit" {
   tab = open_tab("/")
   tab.click("Help")
   expect tab.has_text(css(".help"), "more than 1¼ dots")
+}
+
+test "a stroke that takes a minute is measured as one that takes a moment is" {
+  tab = open_tab("/")
+  write(tab, [(0.0, -6.0), (0.0, 0.0)])
+  expect hand_in(tab) == ["The stem is 6 dots tall. Make it 5."]
+  tab.click("Write it again")
+  student.move_to(tab, 0.0, -6.0)
+  tab.pointer_down()
+  for y in -5..=0 {
+    wait(10s)
+    student.move_to(tab, 0.0, F64(y))
+  }
+
+  tab.pointer_up()
+  expect hand_in(tab) == ["The stem is 6 dots tall. Make it 5."]
 }

@@ -1,6 +1,6 @@
 // What a student does with the page, for its tests. Places are in dots of the nib that the page
 // starts with, from the middle of the baseline.
-import test_tabs { BrowserTab, css }
+import test_tabs { BrowserTab, css, open_tab }
 import ./rules/curves { Curve }
 import ./rules/forms { Glyph }
 import ./rules/hand
@@ -92,4 +92,29 @@ pub fn middles(tab: BrowserTab, selector: Str) -> List<(F64, F64)> {
 // The letters that have the student's own tries in My alphabet, each followed by those tries.
 pub fn kept(tab: BrowserTab) -> List<Text> {
   tab.texts(css(".letter-forms:has(.own) h3, .cell:has(.own)"))
+}
+
+// Opens the page on a form, and writes the marks over its pale model.
+pub fn traced(glyph: Glyph, marks: [Curve]) -> BrowserTab {
+  tab = open_tab("/")
+  choose(tab, glyph)
+  write_over(tab, glyph, marks)
+  tab
+}
+
+pub fn hand_in_alif(tab: BrowserTab, height: F64) {
+  write(tab, [(0.0, -height), (0.25, 0.0)])
+  _ = hand_in(tab)
+}
+
+// Chooses a form, and passes it at the stage that opens.
+pub fn pass(tab: BrowserTab, glyph: Glyph) {
+  choose(tab, glyph)
+  write_over(tab, glyph, hand.model(glyph))
+  expect hand_in(tab) == []
+}
+
+// How many exercises are marked as accepted, and how many as excellent.
+pub fn pips(tab: BrowserTab) -> (Int, Int) {
+  (tab.count(css("nav .pip.accepted")), tab.count(css("nav .pip.excellent")))
 }

@@ -1,7 +1,11 @@
-// Tabs that are open at once, each with its own sheet.
+// Tabs that are open at once, each with its own sheet, and all with one record.
 import test_tabs { BrowserTab, css, open_tab }
-import ./rules/forms { alone }
-import ./student { hand_in, ink_count, inked, open_exercise, passed_stages, write, write_body }
+import ./rules/forms { Glyph, alone }
+import ./rules/hand
+import ./student {
+  choose, hand_in, hand_in_alif, ink_count, inked, kept, open_exercise, pass, passed_stages, pips,
+  write, write_body, write_over,
+}
 
 with test_tabs
 
@@ -71,4 +75,27 @@ test "fresh ink in one tab isn't taken for what another has written and had grad
   write_bottom(second)
   expect hand_in(first) != []
   expect hand_in(second) == [] and passed_stages(second) == ["From memory"]
+}
+
+test "two tabs that are open at once both add to the record" {
+  set_time_limit(120s)
+  first = open_tab("/")
+  second = open_tab("/")
+  second.click("Copy")
+  write(second, [(0.0, -5.5), (0.25, 0.0)])
+  hand_in_alif(first, 5.0)
+  _ = hand_in(second)
+  expect pips(first) == (1, 1) and pips(second) == (1, 1)
+}
+
+test "two tabs that pass two forms of a letter at once keep both" {
+  set_time_limit(120s)
+  (first, second) = (open_tab("/"), open_tab("/"))
+  glyph = Glyph { letter: :lam, form: :initial }
+  choose(second, glyph)
+  write_over(second, glyph, hand.model(glyph))
+  pass(first, Glyph { letter: :lam, form: :medial })
+  _ = hand_in(second)
+  first.click("My alphabet")
+  expect kept(first) == ["Lām", "Initial Trace", "Medial Trace"]
 }
