@@ -97,3 +97,24 @@ test "initial jim has its dot below, and not where kha has it" {
   write_over(tab, glyph, hand.model_dots(glyph))
   expect hand_in(tab) == [] and verdict(tab) == "Excellent"
 }
+
+const initial_tha = Glyph { letter: :tha, form: :initial }
+
+test "one dot of a triangle may overhang the tooth a little, in large writing and in small" {
+  set_time_limit(120s)
+  tab = open_tab("/")
+  (nib, zoom) = each(("320", 1.0), ("160", 0.5))
+  tab.type("Nib width", nib)
+  choose(tab, initial_tha)
+  line = over_model(initial_tha, initial_tha.shape().curves()[0])
+  write(tab, line.map(((x, y)) => (x * zoom, y * zoom)))
+  for (x, y) in [(2.0, -3.2), (0.95, -3.2), (1.5, -4.1)] { write(tab, [(x * zoom, y * zoom)]) }
+  expect hand_in(tab) == [] and verdict(tab) == "Excellent"
+}
+
+test "a triangle can't overhang by more than half a dot" {
+  set_time_limit(120s)
+  tab = with_dots(initial_tha, [(2.5, -3.2), (1.2, -3.2), (1.8, -4.1)])
+  expect hand_in(tab) == ["The dots belong above the tooth, clear of its ink."]
+  expect verdict(tab) == "Not yet"
+}

@@ -1,6 +1,6 @@
 // Reads the teacher's red marks, and the sheet's guides, back from the screen.
 import test_tabs { css, open_tab }
-import ./rules/forms { alone }
+import ./rules/forms { Glyph, alone }
 import ./student { hand_in, middles, write, write_body }
 
 with test_tabs
@@ -90,4 +90,17 @@ test "the pale alif and the scale stand on the baseline, and shrink with the nib
   expect middles(tab, ".scale, .pale") == [(6.0, -2.5), (0.0, -2.5)]
   tab.type("Nib width", "200")
   expect middles(tab, ".scale, .pale") == [(6.0, -1.6), (0.0, -1.6)]
+}
+
+test "another form's note comes before the body's, and each red number is beside its own" {
+  set_time_limit(120s)
+  tab = open_tab("/")
+  student.choose(tab, Glyph { letter: :waw, form: :final })
+  write_body(tab, alone(:waw))
+  expect hand_in(tab) == [
+    "This is the Alone form of Wāw, which isn't the one that you chose.",
+    "The right join is missing.",
+  ]
+  expect tab.texts(css(".red text")) == ["1", "2"]
+  expect middles(tab, ".red .label circle") == [(2.4, -1.2), (2.4, 0.9)]
 }

@@ -99,3 +99,18 @@ test "two tabs that pass two forms of a letter at once keep both" {
   first.click("My alphabet")
   expect kept(first) == ["Lām", "Initial Trace", "Medial Trace"]
 }
+
+test "a pass in one tab is recorded, and leaves the sheet that another changed last" {
+  set_time_limit(120s)
+  first = open_tab("/")
+  first.click("From memory")
+  write_body(first, alone(:alif))
+  second = open_tab("/")
+  second.click("Dāl")
+  write_body(second, alone(:dal))
+  expect hand_in(first) == [] and student.verdict(first) == "Excellent"
+  third = open_tab("/")
+  expect open_exercise(third) == ["Dāl", "Alone", "Trace"] and student.verdict(third) is none
+  expect ink_count(third) == (1, 0) and inked(third) == inked(second)
+  expect student.tallies(third)[0] == "1 of 28 from memory"
+}
