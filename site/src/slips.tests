@@ -7,7 +7,7 @@ import ./student { choose, hand_in, verdict, write, write_over }
 
 with test_tabs
 
-test "an alif passes if the pen flicks back as it's lifted, or slips back partway" {
+test "an alif passes if the pen slips back as it's lifted, or partway" {
   tab = open_tab("/")
   write(
     tab,
@@ -57,7 +57,7 @@ test "one step back up an alif is overlooked at 1 dot, a turn at 1.2, and too qu
   expect hand_in(tab) == notes and (verdict(tab) else tab.texts(css(".notes h2"))[0]) == heading
 }
 
-test "an alif with a hook of two dots is refused" {
+test "an alif with a slip of two dots is refused" {
   tab = open_tab("/")
   write(tab, [(0.0, -5.0), (0.25, 0.0), (0.25, -2.0)])
   expect hand_in(tab) == ["The stem goes up and down more often than the model's."]

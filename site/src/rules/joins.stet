@@ -3,13 +3,11 @@
 // where there's none. A join is taken to be what runs along the line beyond the letter's edge.
 import ./curves { Curve }
 import ./shapes { Join, Part }
+import ./slips
 import ./vector { Vector }
 
 // Ink that climbs or falls at more than about 45° has left the line. This is that angle's sine.
 const steepest_run = 0.7
-
-// So has ink that goes back by more dots than a pen may slip.
-const longest_slip = 1.0
 
 // A lift of the pen, or a hand that corrects itself, may leave a jog in the line, which is steep
 // but is soon over. It's up to this many points long, and those are a tenth of a dot apart.
@@ -94,12 +92,12 @@ fn run_ends(ink: Curve, jog: Int) -> List<Int> {
   [first]
 }
 
-// The furthest point that the ink reaches before it leaves the line.
+// The furthest point that the ink reaches before it leaves the line, or goes back along it.
 fn run_end(ink: Curve, from: Int, jog: Int) -> Int {
   var furthest = from
   for i in from..ink.size {
     if ink[i].x > ink[furthest].x { furthest = i }
-    if is_steep(ink, i, jog) or ink[furthest].x - ink[i].x > longest_slip { break }
+    if is_steep(ink, i, jog) or ink[furthest].x - ink[i].x > slips.longest_in_a_join { break }
   }
 
   furthest

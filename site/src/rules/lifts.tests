@@ -1,11 +1,9 @@
 // Whole letters in which the pen is lifted partway through a stroke.
-import ./curves { Curve }
 import ./dots
 import ./forms { Glyph, alone }
 import ./hand { lifted, model }
 import ./judging
 import ./teacher { Review }
-import ./vector { Vector }
 
 // With this nib, a hundredth of a dot is just 7 of the sheet's units. So rounding can't change
 // whether a piece is as small as a dot.

@@ -2,21 +2,18 @@
 // purpose: a bowl that's twice too wide has to be found before it can be measured.
 import ./curves { Curve }
 import ./joins
+import ./lifts
 import ./retracing
 import ./shapes { Part, Shape }
 import ./slips
 import ./vector { Vector }
 import ./warping { Warp }
-import ./writing
 
 // Curves are compared at even steps of this many dots, however closely the pen was sampled.
 const step = 0.1
 
-// A stroke carries on after a lift of the pen that leaves a gap of up to this many dots.
-const widest_join = F64(writing.widest_lift) / F64(writing.one_dot)
-
-// Each line of such a stroke has to go the model's way, to within about 45°, or a stray dash would
-// be lost in the stroke that it lies beside. This is the cosine of that angle.
+// Where the pen was lifted, each line of the stroke has to go the model's way, to within about 45°,
+// or a stray dash would be lost in the stroke that it lies beside. This is that angle's cosine.
 const least_agreement = 0.7
 
 // Past this, a stroke is too unlike the model for its measurements to mean anything. A very
@@ -50,7 +47,7 @@ pub fn match_shape(shape: Shape, lines: [Curve]) -> List<MatchedStroke> {
       and every i, stroke in result { covers(stroke, shape.strokes[i]) }
   }
 
-  strokes = rejoined(lines, shape.strokes.size)
+  strokes = lifts.strokes(lines, shape.strokes.size)
   if strokes.size != shape.strokes.size { fail Mismatch.stroke_count(strokes.size) }
 
   var matched = List<MatchedStroke>()
@@ -94,27 +91,6 @@ pub fn MatchedPart.shift(self) -> Vector { shift_between(@model.curve, @written)
 
 fn shift_between(from: [Vector], to: [Vector]) -> Vector {
   curves.bounds(to).center() - curves.bounds(from).center()
-}
-
-// Groups lines where the pen was lifted and put back, for as long as there are more than `wanted`.
-fn rejoined(lines: [Curve], wanted: Int) -> List<List<Curve>> {
-  claim result.size <= lines.size
-
-  var strokes = List<List<Curve>>(), spare = lines.size - wanted
-  for line in lines {
-    if spare > 0 and strokes.last()?.last() is some(before) and is_carried_on(before, line[0]) {
-      strokes[strokes.size - 1].push(line)
-      spare -= 1
-    } else {
-      strokes.push([line])
-    }
-  }
-
-  strokes
-}
-
-fn is_carried_on(line: Curve, put_back: Vector) -> Bool {
-  slips.reached(line).any(end => end.distance(put_back) <= widest_join)
 }
 
 fn backward(lines: [Curve]) -> List<Curve> { lines.reversed().map(line => line.reversed()) }

@@ -2,6 +2,7 @@
 import ./curves { Curve }
 import ./matching { MatchedPart, MatchedStroke }
 import ./shapes { Gauge, Join, Part }
+import ./slips
 import ./vector { Vector }
 
 // A length in quarters of a dot. Letters are judged by these rounded figures, so that the verdict
@@ -95,9 +96,6 @@ fn nearest(curve: Curve, place: Vector) -> Vector {
   curve.min_by(point => point.distance(place)) else panic("a curve is empty")
 }
 
-// Ink that runs against the model for more than this many dots is no slip of the pen.
-const longest_hook = 1.0
-
 // A loop leaves the same ink whichever way round it's written, and so does going back over a line.
 // Returns the first stretch of the part in which the pen went against the model.
 pub fn wrong_way(part: MatchedPart) -> Curve? {
@@ -106,14 +104,14 @@ pub fn wrong_way(part: MatchedPart) -> Curve? {
   for i, point in part.written {
     if goes_against(model, point, curves.heading(part.written, i)) {
       stretch.push(point)
-    } else if curves.length(stretch) > longest_hook {
+    } else if curves.length(stretch) > slips.longest_against_model {
       break
     } else {
       stretch.clear()
     }
   }
 
-  if curves.length(stretch) > longest_hook { stretch } else { none }
+  if curves.length(stretch) > slips.longest_against_model { stretch } else { none }
 }
 
 // The model goes up and down a tooth on nearly the same line, so its nearest point isn't enough.

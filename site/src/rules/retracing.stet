@@ -1,11 +1,15 @@
 // Works out where the pen went between its samples. Joining a quick pen's samples by straight lines
 // cuts its corners and flattens its bowls, so its letter would measure smaller than a slow one's.
-// A stride is the step from one sample to the next, and is numbered by the sample that it ends at.
+// A stride is the way from one sample to the next, and is numbered by the sample that it ends at.
 import ./curves { Curve }
 import ./vector { Vector }
 
-// A shorter stride than this hides nothing, and a longer one is taken to be a straight run.
+// A shorter stride than this hides nothing.
 const shortest_stride = 0.25
+
+// A longer stride is taken to be a straight run. The teacher has already refused any step of the
+// pen's of over 1¼ dots, in pace.stet. So a stride comes near this only where a slip was cut out of
+// it, or where a test gives a line by its corners alone.
 const longest_stride = 1.6
 
 // A corner is a turn of more than about 75°. This is the cosine of that angle.

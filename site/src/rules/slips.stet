@@ -4,8 +4,17 @@
 import ./curves { Curve }
 import ./vector { Vector }
 
-// A slip may be a dot long, to the nearest quarter.
-const longest_slip = 1.125
+// There are three limits on how far back the pen may go, in dots. Each is about a dot, but they
+// answer different questions, and none of them follows from another.
+
+// One slip in a stroke is cut out, if it's a dot long to the nearest quarter.
+const longest_cut_out = 1.125
+
+// Ink that's left after that may go back this far along a join, and still be part of the join.
+pub const longest_in_a_join = 1.0
+
+// It may also go this far against the model, and not be a fault of direction.
+pub const longest_against_model = 1.0
 
 // A long slip round a sharp turn has shorter ones within it, so slips are looked for up to here.
 const longest_sought = 4.0
@@ -39,7 +48,7 @@ pub fn reached(line: Curve) -> List<Vector> {
   trail = Trail(line)
   trail.turns.filter_map(turn => {
     back = trail.gone_after(turn)
-    if back <= longest_slip and trail.doubles_back(turn, back) { line[turn] } else { none }
+    if back <= longest_cut_out and trail.doubles_back(turn, back) { line[turn] } else { none }
   })
 }
 
@@ -89,7 +98,7 @@ fn Trail.short_slips(self) -> List<Slip>? {
       if back > longest_sought { break }
       forward = min(back, @gone_after(end))
       if not @doubles_back(turn, back) or not @doubles_back(end, forward) { continue }
-      if back > longest_slip { return none }
+      if back > longest_cut_out { return none }
       found.push(Slip { start: @gone[turn], back, forward })
     }
   }

@@ -30,7 +30,7 @@ test "whatever is cut out, the start stays, and no place far from the rest is lo
   expect path.all(point => kept.any(other => other.distance(point) <= 1.5))
 }
 
-test "a hook of up to a dot at the end of a stroke changes no measure, and the letter passes" {
+test "a slip of up to a dot at the end of a stroke changes no measure, and the letter passes" {
   set_time_limit(120s)
   glyph = each(hand.one_of_each_shape)
   for marks in [model(glyph), hand.shaky(model(glyph), 1.0)] {
@@ -69,7 +69,7 @@ test "a slip passes in a stroke that has a lift, whether it's at the lift or not
   expect passes(glyph, replaced(model(glyph), 0, each(lifted_in_it, put_back_behind)))
 }
 
-test "a pen that flicks back as it's lifted may be put back at the end of the ink" {
+test "a pen that slips back as it's lifted may be put back at the end of the ink" {
   set_time_limit(120s)
   glyph = each(hand.one_of_each_shape)
   path = tenths(model(glyph)[0])
@@ -78,7 +78,7 @@ test "a pen that flicks back as it's lifted may be put back at the end of the in
   }
 }
 
-test "a hook needn't be exactly on the line, but has to be on its ink" {
+test "a slip needn't be exactly on the line, but has to be on its ink" {
   stem = [(0.0, -5.0), (0.25, 0.0)]
   expect passes(alone(:alif), [through(stem + [(each(-0.1, 0.5), -0.8)])])
   expect not passes(alone(:alif), [through(stem + [(each(-0.3, 0.7), -0.8)])])
