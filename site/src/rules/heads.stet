@@ -4,8 +4,7 @@ import ./alphabet { Letter }
 import ./curves { Curve }
 import ./forms { Glyph }
 import ./ink { Stroke }
-import ./retracing
-import ./slips
+import ./pen_path
 import ./vector { Vector }
 import ./warping
 
@@ -28,14 +27,15 @@ pub fn mistaken(glyph: Glyph, lines: [Stroke]) -> Head? {
   if head.letter == glyph.letter { none } else { head }
 }
 
-// This isn't told which letter was asked for, so it can't favor that one.
+// This isn't told which letter was asked for, so it can't favor that one. Nor has it a model to say
+// whether a slip was meant, as matching has, so it always takes the path without one.
 pub fn read(lines: [Stroke]) -> Head? {
   claim (result is none) == lines.is_empty()
 
   if lines.is_empty() { return none }
   written = lines.map(curves.from_line)
-  tidied = slips.without_slip(written) else written
-  head = head_in(tidied.flat_map(line => retracing.retraced(line)))
+  path = pen_path.without_slip(written) else pen_path.as_written(written)
+  head = head_in(path.whole())
   as_ghayn = warping.warp(triangle, squared(head)).cost
   as_fa = warping.warp(round_loop, squared(head)).cost
   Head {

@@ -3,9 +3,8 @@
 import ./curves { Curve }
 import ./joins
 import ./lifts
-import ./retracing
+import ./pen_path { PenPath }
 import ./shapes { Part, Shape }
-import ./slips
 import ./vector { Vector }
 import ./warping { Warp }
 
@@ -56,7 +55,7 @@ pub fn match_shape(shape: Shape, lines: [Curve]) -> List<MatchedStroke> {
     for turn, stroke in strokes {
       if matched.any(earlier => earlier.turn == turn) { continue }
       candidates.push(match_forward(parts, stroke, turn))
-      candidates.push(match_stroke(parts, backward(stroke), turn, true))
+      candidates.push(match_stroke(parts, pen_path.backward(stroke), turn, true))
     }
 
     best = candidates.min_by(candidate => candidate.cost) else panic("no stroke is left")
@@ -93,22 +92,18 @@ fn shift_between(from: [Vector], to: [Vector]) -> Vector {
   curves.bounds(to).center() - curves.bounds(from).center()
 }
 
-fn backward(lines: [Curve]) -> List<Curve> { lines.reversed().map(line => line.reversed()) }
-
-fn path_along(lines: [Curve]) -> Curve { lines.flat_map(line => retracing.retraced(line)) }
-
 // A pen that's lifted partway down a tooth looks as if it slipped, and only the model can tell.
 fn match_forward(parts: [Part], lines: [Curve], turn: Int) -> MatchedStroke {
-  as_written = match_stroke(parts, lines, turn, false)
-  tidied = match_stroke(parts, slips.without_slip(lines) else return as_written, turn, false)
+  as_written = match_stroke(parts, pen_path.as_written(lines), turn, false)
+  tidied = match_stroke(parts, pen_path.without_slip(lines) else return as_written, turn, false)
   if as_written.cost < tidied.cost - least_saving { as_written } else { tidied }
 }
 
-fn match_stroke(parts: [Part], lines: [Curve], turn: Int, is_backward: Bool) -> MatchedStroke {
+fn match_stroke(parts: [Part], path: PenPath, turn: Int, is_backward: Bool) -> MatchedStroke {
   claim covers(result, parts)
 
   model: Curve = parts.filter(part => part.join is none).flat_map(part => samples(part))
-  written = curves.resampled(path_along(lines), parts.sum(part => sample_count(part.curve)))
+  written = curves.resampled(path.whole(), parts.sum(part => sample_count(part.curve)))
   readings = joins.letter_spans(parts, written).map(((first, last)) => {
     overlaid = fitted(written[first..=last], model)
     Reading { first, overlaid, warp: warping.warp(model, overlaid) }
@@ -128,7 +123,7 @@ fn match_stroke(parts: [Part], lines: [Curve], turn: Int, is_backward: Bool) -> 
     start = end
   }
 
-  strays = count_strays(lines, best.agreements(model, written))
+  strays = count_strays(path, best.agreements(model, written))
   MatchedStroke { parts: matched, turn, is_backward, cost: best.warp.cost, strays }
 }
 
@@ -147,21 +142,21 @@ fn Reading.agreements(self, model: Curve, written: Curve) -> List<F64> {
   })
 }
 
-// `agreements` are taken at even steps along all the lines. However badly those follow the model,
-// one of them is the stroke itself.
-fn count_strays(lines: [Curve], agreements: [F64]) -> Size {
-  if lines.size == 1 { return 0 }
+// `agreements` are taken at even steps along the whole path. However badly its pieces follow the
+// model, one of them is the stroke itself.
+fn count_strays(path: PenPath, agreements: [F64]) -> Size {
+  if path.pieces.size == 1 { return 0 }
   last = agreements.size - 1
-  steps_in_a_dot = F64(last) / max(curves.length(path_along(lines)), step)
+  steps_in_a_dot = F64(last) / max(curves.length(path.whole()), step)
   var strays = 0
-  for i in 0..lines.size {
-    end = curves.length(path_along(lines[..=i])) * steps_in_a_dot
-    start = end - curves.length(path_along(lines[i..=i])) * steps_in_a_dot
+  for i, piece in path.pieces {
+    end = path.length_through(i) * steps_in_a_dot
+    start = end - curves.length(piece) * steps_in_a_dot
     own = agreements[start.to_int_clamped(0, last)..=end.to_int_clamped(0, last)]
     if own.sum() < least_agreement * F64(own.size) { strays += 1 }
   }
 
-  min(strays, lines.size - 1)
+  min(strays, path.pieces.size - 1)
 }
 
 fn samples(part: Part) -> Curve { curves.resampled(part.curve, sample_count(part.curve)) }
