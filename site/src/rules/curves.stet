@@ -4,6 +4,10 @@ import ./vector { Vector }
 
 pub type Curve = List<Vector> where it.size >= 1
 
+// A stroke is compared with its model at even steps, however closely the pen was sampled. They're
+// this many dots long in the model, and so in any ink that's as long as the model.
+pub const even_step = 0.1
+
 pub data Bounds { left: F64, right: F64, top: F64, bottom: F64 }
 
 pub fn Bounds.width(self) -> F64 { @right - @left }

@@ -8,9 +8,6 @@ import ./shapes { Part, Shape }
 import ./vector { Vector }
 import ./warping { Warp }
 
-// Curves are compared at even steps of this many dots, however closely the pen was sampled.
-const step = 0.1
-
 // Where the pen was lifted, each line of the stroke has to go the model's way, to within about 45°,
 // or a stray dash would be lost in the stroke that it lies beside. This is that angle's cosine.
 const least_agreement = 0.7
@@ -147,7 +144,7 @@ fn Reading.agreements(self, model: Curve, written: Curve) -> List<F64> {
 fn count_strays(path: PenPath, agreements: [F64]) -> Size {
   if path.pieces.size == 1 { return 0 }
   last = agreements.size - 1
-  steps_in_a_dot = F64(last) / max(curves.length(path.whole()), step)
+  steps_in_a_dot = F64(last) / max(curves.length(path.whole()), curves.even_step)
   var strays = 0
   for i, piece in path.pieces {
     end = path.length_through(i) * steps_in_a_dot
@@ -160,12 +157,12 @@ fn count_strays(path: PenPath, agreements: [F64]) -> Size {
 }
 
 fn samples(part: Part) -> Curve { curves.resampled(part.curve, sample_count(part.curve)) }
-fn sample_count(curve: Curve) -> Int { (curves.length(curve) / step).to_int_clamped(2) }
+fn sample_count(curve: Curve) -> Int { (curves.length(curve) / curves.even_step).to_int_clamped(2) }
 
 // Moves and stretches the student's stroke to lie over the model's.
 fn fitted(written: [Vector], model: Curve) -> Curve {
   (from, to) = (curves.bounds(written), curves.bounds(model))
-  zoom = (to.width() + to.height()) / max(from.width() + from.height(), step)
+  zoom = (to.width() + to.height()) / max(from.width() + from.height(), curves.even_step)
 
   // The padding keeps the slight wobble of a stem from being stretched into a zigzag.
   padding = 2.0
