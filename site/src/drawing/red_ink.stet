@@ -22,18 +22,18 @@ pub data Mark {
   rings: List<Vector> = [],
 }
 
-// Returns each mark with the place for its number, in the same order as `wording.notes`.
+// Returns a mark for each of the review's corrections, with the place for its number.
 pub fn marks(glyph: Glyph, written: Writing, review: Review) -> List<(Mark, Vector)> {
-  var layout = Layout(written), all = List<Mark>()
+  var layout = Layout(written)
   starts = glyph.shape().curves().map(curve => curve[0] + Vector { x: review.body.model_x })
-  dot_mark = review.dot_fault.map(_ => mark_dots(glyph, written, review))
-  if review.other_form is not none {
-    all.push(Mark { anchor: vector.from_point(written.lines[0][0]) })
-  }
 
-  if dot_mark is some(mark) { layout.reserve(mark.outlines) }
-  for fault in review.body.faults { all.push(mark_fault(fault, starts, edit layout)) }
-  if dot_mark is some(mark) { all.push(mark) }
+  // The dots' outlines can't move, so the body's rulers have to keep clear of them.
+  if review.dot_fault is not none { layout.reserve(dot_outlines(glyph, review)) }
+  all = review.corrections().map(correction => match correction {
+    :other_form(_) => Mark { anchor: vector.from_point(written.lines[0][0]) }
+    :in_body(fault) => mark_fault(fault, starts, edit layout)
+    :in_dots(_) => mark_dots(dot_outlines(glyph, review), written)
+  })
 
   for mark in all {
     layout.reserve(mark.spots)
@@ -87,11 +87,14 @@ fn mark_lean(measure: Measure) -> Mark {
   }
 }
 
-fn mark_dots(glyph: Glyph, written: Writing, review: Review) -> Mark {
+fn dot_outlines(glyph: Glyph, review: Review) -> List<Vector> {
   wanted = dotting(glyph)
   on_model = vector.from_point(wanted.place) + Vector { x: review.body.model_x }
   place = review.body.dot_place else on_model.to_point()
-  outlines = dots.arranged(wanted.count, place).map(vector.from_point)
+  dots.arranged(wanted.count, place).map(vector.from_point)
+}
+
+fn mark_dots(take outlines: List<Vector>, written: Writing) -> Mark {
   rings = written.dots.map(vector.from_point)
 
   // There's no fault unless a dot was wanted or made, so this list isn't empty.

@@ -1,6 +1,6 @@
 // Judges a letter. Only this file can make a Review, so `judge` is the only way to a verdict.
 import json { Json }
-import ./body { Body, examine }
+import ./body { Body, Fault, examine }
 import ./dots { DotFault, dotting }
 import ./forms { Form, Glyph }
 import ./ink { Point, Stroke }
@@ -29,6 +29,17 @@ pub fn Review.verdict(self) -> Verdict {
   has_right_dots = @body.dot_place is not none and @dot_fault is none
   if not has_right_dots or not @body.faults.is_empty() { return :again }
   if @body.is_fine { :excellent } else { :accepted }
+}
+
+pub type Correction = other_form(Form) | in_body(Fault) | in_dots(DotFault)
+
+// The notes and the red numbers both follow this list, so each number goes with its note.
+pub fn Review.corrections(self) -> List<Correction> {
+  var all = List<Correction>()
+  if @other_form is some(form) { all.push(:other_form(form)) }
+  for fault in @body.faults { all.push(:in_body(fault)) }
+  if @dot_fault is some(fault) { all.push(:in_dots(fault)) }
+  all
 }
 
 pub fn judge(glyph: Glyph, marks: [Stroke], nib: NibWidth) -> Review {

@@ -7,19 +7,12 @@ import ./teacher { Review }
 
 pub data Note { topic: Text, text: Text }
 
-// A form that was written by mistake comes first, then the body's faults, and then the dots'.
 pub fn notes(glyph: Glyph, review: Review) -> List<Note> {
-  var all =
-    review.body.faults.map(fault => Note { topic: topic(fault), text: describe(glyph, fault) })
-  if review.other_form is some(form) {
-    all.insert(0, Note { topic: "Form", text: describe_other_form(glyph, form) })
-  }
-
-  if review.dot_fault is some(fault) {
-    all.push(Note { topic: "Identifying dots", text: describe_dots(glyph, fault) })
-  }
-
-  all
+  review.corrections().map(correction => match correction {
+    :other_form(form) => Note { topic: "Form", text: describe_other_form(glyph, form) }
+    :in_body(fault) => Note { topic: topic(fault), text: describe(glyph, fault) }
+    :in_dots(fault) => Note { topic: "Identifying dots", text: describe_dots(glyph, fault) }
+  })
 }
 
 fn describe_other_form(glyph: Glyph, form: Form) -> Text {
