@@ -34,6 +34,11 @@ pub fn merged(before: Kept?, own: Kept) -> Kept {
   Kept { sheet: own.sheet, marks_made: max(own.marks_made, before?.marks_made else 0), graded }
 }
 
+// A check doesn't change a sheet, so the one that was changed last stays, with the new grades.
+pub fn after_check(before: Kept?, own: Kept) -> Kept {
+  Kept { ..merged(before, own), sheet: before?.sheet else own.sheet }
+}
+
 pub fn to_text(kept: Kept) -> Text { json.encode(kept) }
 
 // Damage can leave good JSON with numbers that would overflow, and break the page at every visit.

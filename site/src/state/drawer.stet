@@ -1,5 +1,5 @@
 // Where the sheet is kept between visits. All tabs share it, but one that's open never takes up
-// another's sheet, so this isn't a slot, which would follow them.
+// another's sheet, so this isn't a slot, which would follow them. saving.stet says what goes in.
 import ../rules/keeping { Kept, Sheet }
 
 const key = "sheet"

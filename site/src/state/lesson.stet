@@ -1,15 +1,13 @@
 // Which form of which letter is being practiced, at which stage, and what the teacher made of it.
-import ../rules/album { Sample }
 import ../rules/forms { Glyph }
-import ../rules/gradebook { Gradebook }
 import ../rules/ink { Numbered, Stroke }
-import ../rules/keeping { Kept, Sheet }
 import ../rules/progress { Stage }
 import ../rules/teacher { Review, TooQuick }
 import ../rules/writing
 import ./drawer
 import ./pen
 import ./portfolio
+import ./saving
 import ./sheet
 
 data Attempt { glyph: Glyph, marks: List<Numbered>, width: pen.Width }
@@ -20,8 +18,6 @@ pub var glyph = drawer.at_opening?.sheet.glyph else portfolio.record.first_unlea
 pub var stage = drawer.at_opening?.sheet.stage else portfolio.record.stage_for(@glyph)
 
 var checked: Checked? = none
-var graded_marks = drawer.at_opening?.graded else Gradebook()
-var has_opened = false
 
 live attempt = Attempt { glyph: @glyph, marks: sheet.numbered, width: pen.width }
 
@@ -47,29 +43,6 @@ pub live passed_as_copy_instead =
 pub live can_move_on = @is_accepted and not @passed_as_copy_instead
 pub live can_check = not sheet.marks.is_empty() and sheet.wet is none
 
-// Opening the page isn't a change, so it leaves the drawer as it is.
-task keep_each_change {
-  restart on @glyph, @stage, sheet.numbered
-
-  if @has_opened { keep() }
-  @has_opened = true
-}
-
-fn keep() { drawer.put(keeping.merged(drawer.look(), own_work())) }
-
-fn own_work() -> Kept {
-  Kept {
-    sheet: Sheet { glyph: @glyph, stage: @stage, marks: sheet.numbered },
-    marks_made: sheet.marks_made,
-    graded: @graded_marks,
-  }
-}
-
-// Until a sheet is kept, it's the record that says where the page opens.
-pub fn keep_place() {
-  if drawer.look() is none { keep() }
-}
-
 // One button does both, so that it keeps the focus from one attempt to the next.
 pub fn check_or_clear() {
   if not @can_check { return }
@@ -85,23 +58,7 @@ fn check() {
     return
   }
 
-  // The record has first call on the browser's storage, so the sheet goes back in after it.
-  before = drawer.take_out()
-
-  // Another tab may have graded this ink since the page opened.
-  if before is some(kept) { @graded_marks.copy_from(kept.graded, sheet.numbered) }
-  counted_as = @graded_marks.enter(sheet.numbered, @stage)
-  written = writing.read(marks, width)
-  portfolio.add(@glyph, Sample {
-    written,
-    angle: pen.angle,
-    stage: counted_as,
-    verdict: judged.verdict(),
-  })
-
-  // A check doesn't change the sheet, so the one that was changed last stays in the drawer.
-  after = keeping.merged(before, own_work())
-  drawer.put(Kept { ..after, sheet: before?.sheet else after.sheet })
+  counted_as = saving.record_try(@glyph, writing.read(marks, width), judged.verdict())
   @checked = Checked { attempt: @attempt, reply: :graded(judged, counted_as) }
 }
 

@@ -2,6 +2,7 @@
 import extra/undo { History }
 import ../rules/ink { Numbered, Point, Stroke }
 import ./drawer
+import ./saving
 
 // Only the pointer that began a stroke can add to it, so a resting hand leaves no ink.
 pub data WetStroke { pointer: Int, stroke: Stroke }
@@ -9,7 +10,6 @@ pub data WetStroke { pointer: Int, stroke: Stroke }
 const undo_steps = 100
 
 pub var numbered: List<Numbered> = drawer.at_opening?.sheet.marks else []
-pub var marks_made = drawer.at_opening?.marks_made else 0
 pub var wet: WetStroke? = none
 
 var history = history_of(@numbered)
@@ -39,8 +39,7 @@ pub fn move(pointer: Int, to: Point) {
 
 pub fn lift(pointer: Int) {
   if @wet is some(wet) and wet.pointer == pointer {
-    @marks_made = max(@marks_made, drawer.look()?.marks_made else 0) + 1
-    mark = Numbered { number: @marks_made, stroke: wet.stroke }
+    mark = Numbered { number: saving.next_mark_number(), stroke: wet.stroke }
     @history.change(edit @numbered, it => it.push(mark))
     @wet = none
   }

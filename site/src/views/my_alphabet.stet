@@ -6,6 +6,7 @@ import ../rules/forms { Glyph }
 import ../rules/model
 import ../state/lesson
 import ../state/portfolio
+import ../state/saving
 import ./strokes { Miniature }
 
 fn confirm_erasing() {
@@ -16,8 +17,7 @@ fn confirm_erasing() {
     accept: "Erase",
     is_destructive: true,
   ) {
-    portfolio.erase()
-    lesson.keep_place()
+    saving.erase_record()
   }
 }
 
